@@ -1,0 +1,3 @@
+# overlap
+Thins an object detector's overlapping rectangles to one per object, and scores the survivors
+against hand-drawn answers.
