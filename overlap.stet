@@ -3,4 +3,4 @@
 
 pub module
 
-part src/rect
+part src/rect, src/overlap_table
