@@ -45,10 +45,10 @@ pub inline fn Rect.overlap(self, other: Rect) -> F64 {
 }
 
 // These take one instruction each, where `min` and `max` take several to allow for NaN.
-inline fn lesser<T: Ordered + Copy>(a: T, b: T) -> T {
+internal inline fn lesser<T: Ordered + Copy>(a: T, b: T) -> T {
   if a < b { a } else { b }
 }
 
-inline fn greater<T: Ordered + Copy>(a: T, b: T) -> T {
+internal inline fn greater<T: Ordered + Copy>(a: T, b: T) -> T {
   if a > b { a } else { b }
 }
