@@ -3,4 +3,21 @@
 
 pub module
 
-part src/rect, src/overlap_table
+part src/rect, src/overlap_table, src/thin
+
+// The detector's number for a kind of object.
+pub type Label = u32
+
+// Higher is surer. Any scale will do, such as 0 to 1, percentages or logits.
+pub type Confidence = F32 where it.is_finite()
+
+pub data Detection { rect: Rect, label: Label, confidence: Confidence }
+
+// A share of two rectangles' combined area.
+pub type Overlap = F64 where 0.0 <= it <= 1.0
+
+// Returns a key that sorts the most confident first, and is under 2^32.
+inline fn rank_key(confidence: Confidence) -> Int {
+  // Adding 0 turns -0 into 0, so that the two tie.
+  Int(~(confidence + 0.0).ordered_bits())
+}

@@ -1,0 +1,53 @@
+// Slow and obvious versions of the package's jobs. They share none of its code, so that one slip
+// can't be in both.
+
+import overlap { Detection, Rect, Thinned }
+
+fn pixels(edge: F32) -> Int {
+  require edge == edge.round()
+
+  edge.to_int() else panic("an edge is too far out to count in pixels")
+}
+
+fn pixel_area(left: F32, top: F32, right: F32, bottom: F32) -> Int {
+  max(pixels(right) - pixels(left), 0) * max(pixels(bottom) - pixels(top), 0)
+}
+
+// Measures the overlap of rectangles with whole-pixel corners, counting their areas in integers.
+pub fn pixel_overlap(a: Rect, b: Rect) -> F64 {
+  shared = pixel_area(
+    max(a.left, b.left),
+    max(a.top, b.top),
+    min(a.right, b.right),
+    min(a.bottom, b.bottom),
+  )
+
+  if shared == 0 { return 0.0 }
+  both = pixel_area(a.left, a.top, a.right, a.bottom) + pixel_area(b.left, b.top, b.right, b.bottom)
+  F64(shared) / F64(both - shared)
+}
+
+fn most_confident_first(detections: [Detection]) -> List<Size> {
+  var order = List<Size>.filled_by(detections.size, at => at)
+  order.sort_with((a, b) => detections[a].confidence > detections[b].confidence)
+  order
+}
+
+pub fn thin(detections: [Detection], max_overlap: F64, measure: fn(Rect, Rect) -> F64) -> Thinned {
+  var survivors = List<Detection>(), sources = List<Size>()
+  var survivor_of = List<Size>.filled(detections.size, 0)
+  for at in most_confident_first(detections) {
+    detection = detections[at]
+    found = survivors.find_where(survivor => {
+      survivor.label == detection.label and measure(survivor.rect, detection.rect) > max_overlap
+    })
+
+    survivor_of[at] = found else survivors.size
+    if found is none {
+      survivors.push(detection)
+      sources.push(at)
+    }
+  }
+
+  Thinned { survivors, sources, survivor_of }
+}

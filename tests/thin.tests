@@ -1,0 +1,88 @@
+import overlap { Confidence, Detection, Label, Overlap, Rect, thin }
+import ./plain
+import ./scenes { Scene }
+
+// Makes a detection that's 10 high, so that overlaps are easy to work out from its two ends.
+fn span(left: F32, right: F32, confidence: Confidence, label: Label = 0) -> Detection {
+  Detection { rect: Rect(left, 0, right, 10), label, confidence }
+}
+
+test "the most confident of each pile survives, and the rest name it" {
+  detections = [span(0, 10, 0.6), span(50, 60, 0.7), span(1, 11, 0.9), span(51, 60, 0.1)]
+  thinned = thin(detections)
+  expect thinned.survivors == [detections[2], detections[1]]
+  expect thinned.sources == [2, 1]
+  expect thinned.survivor_of == [0, 1, 0, 1]
+}
+
+expect thin([]).survivors == []
+
+test "labels don't remove each other" {
+  labels: List<Label> = [0xffff_ffff, 0, 0x8000_0000, 0xffff_ffff, 0]
+  expect thin(labels.map(label => span(0, 10, 0.5, label))).survivor_of == [0, 1, 2, 0, 1]
+}
+
+test "a removed rectangle removes no others" {
+  expect thin([span(0, 10, 0.9), span(3, 13, 0.8), span(6, 16, 0.7)]).sources == [0, 2]
+}
+
+test "a removed rectangle names the most confident survivor, and not the nearest" {
+  expect thin([span(0, 10, 0.9), span(5, 15, 0.8), span(3, 13, 0.7)]).survivor_of == [0, 1, 0]
+}
+
+test "an overlap of exactly the limit is allowed, and a pixel more isn't" {
+  for percent in 0..100 {
+    limit = F64(percent) / 100
+    edge = F32(percent * 100_000)
+    whole = span(0, 10_000_000, 0.9)
+    expect thin([whole, span(0, edge, 0.8)], limit).sources == [0, 1]
+    expect thin([whole, span(0, edge + 1, 0.8)], limit).sources == [0]
+  }
+
+  expect thin([span(0, 10, 0.9), span(0, 10, 0.8)], 1.0).sources == [0, 1]
+}
+
+test "negative confidences rank in order, and -0 ties with 0" {
+  expect thin([span(0, 10, -2), span(0, 10, -1), span(20, 30, 0.5)]).sources == [2, 1]
+  expect thin([span(0, 10, -0.0), span(0, 10, 0.0)]).sources == [0]
+}
+
+type Few = Int where 0 <= it <= 5
+type Percent = Int where 0 <= it <= 100
+data Small { x: Few, y: Few, width: Few, height: Few, is_cat: Bool, confidence: Few }
+
+fn Small.detection(self, origin: Int, unit: Int) -> Detection {
+  (left, top) = (origin + @x * unit, origin + @y * unit)
+  rect = Rect(F32(left), F32(top), F32(left + @width * unit), F32(top + @height * unit))
+  Detection { rect, label: u32(Int(@is_cat)), confidence: F32(@confidence) }
+}
+
+test "crowded whole-pixel rectangles thin as the plain version's do" (
+  smalls: List<Small>,
+  percent: Percent,
+) {
+  limit = F64(percent) / 100
+  for (origin, unit) in [(0, 1), ((1 << 24) - 10, 1), (-(1 << 24), 3_355_443)] {
+    detections = smalls.map(small => small.detection(origin, unit))
+    expect thin(detections, limit) == plain.thin(detections, limit, plain.pixel_overlap)
+  }
+}
+
+test "whole scenes thin as the plain version's do" {
+  scene = each(
+    Scene { objects: 12, detections_each: 40, labels: 4, side: 640, object_size: 200 },
+    Scene { objects: 200, detections_each: 3, labels: 1, side: 300, object_size: 24 },
+  )
+
+  limit = each(0.0, 0.3, 0.5, 0.75, 1.0)
+  detections = scene.detect(1)
+  expect thin(detections, limit) == plain.thin(detections, limit, plain.pixel_overlap)
+}
+
+test "rectangles of any size thin as if each pair were measured alone" (
+  rects: List<(Rect, Confidence)>,
+  limit: Overlap,
+) {
+  detections = rects.map(((rect, confidence)) => Detection { rect, label: 0, confidence })
+  expect thin(detections, limit) == plain.thin(detections, limit, (a, b) => a.overlap(b))
+}
