@@ -16,8 +16,8 @@ pub data Detection { rect: Rect, label: Label, confidence: Confidence }
 // A share of two rectangles' combined area.
 pub type Overlap = F64 where 0.0 <= it <= 1.0
 
-// Returns a key that sorts the most confident first, and is under 2^32.
-inline fn rank_key(confidence: Confidence) -> Int {
+// Returns a key that sorts the most confident first.
+inline fn rank_key(confidence: Confidence) -> u32 {
   // Adding 0 turns -0 into 0, so that the two tie.
-  Int(~(confidence + 0.0).ordered_bits())
+  ~(confidence + 0.0).ordered_bits()
 }

@@ -2,7 +2,8 @@
 
 part of overlap
 
-import ./tiles { Screen, Tiles }
+import ./order { Position, order_by }
+import ./tree { Tree }
 
 pub data Thinned {
   // One detection for each object, with the most confident first.
@@ -28,55 +29,55 @@ pub fn thin(detections: [Detection], max_overlap: Overlap = 0.5) -> Thinned {
   }
 
   // A keeper is the input position of the survivor that stands for a detection.
-  var keepers = List<Size>.filled(detections.size, 0), sources = List<Size>()
-  var order = List<Size>.filled_by(detections.size, at => at)
-  order.sort_by_int(at => label_then_rank_key(detections[at]))
-  for group in order.chunks_by(at => detections[at].label) {
-    sources.append(thin_label(detections, group, max_overlap, edit keepers))
+  var keepers = List<Size>.filled(detections.size, 0), kept = List<Position>()
+  by_label = order_by(detections, detection => detection.label)
+  for group in by_label.chunks_by(at => detections[at].label) {
+    kept.append(thin_label(detections, group, max_overlap, edit keepers))
   }
 
-  sources.sort()  // Ties between labels go by input order too.
-  sources.sort_by_int(at => rank_key(detections[at].confidence))
+  kept.sort()  // Ties between labels go by input order too.
+  ranking = order_by(kept, at => rank_key(detections[at].confidence))
+  sources: List<Size> = ranking.map(i => kept[i])
 
-  var places = List<Size>.filled(detections.size, 0)
-  for place, at in sources { places[at] = place }
-  survivors = sources.map(at => detections[at])
-  Thinned { survivors, sources, survivor_of: keepers.map(keeper => places[keeper]) }
+  var places = List<Position>.filled(detections.size, 0)
+  for place, at in sources { places[at] = u32(place) }
+  for edit keeper in keepers { keeper = places[keeper] }
+  Thinned { survivors: sources.map(at => detections[at]), sources, survivor_of: keepers }
 }
 
 spec fn stands_for(survivor: Detection, detection: Detection) -> Bool {
   survivor.label == detection.label and survivor.confidence >= detection.confidence
 }
 
-inline fn label_then_rank_key(detection: Detection) -> Int {
-  (Int(detection.label) - (1 << 31)) * (1 << 32) + rank_key(detection.confidence)
-}
+const undecided: Position = 0xffff_ffff
 
-// Thins one label's detections, whose positions are in `order` with the most confident first.
-// Records their keepers, and returns the survivors' positions.
+// Thins one label's detections, whose positions are in `group` in rising order. Records their
+// keepers, and returns the survivors' positions. Only survivors search the tree, and they're few.
 simd fn thin_label(
   detections: [Detection],
-  order: [Size],
+  group: [Position],
   max_overlap: Overlap,
   edit keepers: [Size],
-) -> List<Size> {
-  screen = Screen(max_overlap)
-  var tiles = Tiles(), kept = List<Size>()
-  for at in order {
-    rect = detections[at].rect
-    probe = screen.probe(rect)
-    var first = kept.size
-    tiles.each_near(probe, rank => {
-      if rank < first and rect.overlap(detections[kept[rank]].rect) > max_overlap { first = rank }
+) -> List<Position> {
+  rects = group.map(at => detections[at].rect)
+  var tree = Tree(rects, max_overlap), kept = List<Position>()
+
+  // A member's owner is the first position in `kept` whose survivor overlaps it by too much.
+  var owners = List.filled(group.size, undecided)
+  for member in order_by(group, at => rank_key(detections[at].confidence)) {
+    if owners[member] != undecided { continue }
+    rect = rects[member]
+    rank = u32(kept.size)
+    owners[member] = rank
+    kept.push(group[member])
+    tree.each_near(rect, other => {
+      is_duplicate = rect.overlap(rects[other]) > max_overlap
+
+      // This is faster than a branch that skips those already decided.
+      owners[other] = min(owners[other], if is_duplicate { rank } else { undecided })
     })
-
-    if first == kept.size {
-      tiles.add(probe, first)
-      kept.push(at)
-    }
-
-    keepers[at] = kept[first]
   }
 
+  for member, at in group { keepers[at] = kept[owners[member]] }
   kept
 }

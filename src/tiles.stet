@@ -6,13 +6,14 @@
 
 import masks
 import ../overlap { Rect, greater, lesser }
+import ./order { Position }
 
-const lanes = 16
+pub const lanes = 16
 
 // A rectangle that's ready to be screened. Two rectangles reach the bar when their shared area is
 // at least the sum of their quotas, because shared / (a + b - shared) >= bar is the same as
 // shared >= (a + b) * bar / (1 + bar).
-pub type Probe { rect: Rect, quota: F32 }
+pub type Probe { left: F32, top: F32, right: F32, bottom: F32, quota: F32 }
 
 pub type Screen { quota_per_area: F64 }
 
@@ -25,57 +26,62 @@ pub fn Screen.new(bar: F64) -> Screen {
 }
 
 pub inline fn Screen.probe(self, rect: Rect) -> Probe {
-  quota = rect.area() * @quota_per_area
+  exact = rect.area() * @quota_per_area
 
   // A subnormal F32 could round up by more than the margin.
-  Probe { rect, quota: if quota < F64(F32.smallest_normal()) { 0.0 } else { F32(quota) } }
+  quota = F32(if exact < F64(F32.smallest_normal()) { 0.0 } else { exact })
+  Probe { left: rect.left, top: rect.top, right: rect.right, bottom: rect.bottom, quota }
 }
 
-// Spare lanes hold rectangles with no area, which never get through.
-type Tile {
-  left: [F32; lanes] = [F32(0); lanes],
-  top: [F32; lanes] = [F32(0); lanes],
-  right: [F32; lanes] = [F32(0); lanes],
-  bottom: [F32; lanes] = [F32(0); lanes],
-  quota: [F32; lanes] = [F32(0); lanes],
-  ids: [Size; lanes] = [0; lanes],
+// Spare lanes are inside out, so they never get through, and add nothing to the tile's bounds.
+pub type Tile {
+  left: [F32; lanes],
+  top: [F32; lanes],
+  right: [F32; lanes],
+  bottom: [F32; lanes],
+  quota: [F32; lanes],
+  ids: [Position; lanes],
 }
 
-// Returns a bit for each lane that gets through.
-inline fn Tile.screen(self, probe: Probe) -> u16 {
-  rect = probe.rect
-  masks.bitmask_x16(k => {
-    width = lesser(rect.right, @right[k]) - greater(rect.left, @left[k])
-    height = lesser(rect.bottom, @bottom[k]) - greater(rect.top, @top[k])
+pub fn Tile.empty() -> Tile {
+  (high, low) = ([F32.infinity(); lanes], [-F32.infinity(); lanes])
+  Tile { left: high, top: high, right: low, bottom: low, quota: high, ids: [u32(0); lanes] }
+}
+
+pub inline fn Tile.put(edit self, lane: Size, probe: Probe, id: Position) {
+  require lane < lanes
+
+  @left[lane] = probe.left
+  @top[lane] = probe.top
+  @right[lane] = probe.right
+  @bottom[lane] = probe.bottom
+  @quota[lane] = probe.quota
+  @ids[lane] = id
+}
+
+// Returns a probe that covers every lane and has the least of their quotas. So whatever gets
+// through with one of the lanes also gets through with it.
+pub inline fn Tile.bounds(self) -> Probe {
+  var left = @left[0], top = @top[0], right = @right[0], bottom = @bottom[0], quota = @quota[0]
+  for k in 1..lanes {
+    (left, top) = (lesser(left, @left[k]), lesser(top, @top[k]))
+    (right, bottom) = (greater(right, @right[k]), greater(bottom, @bottom[k]))
+    quota = lesser(quota, @quota[k])
+  }
+
+  Probe { left, top, right, bottom, quota }
+}
+
+// Visits the id of each lane that gets through. Call it from a `simd fn`.
+pub inline fn Tile.each_near(self, probe: Probe, visit: fn(Position)) {
+  var passed = u64(masks.bitmask_x16(k => {
+    width = lesser(probe.right, @right[k]) - greater(probe.left, @left[k])
+    height = lesser(probe.bottom, @bottom[k]) - greater(probe.top, @top[k])
     (width > 0.0) & (height > 0.0) & (width * height >= probe.quota + @quota[k])
-  })
-}
+  }))
 
-// A growing list of rectangles, each with an id that the caller chooses.
-pub type Tiles { tiles: List<Tile> = [], size: Size = 0 }
-
-pub fn Tiles.new() -> Tiles { Tiles {} }
-
-pub fn Tiles.add(edit self, probe: Probe, id: Size) {
-  lane = @size % lanes
-  if lane == 0 { @tiles.push(Tile {}) }
-  edit tile = @tiles[@size / lanes]
-  tile.left[lane] = probe.rect.left
-  tile.top[lane] = probe.rect.top
-  tile.right[lane] = probe.rect.right
-  tile.bottom[lane] = probe.rect.bottom
-  tile.quota[lane] = probe.quota
-  tile.ids[lane] = id
-  @size += 1
-}
-
-// Visits the id of each rectangle that gets through. Call it from a `simd fn`.
-pub inline fn Tiles.each_near(self, probe: Probe, visit: fn(Size)) {
-  for tile in @tiles {
-    var passed = u64(tile.screen(probe))
-    while passed != 0 {
-      visit(tile.ids[masks.first_set_bit(passed)])
-      passed = masks.clear_first_set_bit(passed)
-    }
+  while passed != 0 {
+    visit(@ids[masks.first_set_bit(passed)])
+    passed = masks.clear_first_set_bit(passed)
   }
 }

@@ -1,0 +1,70 @@
+import random
+
+fn near(stored: [Rect], rect: Rect, bar: F64) -> List<Position> {
+  var tree = Tree(stored, bar), found = List<Position>()
+  tree.each_near(rect, at => found.push(at))
+  found.sorted()
+}
+
+expect near([], Rect(0, 0, 1, 1), 0.0) == []
+
+test "each lane of each level is screened, and spare lanes never get through" {
+  count = each(1, 16, 17, 35, 64, 65, 256, 257, 4097, 1 << 14)
+  rects = List.filled_by(count, i => {
+    (x, y) = (F32(i % 100 * 10), F32(i / 100 * 10))
+    Rect(x, y, x + 10, y + 10)
+  })
+
+  var tree = Tree(rects, 0.5)
+  for at, rect in rects {
+    var found = List<Position>()
+    tree.each_near(rect, other => found.push(other))
+    expect found == [u32(at)]
+  }
+
+  expect near(rects, Rect(-5, -5, 2000, 2000), 0.0) == List.filled_by(count, i => u32(i))
+}
+
+test "pairs that are well short of the bar are dropped" {
+  square = Rect(0, 0, 100, 100)
+  others = [Rect(0, 0, 100, 49), Rect(0, 0, 100, 51), Rect(200, 200, 300, 300)]
+  expect near(others, square, 0.5) == [1]
+}
+
+test "any pair that's exactly at the bar gets through" (a: Rect, b: Rect) {
+  if a.overlap(b) > 0.0 { expect near([a], b, a.overlap(b)) == [0] }
+}
+
+fn around_origin(edit rng: random.Rng, x_scale: F32, y_scale: F32) -> Rect {
+  (left, right) = rng.float32_pair()
+  (top, bottom) = rng.float32_pair()
+  Rect(-left * x_scale, -top * y_scale, right * x_scale, bottom * y_scale)
+}
+
+test "a pair at the bar gets through even if its F32 sizes overflow or vanish" (seed: u32) {
+  scales: List<F32> = [1e-43, 1e-30, 1e-22, 2e-19, 1.0, 1e7, 3e19, F32.max_value()]
+  var rng = random.new(seed)
+  for x_scale in scales {
+    for y_scale in scales {
+      a = around_origin(edit rng, x_scale, y_scale)
+      b = around_origin(edit rng, x_scale, y_scale)
+      if a.overlap(b) > 0.0 { expect near([a], b, a.overlap(b)) == [0] }
+    }
+  }
+}
+
+test "a search misses nothing among rectangles of very mixed sizes" (seed: u32) {
+  var rng = random.new(seed)
+  rects = List.filled_by(300, _ => {
+    (x_scale, y_scale) = (F32(1 << rng.below(12)), F32(1 << rng.below(12)))
+    around_origin(edit rng, x_scale, y_scale)
+  })
+
+  for rect in rects[..8] {
+    bar = rect.overlap(rects[rng.below(rects.size)])
+    found = Set.of(near(rects, rect, bar))
+    for at, other in rects {
+      if rect.overlap(other) > 0.0 and rect.overlap(other) >= bar { expect found.has(u32(at)) }
+    }
+  }
+}
