@@ -1,11 +1,7 @@
 import overlap { Confidence, Detection, Label, Overlap, Rect, thin }
+import ./helpers { Percent, Small, span }
 import ./plain
 import ./scenes { Scene }
-
-// Makes a detection that's 10 high, so that overlaps are easy to work out from its two ends.
-fn span(left: F32, right: F32, confidence: Confidence, label: Label = 0) -> Detection {
-  Detection { rect: Rect(left, 0, right, 10), label, confidence }
-}
 
 test "the most confident of each pile survives, and the rest name it" {
   detections = [span(0, 10, 0.6), span(50, 60, 0.7), span(1, 11, 0.9), span(51, 60, 0.1)]
@@ -45,16 +41,6 @@ test "an overlap of exactly the limit is allowed, and a pixel more isn't" {
 test "negative confidences rank in order, and -0 ties with 0" {
   expect thin([span(0, 10, -2), span(0, 10, -1), span(20, 30, 0.5)]).sources == [2, 1]
   expect thin([span(0, 10, -0.0), span(0, 10, 0.0)]).sources == [0]
-}
-
-type Few = Int where 0 <= it <= 5
-type Percent = Int where 0 <= it <= 100
-data Small { x: Few, y: Few, width: Few, height: Few, is_cat: Bool, confidence: Few }
-
-fn Small.detection(self, origin: Int, unit: Int) -> Detection {
-  (left, top) = (origin + @x * unit, origin + @y * unit)
-  rect = Rect(F32(left), F32(top), F32(left + @width * unit), F32(top + @height * unit))
-  Detection { rect, label: u32(Int(@is_cat)), confidence: F32(@confidence) }
 }
 
 test "crowded whole-pixel rectangles thin as the plain version's do" (

@@ -1,0 +1,18 @@
+import overlap { Confidence, Detection, Label, Rect }
+
+// Makes a detection that's 10 high, so that overlaps are easy to work out from its two ends.
+pub fn span(left: F32, right: F32, confidence: Confidence, label: Label = 0) -> Detection {
+  Detection { rect: Rect(left, 0, right, 10), label, confidence }
+}
+
+pub type Few = Int where 0 <= it <= 5
+pub type Percent = Int where 0 <= it <= 100
+
+// With so few values, generated detections often overlap and tie.
+pub data Small { x: Few, y: Few, width: Few, height: Few, is_cat: Bool, confidence: Few }
+
+pub fn Small.detection(self, origin: Int, unit: Int) -> Detection {
+  (left, top) = (origin + @x * unit, origin + @y * unit)
+  rect = Rect(F32(left), F32(top), F32(left + @width * unit), F32(top + @height * unit))
+  Detection { rect, label: u32(Int(@is_cat)), confidence: F32(@confidence) }
+}
