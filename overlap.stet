@@ -3,7 +3,7 @@
 
 pub module
 
-part src/rect, src/overlap_table, src/thin, src/blend
+part src/rect, src/overlap_table, src/thin, src/blend, src/judge
 
 // The detector's number for a kind of object.
 pub type Label = u32

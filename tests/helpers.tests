@@ -1,4 +1,4 @@
-import overlap { Confidence, Detection, Label, Rect }
+import overlap { Answer, Confidence, Detection, Label, Rect }
 
 // Makes a detection that's 10 high, so that overlaps are easy to work out from its two ends.
 pub fn span(left: F32, right: F32, confidence: Confidence, label: Label = 0) -> Detection {
@@ -15,4 +15,13 @@ pub fn Small.detection(self, origin: Int, unit: Int) -> Detection {
   (left, top) = (origin + @x * unit, origin + @y * unit)
   rect = Rect(F32(left), F32(top), F32(left + @width * unit), F32(top + @height * unit))
   Detection { rect, label: u32(Int(@is_cat)), confidence: F32(@confidence) }
+}
+
+pub fn mark(left: F32, right: F32, label: Label = 0) -> Answer {
+  Answer { rect: Rect(left, 0, right, 10), label }
+}
+
+pub fn Small.answer(self) -> Answer {
+  detection = @detection(0, 1)
+  Answer { rect: detection.rect, label: detection.label }
 }

@@ -1,7 +1,7 @@
 // Slow and obvious versions of the package's jobs. They share none of its code, so that one slip
 // can't be in both.
 
-import overlap { Detection, Rect, Thinned }
+import overlap { Answer, Bars, Detection, Judgment, Rect, Thinned, Verdict }
 
 fn pixels(edge: F32) -> Int {
   require edge == edge.round()
@@ -50,4 +50,43 @@ pub fn thin(detections: [Detection], max_overlap: F64, measure: fn(Rect, Rect) -
   }
 
   Thinned { survivors, sources, survivor_of }
+}
+
+// Returns the position of the first of the highest overlaps that `is_wanted` accepts.
+fn closest(overlaps: [F64], is_wanted: fn(Size) -> Bool) -> Size? {
+  var best: Size? = none
+  for at, overlap in overlaps {
+    if not is_wanted(at) { continue }
+    if best is some(so_far) and overlaps[so_far] >= overlap { continue }
+    best = at
+  }
+
+  best
+}
+
+pub fn judge(
+  detections: [Detection],
+  answers: [Answer],
+  bars: Bars,
+  measure: fn(Rect, Rect) -> F64,
+) -> Judgment {
+  var verdicts = List.filled(detections.size, Verdict.spurious)
+  var found_by = List<Size?>.filled(answers.size, none)
+  for at in most_confident_first(detections) {
+    overlaps = answers.map(answer => measure(detections[at].rect, answer.rect))
+    same = answers.map(answer => answer.label == detections[at].label)
+    if closest(overlaps, a => same[a] and overlaps[a] >= bars.on and found_by[a] is none)
+        is some(a) {
+      verdicts[at] = :correct(a)
+      found_by[a] = at
+    } else if closest(overlaps, a => same[a] and overlaps[a] >= bars.on) is some(a) {
+      verdicts[at] = :duplicate(a)
+    } else if closest(overlaps, a => overlaps[a] >= bars.on) is some(a) {
+      verdicts[at] = :wrong_label(a)
+    } else if closest(overlaps, a => same[a] and overlaps[a] >= bars.near) is some(a) {
+      verdicts[at] = :poor_placement(a)
+    }
+  }
+
+  Judgment { verdicts, found_by }
 }

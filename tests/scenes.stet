@@ -1,6 +1,6 @@
-// Makes up a detector's output, with whole-pixel corners.
+// Makes up an image's answers and a detector's output for it, with whole-pixel corners.
 
-import overlap { Detection, Rect }
+import overlap { Answer, Detection, Rect }
 import random
 
 pub data Scene {
@@ -13,20 +13,27 @@ pub data Scene {
   object_size: Int,
 }
 
-// Scatters the objects, and draws several rectangles around each, a few with a wrong label. There
-// are only 1,000 confidences, so that some tie.
+pub fn Scene.answers(self, seed: Int) -> List<Answer> {
+  var rng = random.stream(seed, 0)
+  List.filled_by(@objects, _ => {
+    (left, top) = (F32(rng.below(@side)), F32(rng.below(@side)))
+    right = left + F32(rng.between(@object_size / 4, @object_size))
+    bottom = top + F32(rng.between(@object_size / 4, @object_size))
+    Answer { rect: Rect { left, top, right, bottom }, label: u32(rng.below(@labels)) }
+  })
+}
+
+// Draws several rectangles around each of that seed's answers, a few with a wrong label. There are
+// only 1,000 confidences, so that some tie.
 pub fn Scene.detect(self, seed: Int) -> List<Detection> {
-  var rng = random.new(seed), detections = List<Detection>()
-  for _ in 0..@objects {
-    (x, y, label) = (rng.below(@side), rng.below(@side), rng.below(@labels))
-    width = rng.between(@object_size / 4, @object_size)
-    height = rng.between(@object_size / 4, @object_size)
+  var rng = random.stream(seed, 1), detections = List<Detection>()
+  for answer in @answers(seed) {
     for _ in 0..@detections_each {
-      (left, right) = jitter(edit rng, x, width)
-      (top, bottom) = jitter(edit rng, y, height)
+      (left, right) = jitter(edit rng, answer.rect.left, answer.rect.right)
+      (top, bottom) = jitter(edit rng, answer.rect.top, answer.rect.bottom)
       detections.push(Detection {
         rect: Rect { left, top, right, bottom },
-        label: u32(if rng.chance(0.02) { rng.below(@labels) } else { label }),
+        label: if rng.chance(0.02) { u32(rng.below(@labels)) } else { answer.label },
         confidence: F32(rng.below(1000)) / 1000,
       })
     }
@@ -36,7 +43,7 @@ pub fn Scene.detect(self, seed: Int) -> List<Detection> {
   detections
 }
 
-fn jitter(edit rng: random.Rng, start: Int, length: Int) -> (F32, F32) {
-  slack = length / 6
-  (F32(start + rng.between(-slack, slack)), F32(start + length + rng.between(-slack, slack)))
+fn jitter(edit rng: random.Rng, low: F32, high: F32) -> (F32, F32) {
+  slack = ((high - low) / 6).to_int() else panic("an object is no larger than its scene")
+  (low + F32(rng.between(-slack, slack)), high + F32(rng.between(-slack, slack)))
 }
