@@ -1,0 +1,55 @@
+import overlap { Bars, Label, Scores, Tally }
+import ./helpers { Small, mark, span }
+
+test "images add up by label" {
+  var scores = Scores()
+  scores.add(
+    [span(0, 10, 0.9, 5), span(1, 10, 0.8, 5), span(20, 30, 0.7, 2)],
+    [mark(0, 10, 5), mark(20, 30, 5)],
+  )
+  scores.add([span(7, 17, 0.9, 5), span(8, 18, 0.9, 5)], [mark(0, 10, 5), mark(50, 60, 9)])
+  scores.add([span(0, 10, 0.9, 5)], [])
+
+  expect scores.labels() == [2, 5, 9]
+  expect scores.tally(2) == Tally { wrong_labels: 1 }
+  expect scores.tally(5)
+    == Tally { correct: 1, duplicates: 1, poor_placements: 2, spurious: 1, misses: 2 }
+  expect scores.tally(9) == Tally { misses: 1 }
+  expect scores.tally(3) == Tally {}
+  expect scores.total == Tally { ..scores.tally(5), wrong_labels: 1, misses: 3 }
+
+  expect scores.tally(5).precision() == 0.2 and scores.tally(5).recall() == 1.0 / 3.0
+  expect scores.tally(2).precision() == 0.0 and scores.tally(2).recall() is none
+  expect scores.tally(9).precision() is none and scores.tally(9).recall() == 0.0
+}
+
+test "answers on one image don't count for another" {
+  var scores = Scores()
+  scores.add([], [mark(0, 10)])
+  scores.add([span(0, 10, 0.9)], [])
+  expect scores.total == Tally { spurious: 1, misses: 1 }
+}
+
+test "a higher bar turns a fair detection into a poor one" {
+  var scores = Scores(Bars { on: 0.75 })
+  scores.add([span(0, 7, 0.9)], [mark(0, 10)])
+  expect scores.total == Tally { poor_placements: 1, misses: 1 }
+}
+
+test "every detection and every answer is counted once" (images: List<(List<Small>, List<Small>)>) {
+  var scores = Scores(), detected = List<Label>(), marked = List<Label>()
+  for (found, objects) in images {
+    detections = (found + objects[..objects.size / 2]).map(small => small.detection(0, 1))
+    answers = objects.map(small => small.answer())
+    scores.add(detections, answers)
+    detected.append(detections.map(detection => detection.label))
+    marked.append(answers.map(answer => answer.label))
+  }
+
+  expect scores.total.detections() == detected.size and scores.total.answers() == marked.size
+  expect Set.of(scores.labels()) == Set.of(detected + marked)
+  for label in scores.labels() {
+    expect scores.tally(label).detections() == detected.count(other => other == label)
+    expect scores.tally(label).answers() == marked.count(other => other == label)
+  }
+}
