@@ -70,6 +70,9 @@ simd fn thin_label(
     rank = u32(kept.size)
     owners[member] = rank
     kept.push(group[member])
+
+    // Nothing overlaps by more than 1, and a search would visit every copy of this rectangle.
+    if max_overlap == 1.0 { continue }
     tree.each_near(rect, other => {
       is_duplicate = rect.overlap(rects[other]) > max_overlap
 

@@ -3,8 +3,9 @@
 // It's a packed R-tree whose nodes are tiles. A leaf's lanes hold rectangles, and any other tile's
 // hold the bounds of up to 16 tiles below it.
 
-import ../overlap { Rect, greater, lesser }
-import ./order { Position, order_by }
+import ../overlap { Rect }
+import ./curve { neighbors_together }
+import ./order { Position }
 import ./tiles { Screen, Tile, lanes }
 
 const max_levels = 8  // That's enough for 2^32 rectangles.
@@ -58,44 +59,4 @@ pub inline fn Tree.each_near(edit self, rect: Rect, visit: fn(Position)) {
       @tiles[at].each_near(probe, child => @pending.push(child))
     }
   }
-}
-
-// The Z curve runs through a square of this many bits each way, which covers all the rectangles.
-const cell_bits = 14
-const last_cell = (1 << cell_bits) - 1
-
-// Orders rectangles by their rough size, so that a large one doesn't stretch the bounds of small
-// ones, and then along a Z curve. This only affects speed, since any order finds the same ones.
-inline fn neighbors_together(rects: [Rect]) -> List<Position> {
-  // Screening a few leaves costs less than sorting them.
-  if rects.size <= 4 * lanes { return List.filled_by(rects.size, at => u32(at)) }
-
-  var low = F32.infinity(), high = -F32.infinity()
-  for rect in rects {
-    low = lesser(low, lesser(rect.left, rect.top))
-    high = greater(high, greater(rect.right, rect.bottom))
-  }
-
-  scale = last_cell / (high - low)
-
-  // A short list only needs 18 bits of the key, and then gets the faster sort.
-  dropped_bits = if rects.size < 1 << 14 { 12 } else { 0 }
-  order_by(rects, rect => {
-    size = cell(greater(rect.right - rect.left, rect.bottom - rect.top) * scale)
-    x = cell(((rect.left + rect.right) * 0.5 - low) * scale)
-    y = cell(((rect.top + rect.bottom) * 0.5 - low) * scale)
-    size_class = u32(Int(size >= 16) + Int(size >= 128) + Int(size >= 1024))
-    key = (size_class << (2 * cell_bits)) | (spread_bits(y) << 1) | spread_bits(x)
-    key >> dropped_bits
-  })
-}
-
-inline fn cell(position: F32) -> u32 { u32(position.to_int_clamped(0, last_cell)) }
-
-// Moves each of the low 16 bits to twice its position.
-inline fn spread_bits(bits: u32) -> u32 {
-  var spread = (bits | (bits <<% 8)) & 0x00ff_00ff
-  spread = (spread | (spread <<% 4)) & 0x0f0f_0f0f
-  spread = (spread | (spread <<% 2)) & 0x3333_3333
-  (spread | (spread <<% 1)) & 0x5555_5555
 }

@@ -1,0 +1,78 @@
+// Orders rectangles so that those which may overlap are close together. This only affects the
+// tree's speed, since it finds the same rectangles whatever their order.
+
+import ../overlap { Rect, greater, lesser }
+import ./order { Position, order_by }
+
+// Screening this many costs less than sorting them.
+const few = 64
+
+// A cell gets a finer curve of its own if it holds two samples that are this far apart in the
+// order.
+const crowded = 256
+
+// The curve runs through a square of this many bits each way, which covers all the centers.
+const cell_bits = 14
+const last_cell = (1 << cell_bits) - 1
+
+// Returns each position in `rects` once.
+pub fn neighbors_together(rects: [Rect]) -> List<Position> {
+  if rects.size <= few { return List.filled_by(rects.size, at => u32(at)) }
+  keys = curve_keys(rects)
+  var order = order_by(keys, key => key)
+
+  // One stray rectangle far away squeezes all the others into a cell. Each level of this recursion
+  // magnifies at least 255 times, so F32's range keeps it under 40 deep.
+  for sample in crowded..order.size by crowded {
+    key = keys[order[sample]]
+    if keys[order[sample - crowded]] != key { continue }
+    start = order.partition_point(at => keys[at] < key)
+    end = order.partition_point(at => keys[at] <= key)
+    is_first_sample = sample - start < 2 * crowded
+    if is_first_sample and end - start < order.size {
+      crowd = copy order[start..end]
+      for i, member in neighbors_together(crowd.map(at => rects[at])) {
+        order[start + i] = crowd[member]
+      }
+    }
+  }
+
+  order
+}
+
+// A key has a rectangle's rough size, so that a large one doesn't stretch the bounds of small ones,
+// and then its center's place along a Z curve.
+simd fn curve_keys(rects: [Rect]) -> List<u32> {
+  var left = F32.infinity(), top = F32.infinity(), right = -F32.infinity(), bottom = -F32.infinity()
+  for rect in rects {
+    (x, y) = center(rect)
+    (left, top) = (lesser(left, x), lesser(top, y))
+    (right, bottom) = (greater(right, x), greater(bottom, y))
+  }
+
+  scale = last_cell / greater(right - left, bottom - top)
+
+  // A short list only needs 18 bits of the key, and then gets the faster sort.
+  dropped_bits = if rects.size < 1 << 14 { 12 } else { 0 }
+  rects.map(rect => {
+    (x, y) = center(rect)
+    place = (spread_bits(cell((y - top) * scale)) << 1) | spread_bits(cell((x - left) * scale))
+    size = greater(rect.right - rect.left, rect.bottom - rect.top) * scale
+    size_class = u32(Int(size >= 16) + Int(size >= 128) + Int(size >= 1024))
+    ((size_class << (2 * cell_bits)) | place) >> dropped_bits
+  })
+}
+
+inline fn center(rect: Rect) -> (F32, F32) {
+  (rect.left * 0.5 + rect.right * 0.5, rect.top * 0.5 + rect.bottom * 0.5)
+}
+
+inline fn cell(position: F32) -> u32 { u32(position.to_int_clamped(0, last_cell)) }
+
+// Moves each of the low 16 bits to twice its position.
+inline fn spread_bits(bits: u32) -> u32 {
+  var spread = (bits | (bits <<% 8)) & 0x00ff_00ff
+  spread = (spread | (spread <<% 4)) & 0x0f0f_0f0f
+  spread = (spread | (spread <<% 2)) & 0x3333_3333
+  (spread | (spread <<% 1)) & 0x5555_5555
+}
