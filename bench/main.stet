@@ -3,18 +3,7 @@
 import overlap { OverlapTable }
 import extra/timing
 import ../tests/plain
-import ../tests/scenes { Scene }
-
-const photo = Scene { objects: 20, detections_each: 50, labels: 8, side: 640, object_size: 200 }
-const crowd = Scene { objects: 500, detections_each: 50, labels: 2, side: 1920, object_size: 80 }
-
-const aerial = Scene {
-  objects: 25_000,
-  detections_each: 40,
-  labels: 4,
-  side: 20_000,
-  object_size: 60,
-}
+import ../tests/scenes { Scene, aerial, crowd, photo }
 
 fn time_table() {
   // Several inputs keep the processor from learning one's branches.
@@ -46,11 +35,14 @@ fn time_scene(name: Str, scene: Scene) {
   Console.print("{name}\n{report.comparison_text("plain")}")
 }
 
-// The plain version would take most of a minute here.
+// The plain version is left out here, since it would take minutes.
 fn time_large_scene(name: Str, scene: Scene) {
   images = timing.inputs([scene.detect(0)])
+  answers = scene.answers(0)
   report = timing.run(timing.Options { rounds: 5 }, (edit bench) => {
     bench.time("thin", images, image => overlap.thin(image))
+    bench.time("blend", images, image => overlap.blend(image))
+    bench.time("judge", images, image => overlap.judge(image, answers))
   })
 
   Console.print("{name}\n{report.text()}")

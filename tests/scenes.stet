@@ -13,6 +13,24 @@ pub data Scene {
   object_size: Int,
 }
 
+pub const photo = Scene { objects: 20, detections_each: 50, labels: 8, side: 640, object_size: 200 }
+
+pub const crowd = Scene {
+  objects: 500,
+  detections_each: 50,
+  labels: 2,
+  side: 1920,
+  object_size: 80,
+}
+
+pub const aerial = Scene {
+  objects: 25_000,
+  detections_each: 40,
+  labels: 4,
+  side: 20_000,
+  object_size: 60,
+}
+
 pub fn Scene.answers(self, seed: Int) -> List<Answer> {
   var rng = random.stream(seed, 0)
   List.filled_by(@objects, _ => {
