@@ -17,3 +17,19 @@
 5. No marked answer is credited to two detections.
 6. Every detection and every answer is counted once: as correct, or as one kind of mistake.
 7. A pair's overlap is the same number whether I measure it alone or in a table.
+
+## Other rules
+- Of two detections with equal confidence, the earlier in the input counts as the more confident.
+  -0 equals 0.
+- Survivors come most confident first, whatever their labels.
+- A removed rectangle names the most confident survivor that overlaps it by too much, even if
+  another overlaps it more.
+- A rectangle with no area overlaps nothing, so it always survives, and is never correct.
+- An overlap is rounded to the nearest F64 before it's compared, so 3/10 is exactly at a limit of
+  0.3.
+- Blending doesn't change who survives, so two blended survivors may overlap by more than the
+  limit. If all of a pile's confidences are 0, its survivor doesn't move.
+- If several answers would give a detection the same kind of verdict, it gets the one that overlaps
+  it most, and the earliest of those.
+- A wrong label counts under the label that the detector gave, and a miss under its answer's.
+- Precision is none for a label with no detections, and recall is none for one with no answers.

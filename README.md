@@ -1,3 +1,97 @@
 # overlap
-Thins an object detector's overlapping rectangles to one per object, and scores the survivors
-against hand-drawn answers.
+An object detector draws dozens of rectangles around the same thing. This package thins them to one
+per object, and scores the survivors against hand-drawn answers.
+
+    stet add PATH/TO/THIS/FOLDER vision/overlap
+
+```stet
+import vision/overlap { Answer, Detection, Rect, Scores }
+
+fn main() {
+  dog: overlap.Label = 16
+  detections = [
+    Detection { rect: Rect(100, 200, 300, 360), label: dog, confidence: 0.9 },
+    Detection { rect: Rect(108, 196, 310, 364), label: dog, confidence: 0.8 },
+    Detection { rect: Rect(400, 80, 500, 160), label: dog, confidence: 0.7 },
+  ]
+
+  thinned = overlap.thin(detections, max_overlap: 0.5)
+  Console.print("{thinned.sources} {thinned.survivor_of}")  // [0, 2] [0, 0, 1]
+
+  var scores = Scores()
+  scores.add(thinned.survivors, [Answer { rect: Rect(104, 198, 304, 360), label: dog }])
+  if scores.tally(dog).precision() is some(precision) { Console.print("{precision}") }  // 0.5
+}
+```
+
+demo/main.stet is a longer program, which blends a photo's detections and reports its mistakes.
+`stet build demo/main.stet -o tmp/demo && tmp/demo` builds and runs it.
+
+## Calls
+| Call | What it does |
+|-|-|
+| `Rect(left, top, right, bottom)` | Makes a rectangle from F32 edges. It fails if one isn't finite, or if the rectangle is inside out. One from 0 to 10 is 10 wide. |
+| `a.overlap(b)` | Returns shared area divided by combined area (IoU). |
+| `OverlapTable(rows, columns)` | Measures every pair from two lists. Read it with `at(row, column)` or `row(row)`. |
+| `thin(detections, max_overlap)` | Goes from most to least confident, and removes each detection that a survivor of its label overlaps by *more than* the limit, which is 0.5 by default. Returns the `survivors`, their `sources` in the input, and which survivor stands for each detection (`survivor_of`). |
+| `blend(detections, max_overlap)` | Thins, and then moves each survivor's edges to the mean of those that it stands for, weighted by confidence. It fails on a negative confidence. |
+| `judge(detections, answers, bars)` | Gives a verdict on each of one image's detections, and says which found each answer. |
+| `Scores(bars)` | Judges each image that you `add`. Its `labels()`, `tally(label)` and `total` give precision, recall and a count of each kind of mistake. |
+
+A label is a u32. A confidence is a finite F32 on any scale, and making a Detection with any other
+panics, so pass raw output through `Confidence.of(x)`. One list can hold up to 2^32 - 1 items.
+
+Detections are judged from most to least confident, and each gets the first verdict that applies.
+The two bars are the defaults of `Bars { on: 0.5, near: 0.1 }`.
+
+| Verdict | The detection overlaps |
+|-|-|
+| correct | an answer of its label that isn't yet credited, by at least 0.5 |
+| duplicate | an answer of its label that's already credited, by at least 0.5 |
+| wrong label | an answer of another label, by at least 0.5 |
+| poor placement | an answer of its label, by at least 0.1 |
+| spurious | none of those |
+
+An answer that isn't credited is a miss. NOTES.md has the rules for ties and other odd cases.
+
+## Speed
+Each label's rectangles are packed into a tree of tiles, 16 to a tile. A survivor is screened
+against a whole tile at once in F32, with a margin that errs toward letting pairs through, and the
+few that get through are measured in F64. That's why the vector code's rounding can't change who
+survives.
+
+These times are from bench/main.stet, on one core of a Xeon. The plain version measures a pair at
+a time.
+
+| Job | Plain | AVX2 | AVX-512 |
+|-|-:|-:|-:|
+| A table of 300 by 300 | 147 µs | 72 µs | 72 µs |
+| Thinning 1,000 detections of 20 objects | 82 µs | 53 µs | 44 µs |
+| Thinning 25,000 of 500 | 13 ms | 1.8 ms | 1.5 ms |
+| Thinning 1,000,000 of 25,000 | | 240 ms | 190 ms |
+| Judging those 1,000,000, unthinned | | 460 ms | 450 ms |
+
+## What's proved, and what's tested
+**Proved,** for every call of `judge` that returns:
+- No marked answer is credited to two detections.
+- A detection that's called correct has its answer's label, and `Rect.overlap` of the two meets the
+  bar. That answer isn't also reported as a miss.
+
+That a detection gets the credit it deserves, the sorting of mistakes and `Rect.overlap` itself are
+only tested.
+
+**Only tested:**
+- With whole-pixel corners up to 2^24, the survivors and the verdicts are exactly those of a plain
+  version that counts areas in integers (tests/plain.stet). With any other corners, the survivors
+  are those that measuring each pair with `Rect.overlap` gives.
+- Each removed rectangle names a survivor of the same label and at least equal confidence, which
+  overlapped it by more than the limit before any blending.
+- A blend stays within the rectangles that went into it.
+- Scores count every detection and every answer once.
+- A table has exactly the numbers that `Rect.overlap` gives.
+
+test/at_scale.sh tries the optimized vector code, against the plain version on 25,000 detections
+and against the rules on a million.
+
+**Checked at run time:** a rectangle's edges, a confidence, a limit and a bar, where each is made,
+and any index or sum that the compiler couldn't prove safe.
