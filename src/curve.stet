@@ -21,8 +21,7 @@ pub fn neighbors_together(rects: [Rect]) -> List<Position> {
   keys = curve_keys(rects)
   var order = order_by(keys, key => key)
 
-  // One stray rectangle far away squeezes all the others into a cell. Each level of this recursion
-  // magnifies at least 255 times, so F32's range keeps it under 40 deep.
+  // One stray rectangle far away squeezes all the others into a cell, so look for such cells.
   for sample in crowded..order.size by crowded {
     key = keys[order[sample]]
     if keys[order[sample - crowded]] != key { continue }
@@ -31,6 +30,8 @@ pub fn neighbors_together(rects: [Rect]) -> List<Position> {
     is_first_sample = sample - start < 2 * crowded
     if is_first_sample and end - start < order.size {
       crowd = copy order[start..end]
+
+      // allow(deep-input): each level magnifies 255 times, so F32's range keeps it under 40 deep
       for i, member in neighbors_together(crowd.map(at => rects[at])) {
         order[start + i] = crowd[member]
       }
@@ -50,7 +51,8 @@ simd fn curve_keys(rects: [Rect]) -> List<u32> {
     (right, bottom) = (greater(right, x), greater(bottom, y))
   }
 
-  scale = last_cell / greater(right - left, bottom - top)
+  // An infinite scale would put all but the first center in the last cell, at every level.
+  scale = lesser(last_cell / greater(right - left, bottom - top), F32.max_value())
 
   // A short list only needs 18 bits of the key, and then gets the faster sort.
   dropped_bits = if rects.size < 1 << 14 { 12 } else { 0 }

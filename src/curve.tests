@@ -32,3 +32,12 @@ test "each position comes once, even among many copies" (rects: List<Rect>, firs
   all = List.filled(300, first) + rects + List.filled(300, first)
   expect neighbors_together(all).sorted() == List.filled_by(all.size, at => u32(at))
 }
+
+test "centers that are too close to magnify don't recurse once each" {
+  rects = List.filled_by(50_000, i => {
+    x = F32.from_bits(u32(2 * i))
+    Rect(x, x, x, x)
+  })
+
+  expect neighbors_together(rects).size == rects.size
+}
