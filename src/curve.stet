@@ -31,7 +31,7 @@ pub fn neighbors_together(rects: [Rect]) -> List<Position> {
     if is_first_sample and end - start < order.size {
       crowd = copy order[start..end]
 
-      // allow(deep-input): each level magnifies 255 times, so F32's range keeps it under 40 deep
+      // allow(may-not-terminate): each level magnifies 255 times, and F32's range has room for 35
       for i, member in neighbors_together(crowd.map(at => rects[at])) {
         order[start + i] = crowd[member]
       }
