@@ -5,13 +5,20 @@ import io
 import overlap { OverlapTable, Scores }
 import ../tests/validation_set { Image, aerial_survey, crowd_frame, photo }
 
-const rounds = 5
+const rounds = 8
 
 type Run { thinned: Scores = Scores(), blended: Scores = Scores(), sum_of_overlaps: F64 = 0.0 }
 
 type Times { thin: Duration = 0s, blend: Duration = 0s, score: Duration = 0s, table: Duration = 0s }
 
 fn Times.total(self) -> Duration { @thin + @blend + @score + @table }
+
+fn Times.add(edit self, other: Times) {
+  @thin += other.thin
+  @blend += other.blend
+  @score += other.score
+  @table += other.table
+}
 
 inline fn timed<T: Owned, E>(edit total: Duration, job: fn() -> T fails E) -> T fails E {
   start = Clock.monotonic()
@@ -52,12 +59,15 @@ fn main() {
     ("aerial", List.filled_by(1, seed => aerial_survey(seed))),
   ]
 
-  var run = Run {}, best = List<Times?>.filled(3, none)
+  // Each image's best round counts, since other work on the machine comes and goes.
+  var run = Run {}, best = parts.map(((_, images)) => List<Times?>.filled(images.size, none))
   for _ in 0..rounds {
     for part, (_, images) in parts {
-      var times = Times {}
-      for image in images { run.add(image, edit times) }
-      if times.total() <= (best[part] else times).total() { best[part] = times }
+      for at, image in images {
+        var times = Times {}
+        run.add(image, edit times)
+        if times.total() <= (best[part][at] else times).total() { best[part][at] = times }
+      }
     }
   }
 
@@ -67,7 +77,8 @@ fn main() {
 
   io.print_error("ms, best of {rounds}    thin   blend   score   table   total")
   for part, (name, _) in parts {
-    t = best[part] else Times {}
+    var t = Times {}
+    for times in best[part] { t.add(times else Times {}) }
     io.print_error(
       "{name}       {ms(t.thin)}{ms(t.blend)}{ms(t.score)}{ms(t.table)}{ms(t.total())}"
     )
