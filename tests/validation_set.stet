@@ -50,7 +50,14 @@ type Painter { rng: Rng, width: F64, height: F64, labels: Int, is_whole: Bool, i
 
 fn Painter.new(seed: Int, width: F64, height: F64, labels: Int) -> Painter {
   image = Image { answers: [], detections: [] }
-  Painter { rng: random.stream(seed, labels), width, height, labels, is_whole: seed % 2 == 0, image }
+  Painter {
+    rng: random.stream(seed, labels),
+    width,
+    height,
+    labels,
+    is_whole: seed % 2 == 0,
+    image,
+  }
 }
 
 fn Painter.any_label(edit self) -> Label { u32(@rng.below(@labels)) }
