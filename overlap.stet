@@ -17,7 +17,7 @@ pub data Detection { rect: Rect, label: Label, confidence: Confidence }
 pub type Overlap = F64 where 0.0 <= it <= 1.0
 
 // Returns a key that sorts the most confident first.
-inline fn rank_key(confidence: Confidence) -> u32 {
+internal inline fn rank_key(confidence: F32) -> u32 {
   // Adding 0 turns -0 into 0, so that the two tie.
   ~(confidence + 0.0).ordered_bits()
 }

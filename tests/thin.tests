@@ -2,6 +2,7 @@ import overlap { Confidence, Detection, Label, Overlap, Rect, thin }
 import ./helpers { Percent, Small, span }
 import ./plain
 import ./scenes { Scene }
+import ./validation_set
 
 test "the most confident of each pile survives, and the rest name it" {
   detections = [span(0, 10, 0.6), span(50, 60, 0.7), span(1, 11, 0.9), span(51, 60, 0.1)]
@@ -70,5 +71,11 @@ test "rectangles of any size thin as if each pair were measured alone" (
   limit: Overlap,
 ) {
   detections = rects.map(((rect, confidence)) => Detection { rect, label: 0, confidence })
+  expect thin(detections, limit) == plain.thin(detections, limit, (a, b) => a.overlap(b))
+}
+
+test "photos thin as if each pair were measured alone" {
+  detections = validation_set.photo(each(0..4)).detections
+  limit = each(0.0, 0.5, 0.7)
   expect thin(detections, limit) == plain.thin(detections, limit, (a, b) => a.overlap(b))
 }

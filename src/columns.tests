@@ -1,0 +1,49 @@
+import random
+
+fn holding(rects: [Rect]) -> Columns? {
+  var columns = Columns(rects.size)
+  for slot, rect in rects { columns.put(slot, rect) }
+  if columns.measure() { columns } else { none }
+}
+
+// The low share must let a pair through at a bar of its own overlap, and the high one mustn't.
+fn expect_within_margin(a: Rect, b: Rect) {
+  columns = holding([a, b]) else return
+  if a.overlap(b) == 0.0 { return }
+  shares = Shares(a.overlap(b))
+  expect columns.sharing(1, columns.probe(0), shares.low) == 1
+  expect columns.sharing(1, columns.probe(0), shares.high) == 0
+}
+
+test "any pair that's exactly at the bar is left in doubt" (a: Rect, b: Rect) {
+  expect_within_margin(a, b)
+}
+
+fn around_origin(edit rng: random.Rng, x_scale: F32, y_scale: F32) -> Rect {
+  (left, right) = rng.float32_pair()
+  (top, bottom) = rng.float32_pair()
+  Rect(-left * x_scale, -top * y_scale, right * x_scale, bottom * y_scale)
+}
+
+test "a pair at the bar is left in doubt at every scale and shape" (seed: u32) {
+  scales: List<F32> = [1e-43, 1e-22, 1e-13, 1e-4, 1.0, 1e7, 1e15, 3e19, F32.max_value()]
+  var rng = random.new(seed)
+  for x_scale in scales {
+    for y_scale in scales {
+      a = around_origin(edit rng, x_scale, y_scale)
+      expect_within_margin(a, around_origin(edit rng, x_scale, y_scale))
+      expect_within_margin(a, around_origin(edit rng, y_scale, x_scale))
+    }
+  }
+}
+
+test "pairs that are clear of the bar are decided, and those with no area never pass" {
+  square = Rect(0, 0, 100, 100)
+  others = [Rect(0, 0, 100, 49), Rect(0, 0, 100, 51), Rect(300, 300, 400, 400), Rect(0, 5, 100, 5)]
+  columns = holding([square] + others) else panic("these are ordinary sizes")
+  expect columns.sharing(1, columns.probe(0), each(Shares(0.5).low, Shares(0.5).high)) == 0b10
+  expect columns.sharing(1, columns.probe(0), Shares(0.0).low) == 0b11
+}
+
+expect holding([Rect(0, 0, 1e-30, 1e-30)]) is none
+expect holding([Rect(0, 0, 1e20, 1e20)]) is none
