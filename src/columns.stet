@@ -20,11 +20,12 @@ const least_area: F32 = 1e-27
 const most_area: F32 = 1e30
 const least_share = 1e-9
 
-// A slot with this area fails every comparison.
+// A slot with either of these for its area fails every comparison.
 const vacant = F32.infinity()
+const no_area = F32.nan()
 
 // Holds rectangles in numbered slots, with a list for each edge. A tile can start at any slot,
-// since there's a tile's worth of vacant ones at the end.
+// since there's a tile's worth with no area at the end.
 pub type Columns {
   left: List<F32>,
   top: List<F32>,
@@ -56,7 +57,7 @@ pub inline fn Columns.put(edit self, slot: Size, rect: Rect) {
   @bottom[slot] = rect.bottom
 }
 
-// Works out the areas, and vacates the slots that have none. Returns false if any is too large or
+// Works out the areas. Returns false if any is too large or
 // too small to be compared in F32. Call it from a `simd fn`.
 pub inline fn Columns.measure(edit self) -> Bool {
   var misfits: u32 = 0
@@ -65,13 +66,27 @@ pub inline fn Columns.measure(edit self) -> Bool {
     area = width * height
     has_area = (width > 0.0) & (height > 0.0)
     misfits |= if has_area & ((area < least_area) | (area > most_area)) { 1 } else { 0 }
-    @area[slot] = if has_area { area } else { vacant }
+    @area[slot] = if has_area { area } else { no_area }
   }
 
   misfits == 0
 }
 
+// Returns the greatest width and the greatest height. Call it from a `simd fn`.
+pub inline fn Columns.largest_sides(self) -> (F32, F32) {
+  // A float that isn't negative sorts as its bits do, and a loop over integers is vectorized.
+  var width: u32 = 0, height: u32 = 0
+  for slot in 0..@area.size {
+    width = max(width, (@right[slot] - @left[slot]).abs().bits())
+    height = max(height, (@bottom[slot] - @top[slot]).abs().bits())
+  }
+
+  (F32.from_bits(width), F32.from_bits(height))
+}
+
 pub inline fn Columns.is_vacant(self, slot: Size) -> Bool { @area[slot] >= vacant }
+
+pub inline fn Columns.can_overlap(self, slot: Size) -> Bool { @area[slot] < vacant }
 
 pub inline fn Columns.vacate(edit self, slot: Size) { @area[slot] = vacant }
 

@@ -47,7 +47,7 @@ simd fn sweep_labels(take sweep: Sweep, ends: [u32]) -> Removals {
   hint.no_inline()
   simd512.enable()
   for slot, end in ends {
-    if sweep.columns.is_vacant(slot) { continue }
+    if not sweep.columns.can_overlap(slot) { continue }
     sweep.remove_duplicates(slot, sweep.columns.probe(slot), slot + 1, end)
   }
 

@@ -75,7 +75,41 @@ test "rectangles of any size thin as if each pair were measured alone" (
 }
 
 test "photos thin as if each pair were measured alone" {
-  detections = validation_set.photo(each(0..4)).detections
-  limit = each(0.0, 0.5, 0.7)
+  expect_same_as_pairs(validation_set.photo(each(0..4)).detections, each(0.0, 0.5, 0.7))
+}
+
+fn expect_same_as_pairs(detections: [Detection], limit: Overlap) {
   expect thin(detections, limit) == plain.thin(detections, limit, (a, b) => a.overlap(b))
+}
+
+test "crowds thin as if each pair were measured alone" {
+  expect_same_as_pairs(
+    validation_set.crowd_frame(each(0, 1), people: 60).detections,
+    each(0.0, 0.5, 0.7),
+  )
+}
+
+test "rectangles that all have one center thin as if each pair were measured alone" {
+  nested = List.filled_by(1600, i => {
+    (x, y) = (F32(1.2).powi(i % 40), F32(1.2).powi(i / 40))
+    Detection { rect: Rect(-x, -y, x, y), label: 3, confidence: F32(i * 37 % 101) }
+  })
+
+  expect_same_as_pairs(nested, 0.8)
+}
+
+test "crowded rectangles thin the same way in a large image" (
+  smalls: List<Small>,
+  percent: Percent,
+) {
+  pile = List.filled(1501, span(0, 10, 3, label: 9))
+  expect_same_as_pairs(
+    smalls.map(small => small.detection(0, 1)) + pile,
+    F64(min(percent, 99)) / 100,
+  )
+}
+
+test "a rectangle with no area survives beside one that's too large for F32" {
+  huge = Detection { rect: Rect(0, 0, 2, 1e30), label: 1, confidence: 0 }
+  expect thin([span(0, 0, 0), huge], 0.0).sources == [0, 1]
 }
