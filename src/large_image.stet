@@ -1,29 +1,48 @@
-// Thins any image a label at a time, with an index that spares a survivor from being compared with
-// distant detections.
+// Thins any image. Labels are shared among the cores, and each gets an index that spares a survivor
+// from being compared with distant detections.
 
 import hint
+import parallel
 import cpu/simd512
+import sorted/numbers
+import ./groups { Groups }
 import ../overlap { Detection, Rect, rank_key }
 import ./grid { Layout, most_tiles_per_rect }
-import ./order { Position, order_by, order_of }
+import ./order { Position, order_of }
 import ./sweep { Choice, Removals, Sweep }
 import ./tree { Tree }
 
 const batch_size = 64
 
 pub fn choose(detections: [Detection], max_overlap: F64) -> Choice {
-  var kept = List<Position>(), removals = Removals { removed: [], keepers: [] }
-  by_label = order_by(detections, detection => detection.label)
-  for members in by_label.chunks_by(at => detections[at].label) {
-    choice = choose_in_label(detections, members, max_overlap)
-    kept.extend(choice.kept)
+  var labels = List.filled(detections.size, u32(0))
+  labels.parallel_chunks(4096, (start, edit chunk) => {
+    for i, detection in detections[start..start + chunk.size] { chunk[i] = detection.label }
+  })
+
+  groups = Groups(labels)
+  positions = groups.positions()
+  choices = parallel.map(groups.spans(), ((start, end)) => {
+    choose_in_label(detections, positions[start..end], max_overlap)
+  })
+
+  merged(choices, detections)
+}
+
+simd fn merged(choices: [Choice], detections: [Detection]) -> Choice {
+  hint.no_inline()
+  var words = List<u64>(), removals = Removals { removed: [], keepers: [] }
+  for choice in choices {
+    for at in choice.kept {
+      words.push((u64(rank_key(detections[at].confidence)) << 32) | u64(at))
+    }
+
     removals.removed.extend(choice.removals.removed)
     removals.keepers.extend(choice.removals.keepers)
   }
 
-  kept.sort()  // Ties between labels go by input order too.
-  ranking = order_by(kept, at => rank_key(detections[at].confidence))
-  Choice { kept: ranking.map(i => kept[i]), removals }
+  numbers.sort_u64s(edit words)
+  Choice { kept: words.map(word => u32.wrap(word)), removals }
 }
 
 // Thins one label's detections, whose positions are in `members` in rising order.
