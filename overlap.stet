@@ -3,7 +3,7 @@
 
 pub module
 
-part src/rect, src/overlap_table, src/thin, src/blend, src/judge, src/scores
+part src/rect, src/overlap_table, src/thin, src/blend, src/marks, src/judge, src/scores
 
 // The detector's number for a kind of object.
 pub type Label = u32

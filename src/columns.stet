@@ -62,15 +62,19 @@ pub inline fn Columns.put(edit self, slot: Size, rect: Rect) {
 pub inline fn Columns.measure(edit self) -> Bool {
   var misfits: u32 = 0
   for slot in 0..@area.size {
-    (width, height) = (@right[slot] - @left[slot], @bottom[slot] - @top[slot])
-    area = width * height
-    has_area = (width > 0.0) & (height > 0.0)
-    misfits |= if has_area & ((area < least_area) | (area > most_area)) { 1 } else { 0 }
-    @area[slot] = if has_area { area } else { no_area }
+    area = area_of(@right[slot] - @left[slot], @bottom[slot] - @top[slot])
+    misfits |= if is_misfit(area) { 1 } else { 0 }
+    @area[slot] = area
   }
 
   misfits == 0
 }
+
+inline fn area_of(width: F32, height: F32) -> F32 {
+  if (width > 0.0) & (height > 0.0) { width * height } else { no_area }
+}
+
+inline fn is_misfit(area: F32) -> Bool { (area < least_area) | (area > most_area) }
 
 // Returns the greatest width and the greatest height. Call it from a `simd fn`.
 pub inline fn Columns.largest_sides(self) -> (F32, F32) {
@@ -109,6 +113,13 @@ pub inline fn Columns.rect(self, slot: Size) -> Rect {
 // A rectangle that's ready to be compared with tiles.
 pub data Probe { left: F32, top: F32, right: F32, bottom: F32, area: F32 }
 
+// Returns none if the rectangle is too large or too small to be compared in F32.
+pub inline fn Probe.of(rect: Rect) -> Probe? {
+  area = area_of(rect.right - rect.left, rect.bottom - rect.top)
+  if is_misfit(area) { return none }
+  Probe { left: rect.left, top: rect.top, right: rect.right, bottom: rect.bottom, area }
+}
+
 pub inline fn Columns.probe(self, slot: Size) -> Probe {
   Probe {
     left: @left[slot],
@@ -131,12 +142,21 @@ pub fn Shares.new(bar: F64) -> Shares {
 // Returns the lanes of the tile at `start` that share at least `share` of the sum of their area
 // and the probe's. Call it from a `simd fn`.
 pub inline fn Columns.sharing(self, start: Size, probe: Probe, share: F32) -> Mask {
+  @sharing_by_lane(start, probe, [share; lanes])
+}
+
+pub inline fn Columns.sharing_by_lane(
+  self,
+  start: Size,
+  probe: Probe,
+  shares: [F32; lanes],
+) -> Mask {
   require start + lanes <= @left.size
 
   u64(masks.bitmask_x16(k => {
     width = lesser(probe.right, @right[start + k]) - greater(probe.left, @left[start + k])
     height = lesser(probe.bottom, @bottom[start + k]) - greater(probe.top, @top[start + k])
-    (width > 0.0) & (width * height >= (probe.area + @area[start + k]) * share)
+    (width > 0.0) & (width * height >= (probe.area + @area[start + k]) * shares[k])
   }))
 }
 

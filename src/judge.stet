@@ -30,92 +30,41 @@ pub data Judgment {
 // answers would give the same kind of verdict, it names the one that overlaps most, and the
 // earliest of those.
 pub simd fn judge(detections: [Detection], answers: [Answer], bars: Bars = Bars {}) -> Judgment {
-  claim result.verdicts.size == detections.size and result.found_by.size == answers.size
+  tested claim result.verdicts.size == detections.size and result.found_by.size == answers.size
 
   // No answer is credited to two detections.
-  claim every i, first in result.verdicts {
+  tested claim every i, first in result.verdicts {
     every j, second in result.verdicts {
       if first is :correct(a) and second is :correct(b) and a == b { i == j }
     }
   }
 
   // Credit is earned, and an answer that's credited isn't also reported as a miss.
-  claim every at, verdict in result.verdicts {
+  tested claim every at, verdict in result.verdicts {
     if verdict is :correct(a) {
       a < answers.size and result.found_by[a] == at and is_right(detections[at], answers[a], bars)
     }
   }
 
-  var tree = Tree(answers.map(answer => answer.rect), lesser(bars.on, bars.near))
-  var verdicts = List.filled(detections.size, Verdict.spurious)
-  var found_by = List<Size?>.filled(answers.size, none)
-  for at in order_by(detections, detection => rank_key(detection.confidence)) {
-    invariant every i, verdict in verdicts {
-      if verdict is :correct(a) {
-        a < answers.size and found_by[a] == i and is_right(detections[i], answers[a], bars)
-      }
-    }
-
-    detection = detections[at]
-    var best = Pairing { verdict: :spurious, overlap: 0.0 }
-    tree.each_near(detection.rect, a => {
-      invariant if best.verdict is :correct(b) {
-        b < answers.size and found_by[b] is none and is_right(detection, answers[b], bars)
-      }
-
-      pairing = pair(detection, answers[a], a, found_by[a] is not none, bars)
-      if pairing.beats(best) { best = pairing }
-    })
-
-    verdicts[at] = best.verdict
-    if best.verdict is :correct(a) { found_by[a] = at }
+  var marks = mark(detections, answers, bars)
+  var verdicts = List.filled_by(detections.size, at => marks.verdict_without_credit(at))
+  for a, finder in marks.found_by {
+    if finder is some(at) { verdicts[at] = :correct(a) }
   }
 
-  Judgment { verdicts, found_by }
+  Judgment { verdicts, found_by: take marks.found_by }
 }
 
 spec fn is_right(detection: Detection, answer: Answer, bars: Bars) -> Bool {
   detection.label == answer.label and detection.rect.overlap(answer.rect) >= bars.on
 }
 
-// The verdict that a detection would get from one answer alone.
-type Pairing { verdict: Verdict, overlap: F64 }
-
-inline fn pair(
-  detection: Detection,
-  answer: Answer,
-  at: Size,
-  is_taken: Bool,
-  bars: Bars,
-) -> Pairing {
-  overlap = detection.rect.overlap(answer.rect)
-  is_same_label = detection.label == answer.label
-  verdict: Verdict = if overlap >= bars.on {
-    if not is_same_label {
-      :wrong_label(at)
-    } else if is_taken {
-      :duplicate(at)
-    } else {
-      :correct(at)
-    }
-  } else if is_same_label and overlap >= bars.near {
-    :poor_placement(at)
-  } else {
-    :spurious
-  }
-
-  Pairing { verdict, overlap }
-}
-
-inline fn Pairing.beats(self, other: Pairing) -> Bool { @precedence() < other.precedence() }
-
-// Returns a key that's lowest for the pairing that decides a detection's verdict.
-inline fn Pairing.precedence(self) -> (Int, F64, Size) {
-  match @verdict {
-    :correct(at) => (0, -@overlap, at)
-    :duplicate(at) => (1, -@overlap, at)
-    :wrong_label(at) => (2, -@overlap, at)
-    :poor_placement(at) => (3, -@overlap, at)
-    :spurious => (4, 0.0, 0)
+inline fn Marks.verdict_without_credit(self, at: Size) -> Verdict {
+  Pick { fit, answer } = @picks[at]
+  match grade_of(fit) {
+    :right => :duplicate(answer)
+    :wrong_label => :wrong_label(answer)
+    :near => :poor_placement(answer)
+    :apart => :spurious
   }
 }

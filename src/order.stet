@@ -1,6 +1,7 @@
 // Sorts positions by a key, with the vector sort.
 
 import masks
+import cpu/filters
 import cpu/simd512
 import sorted/numbers
 
@@ -9,6 +10,26 @@ pub type Position = u32
 
 // With more positions than this, a narrow word has too little room for a key.
 const most_narrow = 1 << 18
+
+// Returns the positions in `0..count` that are wanted. Call it from a `simd fn`.
+pub inline fn positions_where(count: Size, is_wanted: fn(Size) -> Bool) -> List<Position> {
+  var positions = List.filled(count + 16, u32(0)), end: Size = 0, start: Size = 0
+  while start + 16 <= count {
+    wanted = u64(masks.bitmask_x16(k => is_wanted(start + k)))
+    var row = [u32(0); 16]
+    for k in 0..16 { row[k] = u32(start) +% u32(k) }
+    end = filters.append_selected_u32(row, wanted, edit positions, end)
+    start += 16
+  }
+
+  for at in start..count {
+    positions[end] = u32(at)
+    end += Int(is_wanted(at))
+  }
+
+  positions.truncate(end)
+  positions
+}
 
 // Returns the positions in `items`, by rising key and then by rising position.
 pub inline fn order_by<T>(items: [T], key: fn(T) -> u32) -> List<Position> {

@@ -28,40 +28,87 @@ fn share(count: Size, total: Size) -> F64? {
   if total == 0 { none } else { F64(count) / F64(total) }
 }
 
-fn Tally.add(edit self, verdict: Verdict) {
-  match verdict {
-    :correct(_) => @correct += 1
-    :duplicate(_) => @duplicates += 1
-    :wrong_label(_) => @wrong_labels += 1
-    :poor_placement(_) => @poor_placements += 1
-    :spurious => @spurious += 1
+fn Tally.add(edit self, other: Tally) {
+  @correct += other.correct
+  @duplicates += other.duplicates
+  @wrong_labels += other.wrong_labels
+  @poor_placements += other.poor_placements
+  @spurious += other.spurious
+  @misses += other.misses
+}
+
+// Counts a label's detections by the grade of their best fit, and its answers.
+type Counts { graded: [Size; 4] = [0; 4], found: Size = 0, missed: Size = 0 }
+
+fn Counts.add_answer(edit self, is_found: Bool) {
+  @found += Int(is_found)
+  @missed += Int(not is_found)
+}
+
+fn Counts.tally(self) -> Tally {
+  Tally {
+    correct: @found,
+    duplicates: @graded[Int(Grade.right)] - @found,
+    wrong_labels: @graded[Int(Grade.wrong_label)],
+    poor_placements: @graded[Int(Grade.near)],
+    spurious: @graded[Int(Grade.apart)],
+    misses: @missed,
   }
 }
 
-pub type Scores { bars: Bars, tallies: Map<Label, Tally>, pub readonly total: Tally }
+// Labels below this index a list, which is much faster than a Map.
+const listed_labels = 4096
+
+pub type Scores {
+  bars: Bars,
+  listed: List<Counts>,
+  others: Map<Label, Counts>,
+  pub readonly total: Tally,
+}
 
 pub fn Scores.new(bars: Bars = Bars {}) -> Scores {
-  Scores { bars, tallies: Map(), total: Tally {} }
+  Scores { bars, listed: [], others: Map(), total: Tally {} }
+}
+
+fn Scores.counts(edit self, label: Label) -> edit Counts {
+  if label >= listed_labels { return @others.get_or_insert(label, Counts {}) }
+  @listed.grow_to(Int(label) + 1, Counts {})
+  @listed[label]
 }
 
 // Judges one image, and counts its verdicts and its misses.
-pub fn Scores.add(edit self, detections: [Detection], answers: [Answer]) {
-  judgment = judge(detections, answers, @bars)
-  for at, verdict in judgment.verdicts {
-    @tallies.get_or_insert(detections[at].label, Tally {}).add(verdict)
-    @total.add(verdict)
-  }
-
-  for at, finder in judgment.found_by {
-    if finder is none {
-      @tallies.get_or_insert(answers[at].label, Tally {}).misses += 1
-      @total.misses += 1
+pub simd fn Scores.add(edit self, detections: [Detection], answers: [Answer]) {
+  marks = mark(detections, answers, @bars)
+  var image = Counts {}
+  for at, pick in marks.picks {
+    (label, grade) = (detections[at].label, pick.fit >> grade_shift)
+    image.graded[grade] += 1
+    if label < @listed.size {
+      @listed[label].graded[grade] += 1
+    } else {
+      @counts(label).graded[grade] += 1
     }
   }
+
+  for at, finder in marks.found_by {
+    image.add_answer(finder is not none)
+    @counts(answers[at].label).add_answer(finder is not none)
+  }
+
+  @total.add(image.tally())
 }
 
 // Returns each label that a detection or an answer has had, in rising order.
-pub fn Scores.labels(self) -> List<Label> { @tallies.keys().sorted() }
+pub fn Scores.labels(self) -> List<Label> {
+  var labels = List<Label>()
+  for label, counts in @listed {
+    if counts != Counts {} { labels.push(u32(label)) }
+  }
+
+  labels + @others.keys().sorted()
+}
 
 // A label that hasn't been seen has a tally of zeros.
-pub fn Scores.tally(self, label: Label) -> Tally { @tallies.get(label) else Tally {} }
+pub fn Scores.tally(self, label: Label) -> Tally {
+  (@listed.get(label) else @others.get(label) else Counts {}).tally()
+}

@@ -2,7 +2,7 @@
 
 part of overlap
 
-import ./order { Position, order_by }
+import ./order { Position, order_by, positions_where }
 import ./tree { Tree }
 import ./small_image
 import ./sweep { Choice, Removals }

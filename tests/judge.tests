@@ -1,7 +1,8 @@
-import overlap { Bars, judge }
+import overlap { Answer, Bars, Detection, judge }
 import ./helpers { Small, mark, span }
 import ./plain
 import ./scenes { Scene }
+import ./validation_set
 
 test "each kind of mistake is told apart" {
   judgment = judge(
@@ -57,4 +58,36 @@ test "a whole scene is judged as the plain version's is" {
   bars = Bars { on: each(0.5, 0.75) }
   expect judge(detections, answers, bars)
     == plain.judge(detections, answers, bars, plain.pixel_overlap)
+}
+
+fn expect_same_as_pairs(detections: [Detection], answers: [Answer], bars: Bars) {
+  expect judge(detections, answers, bars)
+    == plain.judge(detections, answers, bars, (a, b) => a.overlap(b))
+}
+
+test "photos and crowds are judged as if each pair were measured alone" {
+  seed = each(0, 1)
+  image = each(validation_set.photo(seed), validation_set.crowd_frame(seed, people: 70))
+  expect_same_as_pairs(
+    image.detections.first_items(600),
+    image.answers,
+    each(Bars {}, Bars { on: 0.3, near: 0.6 }),
+  )
+}
+
+test "a heap in which everything overlaps is judged as if each pair were measured alone" {
+  count = each(40, 100)
+  detections =
+    List.filled_by(count, i => span(F32(i % 7), F32(40 + i % 11), F32(i % 5), u32(i % 2)))
+  answers = List.filled_by(count - 9, i => mark(F32(i % 3), F32(40 + i % 13), u32(i % 3)))
+  expect_same_as_pairs(detections, answers, Bars { on: 0.9 })
+}
+
+test "rectangles of any size are judged as if each pair were measured alone" (
+  found: List<Detection>,
+  marked: List<Answer>,
+  bars: Bars,
+) {
+  copies = marked.map(answer => Detection { rect: answer.rect, label: answer.label, confidence: 0 })
+  expect_same_as_pairs(found + copies, marked, bars)
 }

@@ -53,3 +53,12 @@ test "every detection and every answer is counted once" (images: List<(List<Smal
     expect scores.tally(label).answers() == marked.count(other => other == label)
   }
 }
+
+test "large labels are counted as small ones are" {
+  var scores = Scores()
+  labels: List<Label> = [0xffff_ffff, 4096, 4095, 1]
+  scores.add(labels.map(label => span(0, 10, 0.9, label)), labels.map(label => mark(0, 10, label)))
+  expect scores.labels() == labels.reversed()
+  expect labels.all(label => scores.tally(label) == Tally { correct: 1 })
+  expect scores.tally(each(0, 4094, 4097)) == Tally {}
+}
