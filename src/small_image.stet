@@ -1,24 +1,26 @@
 // Thins an image whose labels have few detections each, as most photos' do. They're sorted once,
-// and then each survivor is compared with all the weaker detections of its label.
+// and then each block of a label's detections is compared with all of its survivors so far.
 
-import hint
+import masks
+import cpu/filters
+import cpu/simd
 import cpu/simd512
 import ../overlap { Detection, rank_key }
-import ./columns { Columns, lanes }
+import ./blocks { Block, Mask, Probe, Shares, first_lanes, has_lane, lanes, lanes_where, row_at }
 import ./groups { Groups }
 import ./order { Position, order_of }
-import ./sweep { Choice, Removals, Sweep }
+import ./sweep { Choice, Removals }
 
 const most_detections = 12_000
-const most_of_a_label = 1500
+const most_of_a_label = 3000
 
 // Returns none if the image isn't small, or has a rectangle that can't be compared in F32.
 pub simd fn choose(detections: [Detection], max_overlap: F64) -> Choice? {
-  simd512.enable()
   count = detections.size
   if count > most_detections { return none }
   var confidences = List.filled(count, F32(0)), labels = List.filled(count, u32(0))
   for at, detection in detections {
+    detections.prefetch(at + 96)
     (confidences[at], labels[at]) = (detection.confidence, detection.label)
   }
 
@@ -27,31 +29,121 @@ pub simd fn choose(detections: [Detection], max_overlap: F64) -> Choice? {
   order = order_of(confidences.map(confidence => rank_key(confidence)))
 
   // Each label's slots run from its most confident detection to its least.
-  var columns = Columns(count), positions = List.filled(count + lanes, u32(0))
-  var cursors = copy groups.starts, ends = List.filled(count, u32(0))
+  var positions = List.filled(count + lanes, u32(0)), cursors = copy groups.starts
   for at in order {
     number = groups.numbers[at]
     slot = cursors[number]
     cursors[number] = slot + 1
-    columns.put(slot, detections[at].rect)
-    (positions[slot], ends[slot]) = (at, groups.starts[number + 1])
+    positions[slot] = at
   }
 
-  if not columns.measure() { return none }
-  removals = sweep_labels(Sweep(columns, positions, max_overlap), ends)
+  removals = try sweep_labels(detections, positions, groups, max_overlap)
   Choice { kept: without(order, removals.removed), removals }
 }
 
-// `ends` says where each slot's label ends.
-simd fn sweep_labels(take sweep: Sweep, ends: [u32]) -> Removals {
-  hint.no_inline()
+// No list is long enough to have this position.
+const nobody = u32.max_value()
+
+simd fn sweep_labels(
+  detections: [Detection],
+  positions: [Position],
+  groups: Groups,
+  max_overlap: F64,
+) -> Removals? {
   simd512.enable()
-  for slot, end in ends {
-    if not sweep.columns.can_overlap(slot) { continue }
-    sweep.remove_duplicates(slot, sweep.columns.probe(slot), slot + 1, end)
+  simd.enable_gathers()
+  Shares { low, high } = Shares(max_overlap)
+  var removed = List.filled(positions.size, u32(0)), keepers = List.filled(positions.size, u32(0))
+  var kept = List.filled(groups.largest(), u32(0)), removed_count: Size = 0
+  for number in 1..groups.starts.size {
+    var start = Int(groups.starts[number - 1]), kept_count: Size = 0
+    end = Int(groups.starts[number])
+    while start < end {
+      // The short block goes first, where it has no survivors to be compared with.
+      size = (end - start - 1) % lanes + 1
+      members = positions[start..start + lanes]
+      block = Block.gather(detections, row_at(members, 0))
+      if block.has_misfit() { return none }
+
+      // Each lane ends up with the first survivor that surely removes it, and the first that may.
+      var owners = [nobody; lanes], suspects = [nobody; lanes]
+      for keeper in reverse kept[..kept_count] {
+        probe = Probe(detections[keeper].rect)
+        for k in 0..lanes {
+          suspects[k] = if block.shares(k, probe, low) { keeper } else { suspects[k] }
+          owners[k] = if block.shares(k, probe, high) { keeper } else { owners[k] }
+        }
+      }
+
+      if lanes_where(k => suspects[k] != owners[k]) != 0 {
+        owners = exact_owners(detections, members, kept[..kept_count], max_overlap)
+      }
+
+      // The first lane that's left survives, and may remove later ones.
+      var undecided = first_lanes(size) & lanes_where(k => owners[k] == nobody)
+      while undecided != 0 {
+        keeper = members[masks.first_set_bit(undecided)]
+        undecided = masks.clear_first_set_bit(undecided)
+        kept[kept_count] = keeper
+        kept_count += 1
+
+        probe = Probe(detections[keeper].rect)
+        var found = undecided & lanes_where(k => block.shares(k, probe, low))
+        if found == 0 { continue }
+        if found & ~lanes_where(k => block.shares(k, probe, high)) != 0 {
+          found &= exact_duplicates(detections, members, keeper, max_overlap)
+        }
+
+        for k in 0..lanes {
+          owners[k] = if has_lane(found, k) { keeper } else { owners[k] }
+        }
+
+        undecided &= ~found
+      }
+
+      gone = first_lanes(size) & lanes_where(k => owners[k] != nobody)
+      _ = filters.append_selected_u32(owners, gone, edit keepers, removed_count)
+      removed_count =
+        filters.append_selected_u32(row_at(members, 0), gone, edit removed, removed_count)
+      start += size
+    }
   }
 
-  sweep.finish()
+  removed.truncate(removed_count)
+  keepers.truncate(removed_count)
+  Removals { removed, keepers }
+}
+
+// Returns the first of `kept` that overlaps each member by too much.
+fn exact_owners(
+  detections: [Detection],
+  members: [Position],
+  kept: [Position],
+  max_overlap: F64,
+) -> [Position; lanes] {
+  var owners = [nobody; lanes]
+  for k, at in members {
+    rect = detections[at].rect
+    owners[k] =
+      kept.first_where(keeper => detections[keeper].rect.overlap(rect) > max_overlap) else nobody
+  }
+
+  owners
+}
+
+// Returns a bit for each member that `keeper` overlaps by too much.
+inline fn exact_duplicates(
+  detections: [Detection],
+  members: [Position],
+  keeper: Position,
+  max_overlap: F64,
+) -> Mask {
+  var found: Mask = 0
+  for k, at in members {
+    found |= u64(Int(detections[keeper].rect.overlap(detections[at].rect) > max_overlap)) << k
+  }
+
+  found
 }
 
 // `order` has every position once.

@@ -102,7 +102,7 @@ test "crowded rectangles thin the same way in a large image" (
   smalls: List<Small>,
   percent: Percent,
 ) {
-  pile = List.filled(1501, span(0, 10, 3, label: 9))
+  pile = List.filled(3001, span(0, 10, 3, label: 9))
   expect_same_as_pairs(
     smalls.map(small => small.detection(0, 1)) + pile,
     F64(min(percent, 99)) / 100,
@@ -112,4 +112,10 @@ test "crowded rectangles thin the same way in a large image" (
 test "a rectangle with no area survives beside one that's too large for F32" {
   huge = Detection { rect: Rect(0, 0, 2, 1e30), label: 1, confidence: 0 }
   expect thin([span(0, 0, 0), huge], 0.0).sources == [0, 1]
+}
+
+test "a pair at the limit is decided exactly, however many others rank between them" {
+  between = List.filled_by(each(0, 15, 40), i => span(F32(-9 - i), F32(-8 - i), 0.85))
+  edge = each(6_999_999, 7_000_000, 7_000_001)
+  expect_same_as_pairs(between + [span(0, 10_000_000, 0.9), span(0, F32(edge), 0.8)], 0.7)
 }

@@ -1,0 +1,93 @@
+// Compares a rectangle with a block of 16 others at a time, in F32.
+//
+// An overlap reaches a bar when shared / (a + b - shared) >= bar, which is the same as
+// shared >= (a + b) * bar / (1 + bar). Rounding puts the two sides off by at most 9 parts in 2^24
+// between them, so each comparison has a margin of 16 parts. A pair that's within the margin is
+// left for `Rect.overlap` to decide, and so rounding here can't change a result.
+//
+// Call a block's functions from a `simd fn`.
+
+import masks
+import ../overlap { Detection, Rect, greater, lesser }
+import ./order { Position }
+
+pub const lanes = 16
+
+pub type Lane = masks.Lane16
+
+// Has a bit for each lane of a block.
+pub type Mask = u64
+
+const margin = 1.0 / F64(1 << 20)
+
+// Within these limits nothing overflows, and the right side of a comparison is never subnormal.
+const least_area: F32 = 1e-27
+const most_area: F32 = 1e30
+const least_share = 1e-9
+
+// A rectangle with this for its area fails every comparison.
+pub const no_area = F32.nan()
+
+inline fn area_of(width: F32, height: F32) -> F32 {
+  if (width > 0.0) & (height > 0.0) { width * height } else { no_area }
+}
+
+inline fn is_misfit(area: F32) -> Bool { (area < least_area) | (area > most_area) }
+
+// A rectangle that's ready to be compared with blocks.
+pub data Probe { left: F32, top: F32, right: F32, bottom: F32, area: F32 }
+
+pub inline fn Probe.new(rect: Rect) -> Probe {
+  Rect { left, top, right, bottom } = rect
+  Probe { left, top, right, bottom, area: (right - left) * (bottom - top) }
+}
+
+// The shares of two rectangles' summed areas that lie a margin below and above a bar.
+pub data Shares { low: F32, high: F32 }
+
+pub fn Shares.new(bar: F64) -> Shares {
+  share = bar / (1.0 + bar)
+  low = if share < least_share { 0.0 } else { share * (1.0 - margin) }
+  Shares { low: F32(low), high: F32(greater(share, least_share) * (1.0 + margin)) }
+}
+
+pub data Block {
+  left: [F32; lanes] = [F32(0); lanes],
+  top: [F32; lanes] = [F32(0); lanes],
+  right: [F32; lanes] = [F32(0); lanes],
+  bottom: [F32; lanes] = [F32(0); lanes],
+  area: [F32; lanes] = [F32(0); lanes],
+}
+
+pub inline fn Block.gather(detections: [Detection], positions: [Position; lanes]) -> Block {
+  var left = [F32(0); lanes], top = left, right = left, bottom = left, area = left
+  for k in 0..lanes { left[k] = detections[Int(positions[k])].rect.left }
+  for k in 0..lanes { top[k] = detections[Int(positions[k])].rect.top }
+  for k in 0..lanes { right[k] = detections[Int(positions[k])].rect.right }
+  for k in 0..lanes { bottom[k] = detections[Int(positions[k])].rect.bottom }
+  for k in 0..lanes { area[k] = area_of(right[k] - left[k], bottom[k] - top[k]) }
+  Block { left, top, right, bottom, area }
+}
+
+// Says whether any rectangle is too large or too small to be compared in F32.
+pub inline fn Block.has_misfit(self) -> Bool { lanes_where(k => is_misfit(@area[k])) != 0 }
+
+// Says whether a lane and the probe have at least `share` of the sum of their areas in common.
+pub inline fn Block.shares(self, k: Lane, probe: Probe, share: F32) -> Bool {
+  width = lesser(probe.right, @right[k]) - greater(probe.left, @left[k])
+  height = lesser(probe.bottom, @bottom[k]) - greater(probe.top, @top[k])
+  (width > 0.0) & (width * height >= (probe.area + @area[k]) * share)
+}
+
+pub inline fn lanes_where(is_wanted: fn(Lane) -> Bool) -> Mask { u64(masks.bitmask_x16(is_wanted)) }
+
+pub inline fn has_lane(mask: Mask, k: Lane) -> Bool { u32.wrap(mask) & (u32(1) << k) != 0 }
+
+// Returns a mask of a block's first lanes, which is all of them if `count` is 16 or more.
+pub inline fn first_lanes(count: Size) -> Mask { (u64(1) << min(count, lanes)) - 1 }
+
+pub inline fn row_at(numbers: [u32], start: Size) -> [u32; lanes] {
+  var row = [u32(0); lanes]
+  row.copy_from(numbers[start..start + lanes])
+  row
+}
