@@ -1,7 +1,6 @@
 // Finds the pairs of a detection and an answer that may decide a verdict. Each answer is compared
 // with tiles of detections.
 
-import hint
 import cpu/filters
 import cpu/simd512
 import ../overlap { Answer, Bars, Detection, lesser }
@@ -41,7 +40,6 @@ pub simd fn find(detections: [Detection], answers: [Answer], bars: Bars) -> Cont
 }
 
 simd fn find_by_grid(detections: [Detection], answers: [Answer], bars: Bars) -> Contacts? {
-  hint.no_inline()
   simd512.enable()
   rects = detections.map(detection => detection.rect)
   var layout = try Layout(rects, lesser(bars.on, bars.near))

@@ -1,7 +1,6 @@
 // Thins any image. Labels are shared among the cores, and each gets an index that spares a survivor
 // from being compared with distant detections.
 
-import hint
 import parallel
 import cpu/simd512
 import sorted/numbers
@@ -30,7 +29,6 @@ pub fn choose(detections: [Detection], max_overlap: F64) -> Choice {
 }
 
 simd fn merged(choices: [Choice], detections: [Detection]) -> Choice {
-  hint.no_inline()
   var words = List<u64>(), removals = Removals { removed: [], keepers: [] }
   for choice in choices {
     for at in choice.kept {
@@ -66,7 +64,6 @@ simd fn choose_by_grid(
   order: [u32],
   max_overlap: F64,
 ) -> Choice? {
-  hint.no_inline()
   simd512.enable()
   var layout = try Layout(rects, max_overlap)
   for edit position in layout.positions { position = members[position] }

@@ -3,7 +3,6 @@
 
 part of overlap
 
-import hint
 import ./contacts { Contacts }
 
 // From worst to best.
@@ -51,7 +50,6 @@ simd fn mark_contacts(
   bars: Bars,
   found: Contacts,
 ) -> Marks {
-  hint.no_inline()
   var marks = Marks(detections.size, answers.size)
 
   // These chain each detection's contacts that could earn it credit. A link counts from 1.

@@ -1,6 +1,5 @@
 // Has survivors remove their duplicates, a tile at a time.
 
-import hint
 import masks
 import cpu/filters
 import ./columns { Columns, Mask, Probe, Shares, first_lanes, lanes }
@@ -49,7 +48,6 @@ pub inline fn Sweep.remove_duplicates(
     if found != 0 {
       doubtful = found & ~@columns.sharing(tile, probe, @shares.high)
       if doubtful != 0 {
-        hint.cold_path()
         found ^= falling_short(@columns, keeper, tile, doubtful, @max_overlap)
       }
 
