@@ -42,6 +42,11 @@ pub inline fn Probe.new(rect: Rect) -> Probe {
   Probe { left, top, right, bottom, area: (right - left) * (bottom - top) }
 }
 
+// Says whether a rectangle is neither too large nor too small to be compared in F32.
+pub inline fn Probe.fits(rect: Rect) -> Bool {
+  not is_misfit(area_of(rect.right - rect.left, rect.bottom - rect.top))
+}
+
 // The shares of two rectangles' summed areas that lie a margin below and above a bar.
 pub data Shares { low: F32, high: F32 }
 
@@ -72,11 +77,26 @@ pub inline fn Block.gather(detections: [Detection], positions: [Position; lanes]
 // Says whether any rectangle is too large or too small to be compared in F32.
 pub inline fn Block.has_misfit(self) -> Bool { lanes_where(k => is_misfit(@area[k])) != 0 }
 
+// Returns the width and the height that a lane has in common with the probe. Either may be
+// negative.
+inline fn Block.common_sides(self, k: Lane, probe: Probe) -> (F32, F32) {
+  (left, top, right, bottom) = (@left[k], @top[k], @right[k], @bottom[k])
+  width = lesser(probe.right, right) - greater(probe.left, left)
+  (width, lesser(probe.bottom, bottom) - greater(probe.top, top))
+}
+
 // Says whether a lane and the probe have at least `share` of the sum of their areas in common.
 pub inline fn Block.shares(self, k: Lane, probe: Probe, share: F32) -> Bool {
-  width = lesser(probe.right, @right[k]) - greater(probe.left, @left[k])
-  height = lesser(probe.bottom, @bottom[k]) - greater(probe.top, @top[k])
+  (width, height) = @common_sides(k, probe)
   (width > 0.0) & (width * height >= (probe.area + @area[k]) * share)
+}
+
+// Returns the share of the sum of their areas that a lane and the probe have in common. It's
+// negative if they're apart, and NaN if the lane has no area.
+pub inline fn Block.share(self, k: Lane, probe: Probe) -> F32 {
+  (width, height) = @common_sides(k, probe)
+  share = width * height / (probe.area + @area[k])
+  if width < 0.0 { -1.0 } else { share }
 }
 
 pub inline fn lanes_where(is_wanted: fn(Lane) -> Bool) -> Mask { u64(masks.bitmask_x16(is_wanted)) }
@@ -89,5 +109,13 @@ pub inline fn first_lanes(count: Size) -> Mask { (u64(1) << min(count, lanes)) -
 pub inline fn row_at(numbers: [u32], start: Size) -> [u32; lanes] {
   var row = [u32(0); lanes]
   row.copy_from(numbers[start..start + lanes])
+  row
+}
+
+// Returns the positions from `start` on. Any that would reach `end` repeat the last one before it.
+pub inline fn row_from(start: Size, end: Size) -> [Position; lanes] {
+  (first, last_lane) = (u32(start), u32(end - 1 - start))
+  var row = [u32(0); lanes]
+  for k in 0..lanes { row[k] = first + min(u32(k), last_lane) }
   row
 }

@@ -6,7 +6,7 @@
 
 import cpu/simd512
 import ../overlap { Rect, greater, lesser }
-import ./columns { Columns, Probe, lanes }
+import ./columns { Columns, lanes }
 import ./order { Position }
 
 const samples = 64
@@ -122,11 +122,11 @@ fn cut(origin: F32, length: F32, cells: Int) -> Axis {
   Axis { origin, scale: F32(cells) / length, last: u16(cells - 1) }
 }
 
-// Visits spans of slots that hold every rectangle which overlaps the probe by at least the bar.
+// Visits spans of slots that hold every rectangle which overlaps `rect` by at least the bar.
 // Returns about how many tiles they have.
-pub inline fn Grid.each_span(self, probe: Probe, visit: fn(Size, Size)) -> Size {
-  (left, right) = @x.cells_near(probe.left, probe.right, @reach, @widest)
-  (top, bottom) = @y.cells_near(probe.top, probe.bottom, @reach, @tallest)
+pub inline fn Grid.each_span(self, rect: Rect, visit: fn(Size, Size)) -> Size {
+  (left, right) = @x.cells_near(rect.left, rect.right, @reach, @widest)
+  (top, bottom) = @y.cells_near(rect.top, rect.bottom, @reach, @tallest)
   var tiles: Size = 0
   for row in top..=bottom {
     first = row * (Int(@x.last) + 1)
@@ -136,6 +136,15 @@ pub inline fn Grid.each_span(self, probe: Probe, visit: fn(Size, Size)) -> Size 
   }
 
   tiles
+}
+
+// Visits the number of each block of slots that those spans touch, once.
+pub inline fn Grid.each_block(self, rect: Rect, visit: fn(Size)) -> Size {
+  var next: Size = 0
+  @each_span(rect, (start, end) => {
+    for number in max(start / lanes, next)..end.ceil_div(lanes) { visit(number) }
+    next = end.ceil_div(lanes)
+  })
 }
 
 inline fn Axis.cells_near(self, low: F32, high: F32, reach: F32, largest: F32) -> (Int, Int) {

@@ -4,7 +4,7 @@ import random
 fn Layout.near(self, at: Size) -> List<Position> {
   var found = List<Position>()
   _ = @grid.each_span(
-    @columns.probe(@slots[at]),
+    @columns.rect(@slots[at]),
     (start, end) => found.extend(@positions[start..end]),
   )
   found

@@ -60,11 +60,8 @@ spec fn is_right(detection: Detection, answer: Answer, bars: Bars) -> Bool {
 }
 
 inline fn Marks.verdict_without_credit(self, at: Size) -> Verdict {
-  Pick { fit, answer } = @picks[at]
-  match grade_of(fit) {
-    :right => :duplicate(answer)
-    :wrong_label => :wrong_label(answer)
-    :near => :poor_placement(answer)
-    :apart => :spurious
-  }
+  (grade, answer) = (@best.grades[at], @best.answers[at])
+  if grade >= picks.right { return :duplicate(answer) }
+  if grade == picks.mislabeled { return :wrong_label(answer) }
+  if grade == picks.near { :poor_placement(answer) } else { :spurious }
 }

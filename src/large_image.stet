@@ -87,7 +87,7 @@ simd fn choose_by_grid(
       probe = sweep.columns.probe(slot)
       sweep.columns.vacate(slot)
       tiles_left -= layout.grid.each_span(
-        probe,
+        rects[member],
         (start, end) => sweep.remove_duplicates(slot, probe, start, end),
       )
     }

@@ -11,11 +11,12 @@ pub type Position = u32
 // With more positions than this, a narrow word has too little room for a key.
 const most_narrow = 1 << 18
 
-// Returns the positions in `0..count` that are wanted. Call it from a `simd fn`.
-pub inline fn positions_where(count: Size, is_wanted: fn(Size) -> Bool) -> List<Position> {
+// Returns the positions in `items` that are wanted. Call it from a `simd fn`.
+pub inline fn positions_where<T>(items: [T], is_wanted: fn(T) -> Bool) -> List<Position> {
+  count = items.size
   var positions = List.filled(count + 16, u32(0)), end: Size = 0, start: Size = 0
   while start + 16 <= count {
-    wanted = u64(masks.bitmask_x16(k => is_wanted(start + k)))
+    wanted = u64(masks.bitmask_x16(k => is_wanted(items[start + k])))
     var row = [u32(0); 16]
     for k in 0..16 { row[k] = u32(start) +% u32(k) }
     end = filters.append_selected_u32(row, wanted, edit positions, end)
@@ -24,7 +25,7 @@ pub inline fn positions_where(count: Size, is_wanted: fn(Size) -> Bool) -> List<
 
   for at in start..count {
     positions[end] = u32(at)
-    end += Int(is_wanted(at))
+    end += Int(is_wanted(items[at]))
   }
 
   positions.truncate(end)

@@ -48,10 +48,10 @@ fn Counts.add_answer(edit self, is_found: Bool) {
 fn Counts.tally(self) -> Tally {
   Tally {
     correct: @found,
-    duplicates: @graded[Int(Grade.right)] - @found,
-    wrong_labels: @graded[Int(Grade.wrong_label)],
-    poor_placements: @graded[Int(Grade.near)],
-    spurious: @graded[Int(Grade.apart)],
+    duplicates: @graded[picks.right] - @found,
+    wrong_labels: @graded[picks.mislabeled],
+    poor_placements: @graded[picks.near],
+    spurious: @graded[picks.apart],
     misses: @missed,
   }
 }
@@ -80,9 +80,12 @@ fn Scores.counts(edit self, label: Label) -> edit Counts {
 pub simd fn Scores.add(edit self, detections: [Detection], answers: [Answer]) {
   marks = mark(detections, answers, @bars)
   var image = Counts {}
-  for at, pick in marks.picks {
-    (label, grade) = (detections[at].label, pick.fit >> grade_shift)
-    image.graded[grade] += 1
+  for grade in picks.apart..=picks.right {
+    image.graded[grade] = marks.best.grades.count(best => min(best, picks.right) == u32(grade))
+  }
+
+  for at, best in marks.best.grades {
+    (label, grade) = (detections[at].label, min(best, picks.right))
     if label < @listed.size {
       @listed[label].graded[grade] += 1
     } else {

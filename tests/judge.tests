@@ -91,3 +91,15 @@ test "rectangles of any size are judged as if each pair were measured alone" (
   copies = marked.map(answer => Detection { rect: answer.rect, label: answer.label, confidence: 0 })
   expect_same_as_pairs(found + copies, marked, bars)
 }
+
+test "answers whose overlaps are too close for F32 are told apart" {
+  answers = [mark(0, 16_000_001), mark(0, 16_000_000), mark(0, 16_000_002)]
+  detection = span(0, each(1_600_000, 1_600_001, 8_000_000, 8_000_001, 15_000_000), 1, each(0, 1))
+  expect_same_as_pairs([detection, detection], answers, Bars {})
+}
+
+test "rectangles that touch or have no area meet no bar, however low it is" {
+  answers = List.filled_by(each(9, 90), i => mark(F32(10 * i), F32(10 * i + i % 3 * 5)))
+  detections = List.filled_by(200, i => span(F32(5 * i), F32(5 * i + i % 4 * 2), F32(i % 7)))
+  expect_same_as_pairs(detections, answers, Bars { on: each(1e-300, 0.5), near: 1e-300 })
+}
