@@ -21,3 +21,9 @@ internal inline fn rank_key(confidence: F32) -> u32 {
   // Adding 0 turns -0 into 0, so that the two tie.
   ~(confidence + 0.0).ordered_bits()
 }
+
+// Returns the detections' positions from most to least confident, with ties in their input order.
+internal simd fn most_confident_first(detections: [Detection]) -> List<Position> {
+  // The keys are worked out faster from a list of plain numbers, in vectors.
+  order_by(detections.map(detection => F32(detection.confidence)), rank_key)
+}

@@ -57,11 +57,11 @@ pub fn Shares.new(bar: F64) -> Shares {
 }
 
 pub data Block {
-  left: [F32; lanes] = [F32(0); lanes],
-  top: [F32; lanes] = [F32(0); lanes],
-  right: [F32; lanes] = [F32(0); lanes],
-  bottom: [F32; lanes] = [F32(0); lanes],
-  area: [F32; lanes] = [F32(0); lanes],
+  left: [F32; lanes],
+  top: [F32; lanes],
+  right: [F32; lanes],
+  bottom: [F32; lanes],
+  area: [F32; lanes],
 }
 
 pub inline fn Block.gather(detections: [Detection], positions: [Position; lanes]) -> Block {
@@ -76,6 +76,10 @@ pub inline fn Block.gather(detections: [Detection], positions: [Position; lanes]
 
 // Says whether any rectangle is too large or too small to be compared in F32.
 pub inline fn Block.has_misfit(self) -> Bool { lanes_where(k => is_misfit(@area[k])) != 0 }
+
+pub inline fn Block.probe(self, k: Lane) -> Probe {
+  Probe { left: @left[k], top: @top[k], right: @right[k], bottom: @bottom[k], area: @area[k] }
+}
 
 // Returns the width and the height that a lane has in common with the probe. Either may be
 // negative.
@@ -97,6 +101,21 @@ pub inline fn Block.share(self, k: Lane, probe: Probe) -> F32 {
   (width, height) = @common_sides(k, probe)
   share = width * height / (probe.area + @area[k])
   if width < 0.0 { -1.0 } else { share }
+}
+
+// Returns a bit for each member that `keeper` overlaps by too much.
+pub inline fn exact_duplicates(
+  detections: [Detection],
+  members: [Position],
+  keeper: Position,
+  max_overlap: F64,
+) -> Mask {
+  var found: Mask = 0
+  for k, at in members {
+    found |= u64(Int(detections[keeper].rect.overlap(detections[at].rect) > max_overlap)) << k
+  }
+
+  found
 }
 
 pub inline fn lanes_where(is_wanted: fn(Lane) -> Bool) -> Mask { u64(masks.bitmask_x16(is_wanted)) }

@@ -1,12 +1,16 @@
 import random
 
-// Returns the positions in the spans for the rectangle at `at`.
-fn Layout.near(self, at: Size) -> List<Position> {
+fn laid_out(rects: [Rect], bar: F64) -> Layout {
+  Layout(rects.map(rect => Detection { rect, label: 0, confidence: 0 }), bar)
+}
+
+// Returns the positions in the spans for `rect`.
+fn Layout.near(self, rect: Rect) -> List<Position> {
   var found = List<Position>()
-  _ = @grid.each_span(
-    @columns.rect(@slots[at]),
-    (start, end) => found.extend(@positions[start..end]),
-  )
+  _ = @grid.each_span(@grid.window(rect), (first, end) => {
+    for slot in first * lanes..min(Int(end) * lanes, @slots.size) { found.push(@positions[slot]) }
+  })
+
   found
 }
 
@@ -19,9 +23,18 @@ fn squares() -> List<Rect> {
 
 test "a search stays close by, however far away a stray is" {
   rects = [Rect(-1e9, -1e9, -1e9 + 64, -1e9 + 64)] + squares()
-  layout = Layout(rects, each(0.1, 0.7)) else panic("these are ordinary sizes")
+  layout = laid_out(rects, each(0.1, 0.7))
   for at in 0..rects.size by 50 {
-    expect layout.near(at).has(u32(at)) and layout.near(at).size < rects.size / 10
+    (window, found) = (layout.grid.window(rects[at]), layout.near(rects[at]))
+    var in_cells = 0, rounding = 0
+    for row in window.top..=window.bottom {
+      starts = layout.grid.starts[Int(row) * (Int(layout.grid.x.last) + 1)..]
+      in_cells += starts[window.right + 1] - starts[window.left]
+      rounding += 2 * (lanes - 1)  // Each end of a row's span goes out to a whole block.
+    }
+
+    expect found.has(u32(at)) and in_cells < rects.size / 10
+    expect found.size <= in_cells + rounding and Set.of(found).size == found.size
   }
 }
 
@@ -48,9 +61,9 @@ test "a search misses nothing, even where centers round, overflow or vanish" {
   })
 
   bar = each(0.0, 0.125, 0.5, 0.75, 1.0)
-  layout = Layout(rects, bar) else panic("these areas fit in F32")
-  for at, rect in rects {
-    found = layout.near(at)
+  layout = laid_out(rects, bar)
+  for rect in rects {
+    found = layout.near(rect)
     for other in 0..rects.size {
       overlap = rect.overlap(rects[other])
       if overlap > 0.0 and overlap >= bar { expect found.has(u32(other)) }

@@ -2,16 +2,13 @@
 // from being compared with distant detections.
 
 import parallel
-import cpu/simd512
 import sorted/numbers
+import ../overlap { Detection, most_confident_first, rank_key }
+import ./choice { Choice }
 import ./groups { Groups }
-import ../overlap { Detection, Rect, rank_key }
-import ./grid { Layout, most_tiles_per_rect }
-import ./order { Position, order_of }
-import ./sweep { Choice, Removals, Sweep }
+import ./order { Position }
+import ./sweep
 import ./tree { Tree }
-
-const batch_size = 64
 
 pub fn choose(detections: [Detection], max_overlap: F64) -> Choice {
   var labels = List.filled(detections.size, u32(0))
@@ -29,95 +26,48 @@ pub fn choose(detections: [Detection], max_overlap: F64) -> Choice {
 }
 
 simd fn merged(choices: [Choice], detections: [Detection]) -> Choice {
-  var words = List<u64>(), removals = Removals { removed: [], keepers: [] }
+  var words = List<u64>(), removed = List<Position>(), keepers = List<Position>()
   for choice in choices {
     for at in choice.kept {
       words.push((u64(rank_key(detections[at].confidence)) << 32) | u64(at))
     }
 
-    removals.removed.extend(choice.removals.removed)
-    removals.keepers.extend(choice.removals.keepers)
+    removed.extend(choice.removed)
+    keepers.extend(choice.keepers)
   }
 
   numbers.sort_u64s(edit words)
-  Choice { kept: words.map(word => u32.wrap(word)), removals }
+  Choice { kept: words.map(word => u32.wrap(word)), removed, keepers }
 }
 
 // Thins one label's detections, whose positions are in `members` in rising order.
-simd fn choose_in_label(detections: [Detection], members: [Position], max_overlap: F64) -> Choice {
-  simd512.enable()
-  var confidences = List.filled(members.size, F32(0))
-  rects = List.filled_by(members.size, member => {
-    confidences[member] = detections[members[member]].confidence
-    detections[members[member]].rect
-  })
-
-  order = order_of(confidences.map(confidence => rank_key(confidence)))
-  choose_by_grid(rects, members, order, max_overlap)
-    else choose_by_tree(rects, members, order, max_overlap)
-}
-
-// Returns none if the rectangles don't suit a grid.
-simd fn choose_by_grid(
-  rects: [Rect],
-  members: [Position],
-  order: [u32],
-  max_overlap: F64,
-) -> Choice? {
-  simd512.enable()
-  var layout = try Layout(rects, max_overlap)
-  for edit position in layout.positions { position = members[position] }
-  var sweep = Sweep(take layout.columns, take layout.positions, max_overlap)
-  var kept = List<Position>()
-  var tiles_left = rects.size * most_tiles_per_rect
-  var waiting = [u32(0); batch_size]
-  for batch in order.chunks(batch_size) {
-    // Most were removed long ago, and this passes over them without a branch.
-    var count = 0
-    for member in batch {
-      waiting[count] = member
-      count += Int(not sweep.columns.is_vacant(layout.slots[member]))
-    }
-
-    for member in waiting[..count] {
-      slot = layout.slots[member]
-      if sweep.columns.is_vacant(slot) { continue }
-      kept.push(members[member])
-      if not sweep.columns.can_overlap(slot) { continue }
-      probe = sweep.columns.probe(slot)
-      sweep.columns.vacate(slot)
-      tiles_left -= layout.grid.each_span(
-        rects[member],
-        (start, end) => sweep.remove_duplicates(slot, probe, start, end),
-      )
-    }
-
-    if tiles_left < 0 { return none }
+fn choose_in_label(detections: [Detection], members: [Position], max_overlap: F64) -> Choice {
+  own = members.map(at => detections[at])
+  Choice { kept, removed, keepers } =
+    (sweep.choose(own, max_overlap) else choose_by_tree(own, max_overlap))
+  Choice {
+    kept: kept.map(at => members[at]),
+    removed: removed.map(at => members[at]),
+    keepers: keepers.map(at => members[at]),
   }
-
-  Choice { kept, removals: sweep.finish() }
 }
 
-simd fn choose_by_tree(
-  rects: [Rect],
-  members: [Position],
-  order: [u32],
-  max_overlap: F64,
-) -> Choice {
-  var tree = Tree(rects, max_overlap), is_decided = List.filled(members.size, false)
-  var kept = List<Position>(), removals = Removals { removed: [], keepers: [] }
-  for member in order {
-    if is_decided[member] { continue }
-    is_decided[member] = true
-    kept.push(members[member])
-    tree.each_near(rects[member], other => {
-      if not is_decided[other] and rects[member].overlap(rects[other]) > max_overlap {
+simd fn choose_by_tree(detections: [Detection], max_overlap: F64) -> Choice {
+  rects = detections.map(detection => detection.rect)
+  var tree = Tree(rects, max_overlap), is_decided = List.filled(rects.size, false)
+  var chosen = Choice { kept: [], removed: [], keepers: [] }
+  for at in most_confident_first(detections) {
+    if is_decided[at] { continue }
+    is_decided[at] = true
+    chosen.kept.push(at)
+    tree.each_near(rects[at], other => {
+      if not is_decided[other] and rects[at].overlap(rects[other]) > max_overlap {
         is_decided[other] = true
-        removals.removed.push(members[other])
-        removals.keepers.push(members[member])
+        chosen.removed.push(other)
+        chosen.keepers.push(at)
       }
     })
   }
 
-  Choice { kept, removals }
+  chosen
 }

@@ -5,7 +5,7 @@ import cpu/simd
 import cpu/simd512
 import ../overlap { Answer, Bars, Detection, Label, greater, lesser }
 import ./blocks { Block, Lane, Probe, Shares, lanes, row_at, row_from }
-import ./grid { Layout, most_tiles_per_rect }
+import ./grid { Layout, most_blocks_per_rect }
 import ./order { Position }
 
 // Says how a detection fits an answer. It's a number so that it can go in a lane.
@@ -76,7 +76,7 @@ simd fn pick_by_grid(
 ) -> Picks? {
   simd512.enable()
   simd.enable_gathers()
-  layout = try Layout(detections.map(detection => detection.rect), bar)
+  layout = Layout(detections, bar)
   var heats = List<Heat>()
   heats.reserve_exact(detections.size.ceil_div(lanes))
   for start in 0..detections.size by lanes {
@@ -86,14 +86,15 @@ simd fn pick_by_grid(
     heats.push(Heat { block, labels: labels_of(detections, members), race: Race {} })
   }
 
-  var budget = (detections.size + answers.size) * most_tiles_per_rect
+  var budget = (detections.size + answers.size) * most_blocks_per_rect
   for at, answer in answers {
     if not Probe.fits(answer.rect) { return none }
     if answer.rect.area() == 0.0 { continue }
     probe = Probe(answer.rect)
-    budget -= layout.grid.each_block(answer.rect, number => {
-      edit heat = heats[number]
-      heat.race.enter(heat.block, heat.labels, probe, answer.label, u32(at), hurdles)
+    budget -= layout.grid.each_span(layout.grid.window(answer.rect), (first, end) => {
+      for edit heat in heats[first..end] {
+        heat.race.enter(heat.block, heat.labels, probe, answer.label, u32(at), hurdles)
+      }
     })
 
     if budget < 0 { return none }

@@ -2,14 +2,15 @@
 // and then each block of a label's detections is compared with all of its survivors so far.
 
 import masks
-import cpu/filters
 import cpu/simd
 import cpu/simd512
 import ../overlap { Detection, rank_key }
-import ./blocks { Block, Mask, Probe, Shares, first_lanes, has_lane, lanes, lanes_where, row_at }
+import ./blocks {
+  Block, Probe, Shares, exact_duplicates, first_lanes, has_lane, lanes, lanes_where, row_at,
+}
 import ./groups { Groups }
 import ./order { Position, order_of }
-import ./sweep { Choice, Removals }
+import ./choice { Choice, Removals, nobody }
 
 const most_detections = 12_000
 const most_of_a_label = 3000
@@ -38,11 +39,8 @@ pub simd fn choose(detections: [Detection], max_overlap: F64) -> Choice? {
   }
 
   removals = try sweep_labels(detections, positions, groups, max_overlap)
-  Choice { kept: without(order, removals.removed), removals }
+  removals.finish(order)
 }
-
-// No list is long enough to have this position.
-const nobody = u32.max_value()
 
 simd fn sweep_labels(
   detections: [Detection],
@@ -53,8 +51,7 @@ simd fn sweep_labels(
   simd512.enable()
   simd.enable_gathers()
   Shares { low, high } = Shares(max_overlap)
-  var removed = List.filled(positions.size, u32(0)), keepers = List.filled(positions.size, u32(0))
-  var kept = List.filled(groups.largest(), u32(0)), removed_count: Size = 0
+  var removals = Removals(detections.size), kept = List.filled(groups.largest(), u32(0))
   for number in 1..groups.starts.size {
     var start = Int(groups.starts[number - 1]), kept_count: Size = 0
     end = Int(groups.starts[number])
@@ -102,16 +99,12 @@ simd fn sweep_labels(
       }
 
       gone = first_lanes(size) & lanes_where(k => owners[k] != nobody)
-      _ = filters.append_selected_u32(owners, gone, edit keepers, removed_count)
-      removed_count =
-        filters.append_selected_u32(row_at(members, 0), gone, edit removed, removed_count)
+      removals.add(row_at(members, 0), owners, gone)
       start += size
     }
   }
 
-  removed.truncate(removed_count)
-  keepers.truncate(removed_count)
-  Removals { removed, keepers }
+  removals
 }
 
 // Returns the first of `kept` that overlaps each member by too much.
@@ -129,33 +122,4 @@ fn exact_owners(
   }
 
   owners
-}
-
-// Returns a bit for each member that `keeper` overlaps by too much.
-inline fn exact_duplicates(
-  detections: [Detection],
-  members: [Position],
-  keeper: Position,
-  max_overlap: F64,
-) -> Mask {
-  var found: Mask = 0
-  for k, at in members {
-    found |= u64(Int(detections[keeper].rect.overlap(detections[at].rect) > max_overlap)) << k
-  }
-
-  found
-}
-
-// `order` has every position once.
-fn without(take order: List<Position>, removed: [Position]) -> List<Position> {
-  var is_kept = List.filled(order.size, u8(1)), count: Size = 0
-  for at in removed { is_kept[at] = 0 }
-  for i in 0..order.size {
-    at = order[i]
-    order[count] = at
-    count += is_kept[at]
-  }
-
-  order.truncate(count)
-  order
 }

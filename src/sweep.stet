@@ -1,94 +1,145 @@
-// Has survivors remove their duplicates, a tile at a time.
+// Thins many detections of one label. They're laid out in blocks by a grid, and then each survivor
+// in turn removes its duplicates from the blocks around it.
 
-import masks
-import cpu/filters
-import ./columns { Columns, Mask, Probe, Shares, first_lanes, lanes }
+import parallel
+import cpu/simd
+import cpu/simd512
+import ../overlap { Detection, most_confident_first }
+import ./blocks {
+  Block, Shares, exact_duplicates, first_lanes, has_lane, lanes, lanes_where, no_area, row_at,
+}
+import ./choice { Choice, Removals, nobody }
+import ./grid { Grid, Layout, most_blocks_per_rect }
 import ./order { Position }
 
-// Lists the detections that were removed, and for each, the survivor that removed it.
-pub data Removals { removed: List<Position>, keepers: List<Position> }
+// Searches are planned for this many detections at a time, and then run without branching.
+const batch_size = 256
 
-// Has the survivors' positions, with the most confident first.
-pub data Choice { kept: List<Position>, removals: Removals }
+// A block's detections, and the survivor that removed each. One that's removed has no area, so it
+// can't be removed again or remove another.
+type Patch { block: Block, members: [Position; lanes], owners: [Position; lanes] }
 
-pub type Sweep {
-  // A detection's slot is vacated when it's removed.
-  pub columns: Columns,
-  // The position of the detection in each slot, and a tile's worth of padding.
-  positions: List<Position>,
-  max_overlap: F64,
-  shares: Shares,
-  // These have room for every detection, and the first `count` are in use.
-  removals: Removals,
-  count: Size,
+// Returns none if a rectangle can't be compared in F32, or they don't suit a grid.
+pub fn choose(detections: [Detection], max_overlap: F64) -> Choice? {
+  (laid_out, order) = parallel.both_complete(
+    () => lay_out(detections, max_overlap),
+    () => most_confident_first(detections),
+  )
+
+  var sweep = try laid_out
+  if not sweep.run(detections, order, max_overlap) { return none }
+  sweep.removals().finish(order)
 }
 
-pub inline fn Sweep.new(
-  take columns: Columns,
-  take positions: List<Position>,
-  max_overlap: F64,
-) -> Sweep {
-  room = positions.size
-  removals = Removals { removed: List.filled(room, u32(0)), keepers: List.filled(room, u32(0)) }
-  Sweep { columns, positions, max_overlap, shares: Shares(max_overlap), removals, count: 0 }
+type Sweep { grid: Grid, slots: List<u32>, patches: List<Patch> }
+
+simd fn lay_out(detections: [Detection], max_overlap: F64) -> Sweep? {
+  simd512.enable()
+  simd.enable_gathers()
+  Layout { grid, positions, slots } = Layout(detections, max_overlap)
+  var patches = List<Patch>()
+  patches.reserve_exact(detections.size.ceil_div(lanes))
+  for start in 0..detections.size by lanes {
+    members = row_at(positions, start)
+    block = Block.gather(detections, members)
+    if block.has_misfit() { return none }
+    patches.push(Patch { block, members, owners: [nobody; lanes] })
+  }
+
+  Sweep { grid, slots, patches }
 }
 
-// Removes each detection in the slots `start..end` that the one in slot `keeper` overlaps by too
-// much. Call it from a `simd fn`.
-pub inline fn Sweep.remove_duplicates(
-  edit self,
-  keeper: Size,
-  probe: Probe,
-  start: Size,
-  end: Size,
-) {
-  var tile = start
-  while tile < end {
-    var found = @columns.sharing(tile, probe, @shares.low) & first_lanes(end - tile)
-    if found != 0 {
-      doubtful = found & ~@columns.sharing(tile, probe, @shares.high)
-      if doubtful != 0 {
-        found ^= falling_short(@columns, keeper, tile, doubtful, @max_overlap)
+// Returns false if it gave up, because the searches were too long.
+simd fn Sweep.run(edit self, detections: [Detection], order: [Position], max_overlap: F64) -> Bool {
+  simd512.enable()
+  simd.enable_gathers()
+  shares = Shares(max_overlap)
+  var budget = detections.size * most_blocks_per_rect
+  var waiting = [u32(0); batch_size], plan = Plan {}
+  for batch in order.chunks(batch_size) {
+    // Most were removed long ago, and this passes over them without a branch.
+    var count: Size = 0
+    for at in batch {
+      slot = @slots[at]
+      waiting[count] = at
+      count += Int(@patches[slot / lanes].block.area[slot % lanes] > 0.0)
+    }
+
+    plan.size = 0
+    for start in 0..count by lanes {
+      windows = @grid.windows(Block.gather(detections, row_at(waiting, start)))
+      for k in 0..min(count - start, lanes) {
+        slot = @slots[waiting[start + k]]
+        budget -= @grid.each_span(windows.lane(k), (first, end) => plan.add(slot, first, end))
+        if budget < 0 { return false }
       }
-
-      @remove(tile, found, @positions[keeper])
     }
 
-    tile += lanes
+    for step, slot in plan.slots[..plan.size] {
+      remove_duplicates(edit @patches, slot, plan.patches[step], shares, detections, max_overlap)
+    }
   }
+
+  true
 }
 
-inline fn falling_short(
-  columns: Columns,
-  keeper: Size,
-  tile: Size,
-  doubtful: Mask,
+// Lists the patch that each step searches, and the slot of the detection that it searches for.
+type Plan { slots: List<u32> = [], patches: List<u32> = [], size: Size = 0 }
+
+// Adds a step for each patch in `first..end`. It writes whole rows, to spare a branch.
+inline fn Plan.add(edit self, slot: u32, first: u32, end: u32) {
+  steps = Int(end - first)
+  if @slots.size < @size + steps + lanes { @grow(2 * (@size + steps + lanes)) }
+  for done in 0..=steps by lanes {
+    from = first + u32(done)
+    var row = [u32(0); lanes]
+    for k in 0..lanes { row[k] = from + u32(k) }
+    @patches[@size + done..@size + done + lanes].copy_from(row)
+    @slots[@size + done..@size + done + lanes].fill(slot)
+  }
+
+  @size += steps
+}
+
+fn Plan.grow(edit self, room: Size) {
+  @slots.grow_to(room, 0)
+  @patches.grow_to(room, 0)
+}
+
+// Has the detection in `slot` remove its duplicates from one patch, unless it has been removed.
+inline fn remove_duplicates(
+  edit patches: [Patch],
+  slot: u32,
+  number: u32,
+  shares: Shares,
+  detections: [Detection],
   max_overlap: F64,
-) -> Mask {
-  var short: Mask = 0, rest = doubtful
-  while rest != 0 {
-    lane = masks.first_set_bit(rest)
-    if columns.rect(keeper).overlap(columns.rect(tile + lane)) <= max_overlap {
-      short |= u64(1) << lane
-    }
-
-    rest = masks.clear_first_set_bit(rest)
+) {
+  probe = patches[slot / lanes].block.probe(slot % lanes)
+  keeper = patches[slot / lanes].members[slot % lanes]
+  edit patch = patches[number]
+  var found =
+    lanes_where(k => patch.block.shares(k, probe, shares.low) & (patch.members[k] != keeper))
+  if found & ~lanes_where(k => patch.block.shares(k, probe, shares.high)) != 0 {
+    found &= exact_duplicates(detections, patch.members, keeper, max_overlap)
   }
 
-  short
+  var areas = copy patch.block.area, owners = copy patch.owners
+  for k in 0..lanes {
+    areas[k] = if has_lane(found, k) { no_area } else { areas[k] }
+    owners[k] = if has_lane(found, k) { keeper } else { owners[k] }
+  }
+
+  (patch.block.area, patch.owners) = (areas, owners)
 }
 
-inline fn Sweep.remove(edit self, tile: Size, found: Mask, keeper: Position) {
-  @columns.vacate_lanes(tile, found)
-  var row = [u32(0); lanes]
-  row.copy_from(@positions[tile..tile + lanes])
-  @removals.keepers[@count..@count + lanes].fill(keeper)
-  @count = filters.append_selected_u32(row, found, edit @removals.removed, @count)
-}
+simd fn Sweep.removals(take self) -> Removals {
+  simd512.enable()
+  var removals = Removals(@slots.size)
+  for number, patch in @patches {
+    in_use = first_lanes(@slots.size - number * lanes)
+    removals.add(patch.members, patch.owners, in_use & lanes_where(k => patch.owners[k] != nobody))
+  }
 
-pub inline fn Sweep.finish(take self) -> Removals {
-  var removals = take @removals
-  removals.removed.truncate(@count)
-  removals.keepers.truncate(@count)
   removals
 }

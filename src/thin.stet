@@ -5,7 +5,7 @@ part of overlap
 import ./order { Position, order_by, positions_where }
 import ./tree { Tree }
 import ./small_image
-import ./sweep { Choice, Removals }
+import ./choice { Choice }
 import ./large_image
 
 pub data Thinned {
@@ -41,15 +41,14 @@ spec fn stands_for(survivor: Detection, detection: Detection) -> Bool {
 fn choose(detections: [Detection], max_overlap: Overlap) -> Choice {
   // Nothing overlaps by more than 1, and a search would visit every pair of copies.
   if max_overlap == 1.0 {
-    kept = order_by(detections, detection => rank_key(detection.confidence))
-    return Choice { kept, removals: Removals { removed: [], keepers: [] } }
+    return Choice { kept: most_confident_first(detections), removed: [], keepers: [] }
   }
 
   small_image.choose(detections, max_overlap) else large_image.choose(detections, max_overlap)
 }
 
 simd fn thinned_by(choice: Choice, detections: [Detection]) -> Thinned {
-  Choice { kept, removals } = choice
+  Choice { kept, removed, keepers } = choice
   var survivor_of = List<Size>.filled(detections.size, 0)
   survivors = List.filled_by(kept.size, place => {
     at = kept[place]
@@ -57,6 +56,6 @@ simd fn thinned_by(choice: Choice, detections: [Detection]) -> Thinned {
     detections[at]
   })
 
-  for i, at in removals.removed { survivor_of[at] = survivor_of[removals.keepers[i]] }
+  for i, at in removed { survivor_of[at] = survivor_of[keepers[i]] }
   Thinned { survivors, sources: kept.map(at => at), survivor_of }
 }

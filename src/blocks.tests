@@ -1,18 +1,24 @@
 import random
 
-fn holding(rects: [Rect]) -> Columns? {
-  var columns = Columns(rects.size)
-  for slot, rect in rects { columns.put(slot, rect) }
-  if columns.measure() { columns } else { none }
+fn holding(rects: [Rect]) -> Block? {
+  // The spare lanes repeat the last, which has no area.
+  padded = rects + [Rect { left: 0, top: 0, right: 0, bottom: 0 }]
+  detections = padded.map(rect => Detection { rect, label: 0, confidence: 0 })
+  block = Block.gather(detections, row_from(0, detections.size))
+  if block.has_misfit() { none } else { block }
 }
+
+// Compares the first lane with each of the others.
+fn Block.sharing(self, share: F32) -> Mask { lanes_where(k => @shares(k, @probe(0), share)) >> 1 }
 
 // The low share must let a pair through at a bar of its own overlap, and the high one mustn't.
 fn expect_within_margin(a: Rect, b: Rect) {
-  columns = holding([a, b]) else return
+  block = holding([a, b]) else return
   if a.overlap(b) == 0.0 { return }
   shares = Shares(a.overlap(b))
-  expect columns.sharing(1, columns.probe(0), shares.low) == 1
-  expect columns.sharing(1, columns.probe(0), shares.high) == 0
+  expect block.sharing(shares.low) == 1
+  expect block.sharing(shares.high) == 0
+  expect shares.low <= block.share(1, block.probe(0)) < shares.high
 }
 
 test "any pair that's exactly at the bar is left in doubt" (a: Rect, b: Rect) {
@@ -40,9 +46,9 @@ test "a pair at the bar is left in doubt at every scale and shape" (seed: u32) {
 test "pairs that are clear of the bar are decided, and those with no area never pass" {
   square = Rect(0, 0, 100, 100)
   others = [Rect(0, 0, 100, 49), Rect(0, 0, 100, 51), Rect(300, 300, 400, 400), Rect(0, 5, 100, 5)]
-  columns = holding([square] + others) else panic("these are ordinary sizes")
-  expect columns.sharing(1, columns.probe(0), each(Shares(0.5).low, Shares(0.5).high)) == 0b10
-  expect columns.sharing(1, columns.probe(0), Shares(0.0).low) == 0b11
+  block = holding([square] + others) else panic("these are ordinary sizes")
+  expect block.sharing(each(Shares(0.5).low, Shares(0.5).high)) == 0b10
+  expect block.sharing(Shares(0.0).low) == 0b11
 }
 
 expect holding([Rect(0, 0, 1e-30, 1e-30)]) is none
