@@ -26,14 +26,15 @@ pub fn blend(detections: [Detection], max_overlap: Overlap = 0.5) -> Thinned
     fail NegativeConfidence { at }
   }
 
-  var thinned = thin(detections, max_overlap)
-  var votes = List.filled(thinned.survivors.size, Votes {})
-  for at, detection in detections { votes[thinned.survivor_of[at]].add(detection) }
-  for place, edit survivor in thinned.survivors {
+  thin_with(detections, max_overlap, :blended)
+}
+
+fn Thinned.blend_piles(edit self, detections: [Detection]) {
+  var votes = List.filled(@survivors.size, Votes {})
+  for at, detection in detections { votes[@survivor_of[at]].add(detection) }
+  for place, edit survivor in @survivors {
     if votes[place].mean() is some(rect) { survivor.rect = rect }
   }
-
-  thinned
 }
 
 // Sums of weighted edges. They're F64s, which round far more finely than the F32s that come out,

@@ -42,26 +42,3 @@ pub inline fn Groups.largest(self) -> u32 {
 
   largest
 }
-
-// Returns the position of the detection in each slot. A group's are in rising order.
-pub fn Groups.positions(self) -> List<u32> {
-  var positions = List.filled(@numbers.size, u32(0)), cursors = copy @starts
-  for at, number in @numbers {
-    slot = cursors[number]
-    cursors[number] = slot + 1
-    positions[slot] = u32(at)
-  }
-
-  positions
-}
-
-// Returns where each group that isn't empty starts and ends.
-pub fn Groups.spans(self) -> List<(u32, u32)> {
-  var spans = List<(u32, u32)>()
-  for number in 1..@starts.size {
-    (start, end) = (@starts[number - 1], @starts[number])
-    if start < end { spans.push((start, end)) }
-  }
-
-  spans
-}

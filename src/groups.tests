@@ -11,6 +11,3 @@ test "each label has a group of its own, with a slot for each detection" (labels
     }
   }
 }
-
-expect Groups([2, 0, 2]).positions() == [1, 0, 2]
-expect Groups([2, 0, 2]).spans() == [(0, 1), (1, 3)]

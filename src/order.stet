@@ -13,8 +13,9 @@ const most_narrow = 1 << 18
 
 // Returns the positions in `items` that are wanted. Call it from a `simd fn`.
 pub inline fn positions_where<T>(items: [T], is_wanted: fn(T) -> Bool) -> List<Position> {
-  count = items.size
-  var positions = List.filled(count + 16, u32(0)), end: Size = 0, start: Size = 0
+  (count, found) = (items.size, items.count(is_wanted))
+  if found == 0 { return [] }
+  var positions = List.filled(found + 16, u32(0)), end: Size = 0, start: Size = 0
   while start + 16 <= count {
     wanted = u64(masks.bitmask_x16(k => is_wanted(items[start + k])))
     var row = [u32(0); 16]

@@ -119,3 +119,13 @@ test "a pair at the limit is decided exactly, however many others rank between t
   edge = each(6_999_999, 7_000_000, 7_000_001)
   expect_same_as_pairs(between + [span(0, 10_000_000, 0.9), span(0, F32(edge), 0.8)], 0.7)
 }
+
+test "a large image's labels are kept apart, whichever of their digits differ" {
+  labels: List<Label> = [0x8000_0000, 0x10, 1, 0xffff_ffff, 0x100]
+  detections = List.filled_by(5000, i => {
+    left = F32(i * 7 % 31)
+    span(left, left + 10, F32(i * 37 % 101), if i % 4 == 1 { labels[i / 4 % 5] } else { 0 })
+  })
+
+  expect_same_as_pairs(detections, 0.5)
+}
