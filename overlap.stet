@@ -13,6 +13,9 @@ pub type Confidence = F32 where it.is_finite()
 
 pub data Detection { rect: Rect, label: Label, confidence: Confidence }
 
+// The first pass over a caller's detections prefetches the one that's this far ahead.
+internal const read_ahead = 96
+
 // A share of two rectangles' combined area.
 pub type Overlap = F64 where 0.0 <= it <= 1.0
 

@@ -2,6 +2,8 @@
 
 part of overlap
 
+import parallel
+
 // The detection at this position can't be blended, because confidences are used as weights.
 pub data NegativeConfidence { at: Size }
 
@@ -22,47 +24,65 @@ pub fn blend(detections: [Detection], max_overlap: Overlap = 0.5) -> Thinned
     }
   }
 
-  if detections.find_where(detection => detection.confidence < 0.0) is some(at) {
-    fail NegativeConfidence { at }
-  }
-
+  if first_negative(detections) is some(at) { fail NegativeConfidence { at } }
   thin_with(detections, max_overlap, :blended)
 }
 
-fn Thinned.blend_piles(edit self, detections: [Detection]) {
-  var votes = List.filled(@survivors.size, Votes {})
-  for at, detection in detections { votes[@survivor_of[at]].add(detection) }
-  for place, edit survivor in @survivors {
-    if votes[place].mean() is some(rect) { survivor.rect = rect }
+// A list that's longer than this is worth searching on several cores.
+const most_for_one_core = 16_000
+
+fn first_negative(detections: [Detection]) -> Size? {
+  if detections.size <= most_for_one_core { return find_negative(detections) }
+  has_one = parallel.map(detections.chunks(4096).list(), chunk => find_negative(chunk) is not none)
+  if has_one.has(true) { find_negative(detections) } else { none }
+}
+
+fn find_negative(detections: [Detection]) -> Size? {
+  for at, detection in detections {
+    detections.prefetch(at + read_ahead)
+    if detection.confidence < 0.0 { return at }
+  }
+
+  none
+}
+
+// Blends the survivors whose sources are in `keepers`. Any other is its own mean.
+simd fn Thinned.blend_piles(edit self, detections: [Detection], keepers: [Position]) {
+  var has_pile = List.filled(@survivors.size, u8(0))
+  for keeper in keepers { has_pile[@survivor_of[keeper]] = 1 }
+  places = positions_where(has_pile, flag => flag == 1)
+  var pile_of = List.filled(@survivors.size, u32(0))
+  for pile, place in places { pile_of[place] = u32(pile) }
+
+  // Votes are added in input order, since another order could round differently.
+  var voters = List.filled(keepers.size + places.size + 1, u32(0)), count: Size = 0
+  for at, place in @survivor_of {
+    voters[count] = u32(at)
+    count += has_pile[place]
+  }
+
+  var votes = List.filled(places.size, Votes {})
+  for at in voters[..count] { votes[pile_of[@survivor_of[at]]].add(detections[at]) }
+  for pile, place in places {
+    if votes[pile].mean() is some(rect) { @survivors[place].rect = rect }
   }
 }
 
 // Sums of weighted edges. They're F64s, which round far more finely than the F32s that come out,
 // so a mean stays within the edges that went in.
-type Votes {
-  left: F64 = 0.0,
-  top: F64 = 0.0,
-  right: F64 = 0.0,
-  bottom: F64 = 0.0,
-  weight: F64 = 0.0,
-}
+type Votes { edges: [F64; 4] = [0.0; 4], weight: F64 = 0.0 }
 
-fn Votes.add(edit self, detection: Detection) {
-  weight = F64(detection.confidence)
-  @left += weight * F64(detection.rect.left)
-  @top += weight * F64(detection.rect.top)
-  @right += weight * F64(detection.rect.right)
-  @bottom += weight * F64(detection.rect.bottom)
+inline fn Votes.add(edit self, detection: Detection) {
+  Rect { left, top, right, bottom } = detection.rect
+  (edges, weight) = ([left, top, right, bottom], F64(detection.confidence))
+  for k in 0..4 { @edges[k] += weight * F64(edges[k]) }
   @weight += weight
 }
 
 // Returns none if every confidence was 0.
-fn Votes.mean(self) -> Rect? {
+inline fn Votes.mean(self) -> Rect? {
   if @weight == 0.0 { return none }
-  Rect {
-    left: F32(@left / @weight),
-    top: F32(@top / @weight),
-    right: F32(@right / @weight),
-    bottom: F32(@bottom / @weight),
-  }
+  var edges = [F32(0); 4]
+  for k in 0..4 { edges[k] = F32(@edges[k] / @weight) }
+  Rect { left: edges[0], top: edges[1], right: edges[2], bottom: edges[3] }
 }

@@ -4,7 +4,7 @@
 import parallel
 import cpu/simd512
 import sorted/numbers
-import ../overlap { Detection, Thinned, rank_key }
+import ../overlap { Detection, Thinned, rank_key, read_ahead }
 import ./order { Position, positions_where }
 
 const digit_bits = 4
@@ -38,7 +38,7 @@ fn telling_digits(detections: [Detection]) -> List<u8>? {
   var digits = List.filled(detections.size, u8(0))
   digits.parallel_chunks(chunk_size, (start, edit chunk) => {
     for i, detection in detections[start..start + chunk.size] {
-      detections.prefetch(start + i + 96)
+      detections.prefetch(start + i + read_ahead)
       chunk[i] = u8((detection.label >> shift) % most_parts)
     }
   })

@@ -4,7 +4,7 @@
 import masks
 import cpu/simd
 import cpu/simd512
-import ../overlap { Detection, rank_key }
+import ../overlap { Detection, rank_key, read_ahead }
 import ./blocks {
   Block, Probe, Shares, exact_duplicates, first_lanes, has_lane, lanes, lanes_where, row_at,
 }
@@ -21,7 +21,7 @@ pub simd fn choose(detections: [Detection], max_overlap: F64) -> Choice? {
   if count > most_detections { return none }
   var confidences = List.filled(count, F32(0)), labels = List.filled(count, u32(0))
   for at, detection in detections {
-    detections.prefetch(at + 96)
+    detections.prefetch(at + read_ahead)
     (confidences[at], labels[at]) = (detection.confidence, detection.label)
   }
 

@@ -95,6 +95,6 @@ simd fn thinned_by(chosen: Choice, detections: [Detection], duplicates: Duplicat
 
   for i, at in removed { survivor_of[at] = survivor_of[keepers[i]] }
   var thinned = Thinned { survivors, sources: kept.map(at => at), survivor_of }
-  if duplicates is :blended { thinned.blend_piles(detections) }
+  if duplicates is :blended { thinned.blend_piles(detections, keepers) }
   thinned
 }

@@ -1,6 +1,8 @@
 import overlap { Confidence, Detection, NegativeConfidence, Overlap, Rect, blend, thin }
 import ./helpers { span }
+import ./plain
 import ./scenes { Scene }
+import ./validation_set
 
 test "each edge moves to the mean of its pile, weighted by confidence" {
   blended = blend([
@@ -23,6 +25,19 @@ test "a negative confidence is refused" {
   expect blend([span(0, 10, 1), span(0, 10, -0.0), span(0, 10, -1)]) fails NegativeConfidence {
     at: 2,
   }
+}
+
+test "a large image is refused for its first negative confidence" {
+  at = each(0, 4095, 4096, 19_998)
+  var detections = List.filled(20_000, span(0, 10, 1))
+  (detections[at], detections[19_999]) = (span(0, 10, -1), span(0, 10, -2))
+  expect blend(detections) fails NegativeConfidence { at }
+}
+
+test "photos and crowds blend as the plain version's do" {
+  seed = each(0, 1)
+  image = each(validation_set.photo(seed), validation_set.crowd_frame(seed, people: 110))
+  expect blend(image.detections) == plain.blend(image.detections, 0.5, (a, b) => a.overlap(b))
 }
 
 fn expect_within_piles(detections: [Detection], limit: Overlap) {

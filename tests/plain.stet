@@ -52,6 +52,33 @@ pub fn thin(detections: [Detection], max_overlap: F64, measure: fn(Rect, Rect) -
   Thinned { survivors, sources, survivor_of }
 }
 
+pub fn blend(detections: [Detection], max_overlap: F64, measure: fn(Rect, Rect) -> F64) -> Thinned {
+  var thinned = thin(detections, max_overlap, measure)
+  var piles = List.filled(thinned.survivors.size, List<Detection>())
+  for at, place in thinned.survivor_of { piles[place].push(detections[at]) }
+  for place, pile in piles {
+    if pile.all(detection => detection.confidence == 0.0) { continue }
+    thinned.survivors[place].rect = Rect {
+      left: mean_edge(pile, rect => rect.left),
+      top: mean_edge(pile, rect => rect.top),
+      right: mean_edge(pile, rect => rect.right),
+      bottom: mean_edge(pile, rect => rect.bottom),
+    }
+  }
+
+  thinned
+}
+
+fn mean_edge(pile: [Detection], edge: fn(Rect) -> F32) -> F32 {
+  var sum = 0.0, weight = 0.0
+  for detection in pile {
+    sum += F64(detection.confidence) * F64(edge(detection.rect))
+    weight += F64(detection.confidence)
+  }
+
+  F32(sum / weight)
+}
+
 // Returns the position of the first of the highest overlaps that `is_wanted` accepts.
 fn closest(overlaps: [F64], is_wanted: fn(Size) -> Bool) -> Size? {
   var best: Size? = none

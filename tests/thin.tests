@@ -84,7 +84,7 @@ fn expect_same_as_pairs(detections: [Detection], limit: Overlap) {
 
 test "crowds thin as if each pair were measured alone" {
   expect_same_as_pairs(
-    validation_set.crowd_frame(each(0, 1), people: 60).detections,
+    validation_set.crowd_frame(each(0, 1), people: 110).detections,
     each(0.0, 0.5, 0.7),
   )
 }
