@@ -138,3 +138,16 @@ pub inline fn row_from(start: Size, end: Size) -> [Position; lanes] {
   for k in 0..lanes { row[k] = first + min(u32(k), last_lane) }
   row
 }
+
+// Gathers a block from far apart in a long list, and starts to load the one after the next.
+pub inline fn Block.gather_from(
+  detections: [Detection],
+  positions: [Position],
+  start: Size,
+) -> Block {
+  if start + 3 * lanes <= positions.size {
+    for k in 2 * lanes..3 * lanes { detections.prefetch(positions[start + k]) }
+  }
+
+  Block.gather(detections, row_at(positions, start))
+}

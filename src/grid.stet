@@ -93,7 +93,7 @@ pub simd fn Layout.new(detections: [Detection], bar: F64) -> Layout {
   Layout { grid: Grid { x, y, starts, reach, widest, tallest }, positions, slots }
 }
 
-// A row is about as tall as a usual search, so that one takes two or three spans. A row's cells
+// A row is a little taller than a usual search, so that one takes a span or two. A row's cells
 // can be narrow, since a span costs the same however many it crosses.
 fn fit_axes(detections: [Detection], reach: F32) -> (Axis, Axis) {
   if detections.size <= few { return (Axis {}, Axis {}) }
@@ -102,8 +102,8 @@ fn fit_axes(detections: [Detection], reach: F32) -> (Axis, Axis) {
   (top, height) = extent(sample.map(rect => middle(rect.top, rect.bottom)))
   usual_height = sample.map(rect => rect.bottom - rect.top).sorted()[samples / 2]
   cells = detections.size / rects_per_cell
-  search_height = 2 * usual_height * lesser(reach, 1)
-  rows = lesser(height / search_height, (F32(cells) * height / width / 4).sqrt())
+  row_height = 3 * usual_height * lesser(reach, 1)
+  rows = lesser(height / row_height, (F32(cells) * height / width / 4).sqrt())
     .to_int_clamped(1, min(cells, 1 << 16))
   (cut(left, width, min(cells / rows, 1 << 16)), cut(top, height, rows))
 }

@@ -1,4 +1,4 @@
-// Sorts positions by a key, with the vector sort.
+// Makes and uses lists of positions: those that pass a test, or all of them in order of a key.
 
 import masks
 import cpu/filters
@@ -8,8 +8,25 @@ import sorted/numbers
 // A position in one of the caller's lists. It has 32 bits so that it can share a word with a key.
 pub type Position = u32
 
+// A list this short is likely to be in the cache, so prefetching would only cost time.
+const most_cached = 10_000
+
 // With more positions than this, a narrow word has too little room for a key.
-const most_narrow = 1 << 18
+const most_narrow = 1 << 15
+
+// Starts to load the item that `positions` has at `i`, if it's that long.
+pub inline fn prefetch_at<T>(items: [T], positions: [Position], i: Size) {
+  if i < positions.size { items.prefetch(positions[i]) }
+}
+
+// Copies the items at `positions`, in that order.
+pub fn items_at<T: Copy>(items: [T], positions: [Position]) -> List<T> {
+  if items.size <= most_cached { return positions.map(at => items[at]) }
+  List.filled_by(positions.size, i => {
+    prefetch_at(items, positions, i + 32)
+    items[positions[i]]
+  })
+}
 
 // Returns the positions in `items` that are wanted. Call it from a `simd fn`.
 pub inline fn positions_where<T>(items: [T], is_wanted: fn(T) -> Bool) -> List<Position> {

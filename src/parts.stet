@@ -5,7 +5,7 @@ import parallel
 import cpu/simd512
 import sorted/numbers
 import ../overlap { Detection, Thinned, rank_key, read_ahead }
-import ./order { Position, positions_where }
+import ./order { Position, items_at, positions_where }
 
 const digit_bits = 4
 const most_parts = 1 << digit_bits
@@ -24,7 +24,7 @@ pub inline fn thin(
   digits = try telling_digits(detections)
   parts = parallel.filled_by(most_parts, digit => {
     members = members_with(digits, u8(digit))
-    Part { thinned: thin_part(copies(detections, members)), members }
+    Part { thinned: thin_part(items_at(detections, members)), members }
   })
 
   merged(parts, digits)
@@ -49,13 +49,6 @@ fn telling_digits(detections: [Detection]) -> List<u8>? {
 simd fn members_with(digits: [u8], wanted: u8) -> List<Position> {
   simd512.enable()
   positions_where(digits, digit => digit == wanted)
-}
-
-fn copies(detections: [Detection], members: [Position]) -> List<Detection> {
-  List.filled_by(members.size, i => {
-    if members.get(i + 32) is some(later) { detections.prefetch(later) }
-    detections[members[i]]
-  })
 }
 
 fn merged(parts: [Part], digits: [u8]) -> Thinned {

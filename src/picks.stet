@@ -81,7 +81,7 @@ simd fn pick_by_grid(
   heats.reserve_exact(detections.size.ceil_div(lanes))
   for start in 0..detections.size by lanes {
     members = row_at(layout.positions, start)
-    block = Block.gather(detections, members)
+    block = Block.gather_from(detections, layout.positions, start)
     if block.has_misfit() { return none }
     heats.push(Heat { block, labels: labels_of(detections, members), race: Race {} })
   }

@@ -6,11 +6,11 @@ import cpu/simd
 import cpu/simd512
 import ../overlap { Detection, most_confident_first }
 import ./blocks {
-  Block, Shares, exact_duplicates, first_lanes, has_lane, lanes, lanes_where, no_area, row_at,
+  Block, Mask, Shares, exact_duplicates, first_lanes, has_lane, lanes, lanes_where, no_area, row_at,
 }
 import ./choice { Choice, Removals, nobody }
 import ./grid { Grid, Layout, most_blocks_per_rect }
-import ./order { Position }
+import ./order { Position, prefetch_at }
 
 // Searches are planned for this many detections at a time, and then run without branching.
 const batch_size = 256
@@ -41,7 +41,7 @@ simd fn lay_out(detections: [Detection], max_overlap: F64) -> Sweep? {
   patches.reserve_exact(detections.size.ceil_div(lanes))
   for start in 0..detections.size by lanes {
     members = row_at(positions, start)
-    block = Block.gather(detections, members)
+    block = Block.gather_from(detections, positions, start)
     if block.has_misfit() { return none }
     patches.push(Patch { block, members, owners: [nobody; lanes] })
   }
@@ -56,15 +56,19 @@ simd fn Sweep.run(edit self, detections: [Detection], order: [Position], max_ove
   shares = Shares(max_overlap)
   var budget = detections.size * most_blocks_per_rect
   var waiting = [u32(0); batch_size], plan = Plan {}
+
+  // Has each patch's removed lanes, in a list that's small enough to stay in the cache.
+  var gone = List.filled(@patches.size, u16(0))
   for batch in order.chunks(batch_size) {
     // Most were removed long ago, and this passes over them without a branch.
     var count: Size = 0
     for at in batch {
       slot = @slots[at]
       waiting[count] = at
-      count += Int(@patches[slot / lanes].block.area[slot % lanes] > 0.0)
+      count += Int(not has_lane(gone[slot / lanes], slot % lanes))
     }
 
+    for at in waiting[..count] { detections.prefetch(at) }
     plan.size = 0
     for start in 0..count by lanes {
       windows = @grid.windows(Block.gather(detections, row_at(waiting, start)))
@@ -76,7 +80,11 @@ simd fn Sweep.run(edit self, detections: [Detection], order: [Position], max_ove
     }
 
     for step, slot in plan.slots[..plan.size] {
-      remove_duplicates(edit @patches, slot, plan.patches[step], shares, detections, max_overlap)
+      prefetch_at(@patches, plan.patches, step + 6)
+      number = plan.patches[step]
+      gone[number] |= u16(
+        remove_duplicates(edit @patches, slot, number, shares, detections, max_overlap)
+      )
     }
   }
 
@@ -107,6 +115,7 @@ fn Plan.grow(edit self, room: Size) {
 }
 
 // Has the detection in `slot` remove its duplicates from one patch, unless it has been removed.
+// Returns their lanes.
 inline fn remove_duplicates(
   edit patches: [Patch],
   slot: u32,
@@ -114,7 +123,7 @@ inline fn remove_duplicates(
   shares: Shares,
   detections: [Detection],
   max_overlap: F64,
-) {
+) -> Mask {
   probe = patches[slot / lanes].block.probe(slot % lanes)
   keeper = patches[slot / lanes].members[slot % lanes]
   edit patch = patches[number]
@@ -131,6 +140,7 @@ inline fn remove_duplicates(
   }
 
   (patch.block.area, patch.owners) = (areas, owners)
+  found
 }
 
 simd fn Sweep.removals(take self) -> Removals {

@@ -3,7 +3,7 @@
 part of overlap
 
 import ./choice { Choice }
-import ./order { Position, order_by, positions_where }
+import ./order { Position, items_at, order_by, positions_where }
 import ./parts
 import ./small_image
 import ./sweep
@@ -87,14 +87,14 @@ simd fn choose_by_tree(detections: [Detection], max_overlap: F64) -> Choice {
 simd fn thinned_by(chosen: Choice, detections: [Detection], duplicates: Duplicates) -> Thinned {
   Choice { kept, removed, keepers } = chosen
   var survivor_of = List<Size>.filled(detections.size, 0)
-  survivors = List.filled_by(kept.size, place => {
-    at = kept[place]
-    survivor_of[at] = place
-    detections[at]
-  })
-
+  for place, at in kept { survivor_of[at] = place }
   for i, at in removed { survivor_of[at] = survivor_of[keepers[i]] }
-  var thinned = Thinned { survivors, sources: kept.map(at => at), survivor_of }
+  var thinned = Thinned {
+    survivors: items_at(detections, kept),
+    sources: kept.map(at => at),
+    survivor_of,
+  }
+
   if duplicates is :blended { thinned.blend_piles(detections, keepers) }
   thinned
 }
