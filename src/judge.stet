@@ -30,17 +30,17 @@ pub data Judgment {
 // answers would give the same kind of verdict, it names the one that overlaps most, and the
 // earliest of those.
 pub simd fn judge(detections: [Detection], answers: [Answer], bars: Bars = Bars {}) -> Judgment {
-  tested claim result.verdicts.size == detections.size and result.found_by.size == answers.size
+  claim result.verdicts.size == detections.size and result.found_by.size == answers.size
 
   // No answer is credited to two detections.
-  tested claim every i, first in result.verdicts {
+  claim every i, first in result.verdicts {
     every j, second in result.verdicts {
       if first is :correct(a) and second is :correct(b) and a == b { i == j }
     }
   }
 
   // Credit is earned, and an answer that's credited isn't also reported as a miss.
-  tested claim every at, verdict in result.verdicts {
+  claim every at, verdict in result.verdicts {
     if verdict is :correct(a) {
       a < answers.size and result.found_by[a] == at and is_right(detections[at], answers[a], bars)
     }
@@ -49,6 +49,10 @@ pub simd fn judge(detections: [Detection], answers: [Answer], bars: Bars = Bars 
   var marks = mark(detections, answers, bars)
   var verdicts = List.filled_by(detections.size, at => marks.verdict_without_credit(at))
   for a, finder in marks.found_by {
+    invariant every i, verdict in verdicts {
+      if verdict is :correct(b) { b < answers.size and marks.found_by[b] == i }
+    }
+
     if finder is some(at) { verdicts[at] = :correct(a) }
   }
 

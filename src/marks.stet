@@ -10,6 +10,13 @@ import ./picks { Grade, Picks }
 type Marks { best: Picks, found_by: List<Size?> }
 
 simd fn mark(detections: [Detection], answers: [Answer], bars: Bars) -> Marks {
+  claim result.found_by.size == answers.size
+  claim every a, finder in result.found_by {
+    if finder is some(at) {
+      at < detections.size and is_right(detections[at], answers[a], bars)
+    }
+  }
+
   simd512.enable()
   var best = Picks(detections, answers, bars)
   var tree = Tree(answers.map(answer => answer.rect), lesser(bars.on, bars.near))
@@ -22,6 +29,12 @@ simd fn mark(detections: [Detection], answers: [Answer], bars: Bars) -> Marks {
   var found_by = List<Size?>.filled(answers.size, none)
   contenders = positions_where(best.grades, grade => grade >= picks.right)
   for turn in order_by(contenders, at => rank_key(detections[at].confidence)) {
+    invariant every b, finder in found_by {
+      if finder is some(i) {
+        i < detections.size and is_right(detections[i], answers[b], bars)
+      }
+    }
+
     at = contenders[turn]
     var a = best.answers[at]
     if best.grades[at] == picks.right_twice and found_by[a] is not none {
