@@ -15,7 +15,10 @@ import ./choice { Choice, Removals, nobody }
 const most_detections = 12_000
 const most_of_a_label = 3000
 
-// Returns none if the image isn't small, or has a rectangle that can't be compared in F32.
+// Laying out a detection in a grid costs about as much as comparing it with this many survivors.
+const grid_cost = 200
+
+// Returns none if a grid would be faster, or a rectangle can't be compared in F32.
 pub simd fn choose(detections: [Detection], max_overlap: F64) -> Choice? {
   count = detections.size
   if count > most_detections { return none }
@@ -56,6 +59,8 @@ simd fn sweep_labels(
     var start = Int(groups.starts[number - 1]), kept_count: Size = 0
     end = Int(groups.starts[number])
     while start < end {
+      if kept_count * (end - start) > grid_cost * detections.size { return none }
+
       // The short block goes first, where it has no survivors to be compared with.
       size = (end - start - 1) % lanes + 1
       members = positions[start..start + lanes]

@@ -15,6 +15,9 @@ import ./order { Position, prefetch_at }
 // Searches are planned for this many detections at a time, and then run without branching.
 const batch_size = 256
 
+// A plan that's this long is run at once, since it may remove the rest of its batch.
+const long_plan = 512
+
 // A block's detections, and the survivor that removed each. One that's removed has no area, so it
 // can't be removed again or remove another.
 type Patch { block: Block, members: [Position; lanes], owners: [Position; lanes] }
@@ -31,7 +34,14 @@ pub fn choose(detections: [Detection], max_overlap: F64) -> Choice? {
   sweep.removals().finish(order)
 }
 
-type Sweep { grid: Grid, slots: List<u32>, patches: List<Patch> }
+type Sweep {
+  grid: Grid,
+  // Which slot each detection is in.
+  slots: List<u32>,
+  patches: List<Patch>,
+  // Each patch's removed lanes, in a list that's small enough to stay in the cache.
+  gone: List<u16>,
+}
 
 simd fn lay_out(detections: [Detection], max_overlap: F64) -> Sweep? {
   simd512.enable()
@@ -46,49 +56,55 @@ simd fn lay_out(detections: [Detection], max_overlap: F64) -> Sweep? {
     patches.push(Patch { block, members, owners: [nobody; lanes] })
   }
 
-  Sweep { grid, slots, patches }
+  Sweep { grid, slots, gone: List.filled(patches.size, u16(0)), patches }
 }
 
 // Returns false if it gave up, because the searches were too long.
 simd fn Sweep.run(edit self, detections: [Detection], order: [Position], max_overlap: F64) -> Bool {
   simd512.enable()
   simd.enable_gathers()
-  shares = Shares(max_overlap)
   var budget = detections.size * most_blocks_per_rect
   var waiting = [u32(0); batch_size], plan = Plan {}
-
-  // Has each patch's removed lanes, in a list that's small enough to stay in the cache.
-  var gone = List.filled(@patches.size, u16(0))
   for batch in order.chunks(batch_size) {
     // Most were removed long ago, and this passes over them without a branch.
     var count: Size = 0
     for at in batch {
-      slot = @slots[at]
       waiting[count] = at
-      count += Int(not has_lane(gone[slot / lanes], slot % lanes))
+      count += Int(not @is_gone(@slots[at]))
     }
 
     for at in waiting[..count] { detections.prefetch(at) }
-    plan.size = 0
     for start in 0..count by lanes {
       windows = @grid.windows(Block.gather(detections, row_at(waiting, start)))
       for k in 0..min(count - start, lanes) {
         slot = @slots[waiting[start + k]]
+        if @is_gone(slot) { continue }
         budget -= @grid.each_span(windows.lane(k), (first, end) => plan.add(slot, first, end))
         if budget < 0 { return false }
+        if plan.size > long_plan { @carry_out(edit plan, detections, max_overlap) }
       }
     }
 
-    for step, slot in plan.slots[..plan.size] {
-      prefetch_at(@patches, plan.patches, step + 6)
-      number = plan.patches[step]
-      gone[number] |= u16(
-        remove_duplicates(edit @patches, slot, number, shares, detections, max_overlap)
-      )
-    }
+    @carry_out(edit plan, detections, max_overlap)
   }
 
   true
+}
+
+inline fn Sweep.is_gone(self, slot: u32) -> Bool { has_lane(@gone[slot / lanes], slot % lanes) }
+
+// Takes the plan's steps in order, and empties it.
+simd fn Sweep.carry_out(edit self, edit plan: Plan, detections: [Detection], max_overlap: F64) {
+  simd512.enable()
+  shares = Shares(max_overlap)
+  for step, slot in plan.slots[..plan.size] {
+    prefetch_at(@patches, plan.patches, step + 6)
+    number = plan.patches[step]
+    found = remove_duplicates(edit @patches, slot, number, shares, detections, max_overlap)
+    @gone[number] |= u16(found)
+  }
+
+  plan.size = 0
 }
 
 // Lists the patch that each step searches, and the slot of the detection that it searches for.
