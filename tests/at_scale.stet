@@ -1,8 +1,10 @@
-// Checks optimized code on large inputs. The other tests run vector code a lane at a time.
+// Checks optimized code on large inputs. The other tests run vector code a lane at a time, and on
+// one core.
 
 import overlap { Bars, Detection, OverlapTable, Rect, Scores }
 import ./plain
 import ./scenes { aerial, crowd }
+import ./validation_set { Image }
 
 fn ensure(is_true: Bool, what: Str) {
   if not is_true { panic("it's not true that {what}") }
@@ -71,7 +73,37 @@ fn check_aerial() {
   ensure(scores.total.answers() == answers.size, "each answer is counted once")
 }
 
+// Half of these have fractional corners, so the plain version measures with `Rect.overlap`.
+fn check_image(image: Image) {
+  Image { detections, answers } = image
+  thinned = overlap.thin(detections, 0.7)
+  ensure(thinned == plain.thin(detections, 0.7, Rect.overlap), "it thins as the plain version does")
+
+  blended = overlap.blend(detections, 0.5)
+  ensure(
+    blended == plain.blend(detections, 0.5, Rect.overlap),
+    "it blends as the plain version does",
+  )
+
+  for survivors in [thinned.survivors, blended.survivors] {
+    expected = plain.judge(survivors, answers, Bars {}, Rect.overlap)
+    ensure(overlap.judge(survivors, answers) == expected, "it judges as the plain version does")
+  }
+}
+
+fn check_validation_set() {
+  for seed in 0..500 { check_image(validation_set.photo(seed)) }
+  for seed in 0..2 {
+    check_image(validation_set.crowd_frame(seed))
+    check_image(validation_set.aerial_survey(seed, objects: 1500))
+  }
+
+  // This has enough of one label to be sorted in wide words.
+  check_image(validation_set.crowd_frame(3, people: 1200))
+}
+
 fn main() {
+  check_validation_set()
   check_crowd()
   check_aerial()
 }

@@ -102,11 +102,22 @@ test "crowded rectangles thin the same way in a large image" (
   smalls: List<Small>,
   percent: Percent,
 ) {
-  pile = List.filled(3001, span(0, 10, 3, label: 9))
+  // A pile that shares a label with the rest takes them into its grid.
+  pile = List.filled(3001, span(0, 10, 3, label: each(0, 9)))
   expect_same_as_pairs(
     smalls.map(small => small.detection(0, 1)) + pile,
     F64(min(percent, 99)) / 100,
   )
+}
+
+test "a large label's pair at the limit is decided exactly" {
+  pair = [span(0, 10_000_000, 0.9), span(0, each(6_999_999, 7_000_000, 7_000_001), 0.8)]
+  expect_same_as_pairs(List.filled(3001, span(-9, -8, 0.85)) + pair, 0.7)
+}
+
+test "a label with many survivors thins as if each pair were measured alone" {
+  scene = Scene { objects: 1100, detections_each: 1, labels: 1, side: 1000, object_size: 24 }
+  expect_same_as_pairs(scene.detect(1), 0.3)
 }
 
 test "a rectangle with no area survives beside one that's too large for F32" {
