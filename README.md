@@ -55,21 +55,33 @@ The two bars are the defaults of `Bars { on: 0.5, near: 0.1 }`.
 An answer that isn't credited is a miss. NOTES.md has the rules for ties and other odd cases.
 
 ## Speed
-Each label's rectangles are packed into a tree of tiles, 16 to a tile. A survivor is screened
-against a whole tile at once in F32, with a margin that errs toward letting pairs through, and the
-few that get through are measured in F64. That's why the vector code's rounding can't change who
-survives.
+A rectangle is compared with a block of 16 others at once, in F32 (src/blocks.stet). A pair that's
+too close to a limit for F32 to tell is measured again in F64, so the vector code's rounding can't
+change who survives or a verdict.
 
-These times are from bench/main.stet, on one core of a Xeon. The plain version measures a pair at
-a time.
+- **A photo** is sorted once, and each block of a label's detections meets that label's survivors so
+  far (src/small_image.stet). It stays on one core.
+- **A larger image** is split by label among the cores (src/parts.stet), and each label gets a grid
+  (src/sweep.stet). `STET_CORES=1` keeps it to one core, with the same results.
+- **Judging** compares each answer with blocks of detections (src/picks.stet).
+- **Rectangles that suit none of those** are searched with a tree (src/tree.stet).
 
-| Job | Plain | AVX2 | AVX-512 |
-|-|-:|-:|-:|
-| A table of 300 by 300 | 147 µs | 72 µs | 72 µs |
-| Thinning 1,000 detections of 20 objects | 82 µs | 53 µs | 44 µs |
-| Thinning 25,000 of 500 | 13 ms | 1.8 ms | 1.5 ms |
-| Thinning 1,000,000 of 25,000 | | 240 ms | 190 ms |
-| Judging those 1,000,000, unthinned | | 460 ms | 450 ms |
+bench/validate.stet runs a validation set. It thins each image at 0.7, blends it at 0.5, scores both
+sets of survivors, and makes a table of overlaps. These are its times in ms, on four cores of a Xeon
+with AVX-512. They vary by a tenth or more from run to run.
+
+| Images | Thin | Blend | Score | Table | Total | With AVX2 | On one core |
+|-|-:|-:|-:|-:|-:|-:|-:|
+| 5,000 photos of about 1,000 detections | 141 | 141 | 74 | 19 | 375 | 469 | 371 |
+| 100 crowd frames of 25,000 | 85 | 72 | 31 | 17 | 205 | 217 | 221 |
+| An aerial survey of 1,000,000 | 39 | 28 | 24 | 0.2 | 91 | 90 | 191 |
+
+A program that runs just the survey peaks at about 105 MB, of which its detections and its two
+results are 51.
+
+bench/main.stet times the package beside the plain version, and bench/unusual.stet times odd inputs.
+One that's tried in a grid before it goes to the tree, such as two dense clumps far apart, pays for
+both.
 
 ## What's proved, and what's tested
 **Proved,** for every call of `judge` that returns:
@@ -86,12 +98,12 @@ only tested.
   are those that measuring each pair with `Rect.overlap` gives.
 - Each removed rectangle names a survivor of the same label and at least equal confidence, which
   overlapped it by more than the limit before any blending.
-- A blend stays within the rectangles that went into it.
+- A blend is the plain version's, and stays within the rectangles that went into it.
 - Scores count every detection and every answer once.
 - A table has exactly the numbers that `Rect.overlap` gives.
 
-test/at_scale.sh tries the optimized vector code, against the plain version on 25,000 detections
-and against the rules on a million.
+test/at_scale.sh tries the optimized vector code on all cores, against the plain version on some 500
+images of up to 60,000 detections, and against the rules on a million.
 
 **Checked at run time:** a rectangle's edges, a confidence, a limit and a bar, where each is made,
 and any index or sum that the compiler couldn't prove safe.
