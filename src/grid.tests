@@ -70,3 +70,20 @@ test "a search misses nothing, even where centers round, overflow or vanish" {
     }
   }
 }
+
+// Spans go out to whole blocks, which usually hides a window that's a cell short. So this looks at
+// the window itself, with a cell for each pixel.
+test "a window reaches the center of a rectangle that's exactly at the bar" {
+  start = each(0, 1 << 23, (1 << 24) - 16, -(1 << 24))
+  rects = List.filled_by(36, i => {
+    Rect(F32(start + i / 6), 0, F32(start + i / 6 + i % 6 + 1), 1)
+  })
+
+  for a in rects {
+    for b in rects.filter(rect => a.overlap(rect) > 0.0) {
+      grid = Grid { ..laid_out([a, b], a.overlap(b)).grid, x: cut(F32(start), 16, 16) }
+      window = grid.window(a)
+      expect window.left <= grid.x.cell(middle(b.left, b.right)) <= window.right
+    }
+  }
+}

@@ -1,4 +1,5 @@
 import overlap { Answer, Confidence, Detection, Label, Rect }
+import random
 
 // Makes a detection that's 10 high, so that overlaps are easy to work out from its two ends.
 pub fn span(left: F32, right: F32, confidence: Confidence, label: Label = 0) -> Detection {
@@ -24,4 +25,20 @@ pub fn mark(left: F32, right: F32, label: Label = 0) -> Answer {
 pub fn Small.answer(self) -> Answer {
   detection = @detection(0, 1)
   Answer { rect: detection.rect, label: detection.label }
+}
+
+// Packs whole-pixel rectangles of 1 to 6 pixels a side into a square that ends at `end` each way.
+// Near 2^24, F32 holds their edges but not their centers.
+pub fn packed(seed: Int, count: Size, side: Int, end: Int) -> List<Detection> {
+  var rng = random.new(seed)
+  List.filled_by(count, _ => {
+    (right, bottom) = (end - rng.below(side), end - rng.below(side))
+    (left, top) = (right - rng.between(1, 6), bottom - rng.between(1, 6))
+    rect = Rect(F32(left), F32(top), F32(right), F32(bottom))
+    Detection { rect, label: 0, confidence: F32(rng.below(1000)) }
+  })
+}
+
+pub fn as_answers(detections: [Detection]) -> List<Answer> {
+  detections.map(detection => Answer { rect: detection.rect, label: detection.label })
 }

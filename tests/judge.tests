@@ -1,5 +1,6 @@
-import overlap { Answer, Bars, Detection, judge }
-import ./helpers { Small, mark, span }
+import overlap { Answer, Bars, Detection, Rect, judge }
+import random
+import ./helpers { Small, as_answers, mark, packed, span }
 import ./plain
 import ./scenes { Scene }
 import ./validation_set
@@ -102,4 +103,52 @@ test "rectangles that touch or have no area meet no bar, however low it is" {
   answers = List.filled_by(each(9, 90), i => mark(F32(10 * i), F32(10 * i + i % 3 * 5)))
   detections = List.filled_by(200, i => span(F32(5 * i), F32(5 * i + i % 4 * 2), F32(i % 7)))
   expect_same_as_pairs(detections, answers, Bars { on: each(1e-300, 0.5), near: 1e-300 })
+}
+
+test "small rectangles whose centers round are judged as if each pair were measured alone" {
+  end = each(1 << 24, 70 - (1 << 24))
+  answers = as_answers(packed(2, 100, side: 20, end))
+  expect_same_as_pairs(packed(1, 3000, side: 20, end), answers, Bars {
+    on: each(0.3, 0.5),
+    near: 0.5,
+  })
+}
+
+// With this many answers, an image is judged in a grid.
+fn bystanders() -> List<Answer> { List.filled_by(70, i => mark(F32(-9 - i), F32(-8 - i), 7)) }
+
+test "a rectangle that's too wide for F32 is judged exactly, with few answers or many" {
+  far = F32.max_value()
+  (whole, half) = (Rect(-far, 0, far, 1e-20), Rect(0, 0, far, 1e-20))
+  (found, marked) = each((whole, half), (half, whole))
+  answers = [Answer { rect: marked, label: 0 }] + each([], bystanders())
+  detection = Detection { rect: found, label: 0, confidence: 1 }
+  expect judge([detection], answers, Bars { on: 0.4 }).verdicts == [:correct(0)]
+}
+
+// Adding a grade to a share rounds away the share's last bits, which could lift it over a low bar.
+test "an overlap that's just short of a low bar doesn't meet it" {
+  (answer, label) = (mark(0, 10_000_000), u32(each(0, 1)))
+  answers = [answer] + each([], bystanders())
+  for width in 10_000..10_020 {
+    detection = span(0, F32(width), 1, label)
+    bar = detection.rect.overlap(answer.rect).nextafter(1)
+    expect judge([detection], answers, Bars { on: bar, near: bar }).verdicts == [:spurious]
+    expect judge([detection], answers, Bars { near: bar }).verdicts == [:spurious]
+  }
+}
+
+test "of two answers that F32 may put in the wrong order, the closer is named" {
+  var rng = random.new(1)
+  for _ in 0..500 {
+    (long, short) = (F32(rng.between(9_000_000, 9_900_000)), F32(rng.between(6_000_000, 8_000_000)))
+    detection = Detection { rect: Rect(0, 0, long, long + 1), label: 0, confidence: 1 }
+    answers = [Rect(0, 0, long, short + 1), Rect(0, 0, short, long + 1)].map(rect => Answer {
+      rect,
+      label: 0,
+    })
+
+    expect_same_as_pairs([detection], answers, Bars {})
+    expect_same_as_pairs([detection], answers.reversed(), Bars {})
+  }
 }

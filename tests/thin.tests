@@ -1,5 +1,5 @@
 import overlap { Confidence, Detection, Label, Overlap, Rect, thin }
-import ./helpers { Percent, Small, span }
+import ./helpers { Percent, Small, packed, span }
 import ./plain
 import ./scenes { Scene }
 import ./validation_set
@@ -139,4 +139,11 @@ test "a large image's labels are kept apart, whichever of their digits differ" {
   })
 
   expect_same_as_pairs(detections, 0.5)
+}
+
+test "small rectangles whose centers round thin as the plain version's do" {
+  (count, side) = each((3100, 20), (1000, 60))
+  detections = packed(1, count, side, end: each(1 << 24, 70 - (1 << 24)))
+  limit = each(0.3, 0.5)
+  expect thin(detections, limit) == plain.thin(detections, limit, (a, b) => a.overlap(b))
 }
