@@ -88,6 +88,11 @@ fn check_image(image: Image) {
   for survivors in [thinned.survivors, blended.survivors] {
     expected = plain.judge(survivors, answers, Bars {}, Rect.overlap)
     ensure(overlap.judge(survivors, answers) == expected, "it judges as the plain version does")
+
+    var scores = Scores(), tallies = plain.Tallies {}
+    scores.add(survivors, answers)
+    tallies.add(survivors, answers, expected)
+    ensure(tallies.matches(scores), "it scores as the plain version does")
   }
 }
 

@@ -7,6 +7,7 @@ pub fn span(left: F32, right: F32, confidence: Confidence, label: Label = 0) -> 
 }
 
 pub type Few = Int where 0 <= it <= 5
+pub type Tenths = Int where 1 <= it <= 10
 pub type Percent = Int where 0 <= it <= 100
 
 // With so few values, generated detections often overlap and tie.

@@ -1,6 +1,6 @@
 import overlap { Answer, Bars, Detection, Rect, judge }
 import random
-import ./helpers { Small, as_answers, mark, packed, span }
+import ./helpers { Small, Tenths, as_answers, mark, packed, span }
 import ./plain
 import ./scenes { Scene }
 import ./validation_set
@@ -37,8 +37,6 @@ test "a free answer comes before a closer one that's taken, and ties go by posit
   expect judge([same, same, same, same], [mark(1, 11), mark(0, 10), mark(0, 10)]).verdicts
     == [:correct(1), :correct(2), :correct(0), :duplicate(1)]
 }
-
-type Tenths = Int where 1 <= it <= 10
 
 test "crowded rectangles are judged as the plain version's are" (
   found: List<Small>,

@@ -1,7 +1,7 @@
 // Slow and obvious versions of the package's jobs. They share none of its code, so that one slip
 // can't be in both.
 
-import overlap { Answer, Bars, Detection, Judgment, Rect, Thinned, Verdict }
+import overlap { Answer, Bars, Detection, Judgment, Label, Rect, Scores, Tally, Thinned, Verdict }
 
 fn pixels(edge: F32) -> Int {
   require edge == edge.round()
@@ -116,4 +116,35 @@ pub fn judge(
   }
 
   Judgment { verdicts, found_by }
+}
+
+// Counts verdicts and misses one at a time.
+pub data Tallies { total: Tally = Tally {}, by_label: Map<Label, Tally> = Map() }
+
+pub fn Tallies.add(edit self, detections: [Detection], answers: [Answer], judgment: Judgment) {
+  for at, verdict in judgment.verdicts {
+    count_verdict(edit @total, verdict)
+    count_verdict(edit @by_label.get_or_insert(detections[at].label, Tally {}), verdict)
+  }
+
+  for at, finder in judgment.found_by {
+    @total.misses += Int(finder is none)
+    @by_label.get_or_insert(answers[at].label, Tally {}).misses += Int(finder is none)
+  }
+}
+
+fn count_verdict(edit tally: Tally, verdict: Verdict) {
+  match verdict {
+    :correct(_) => tally.correct += 1
+    :duplicate(_) => tally.duplicates += 1
+    :wrong_label(_) => tally.wrong_labels += 1
+    :poor_placement(_) => tally.poor_placements += 1
+    :spurious => tally.spurious += 1
+  }
+}
+
+pub fn Tallies.matches(self, scores: Scores) -> Bool {
+  scores.total == @total
+    and scores.labels() == @by_label.keys().sorted()
+    and @by_label.all((label, tally) => scores.tally(label) == tally)
 }

@@ -1,5 +1,7 @@
-import overlap { Bars, Label, Scores, Tally }
-import ./helpers { Small, mark, span }
+import overlap { Answer, Bars, Detection, Label, Scores, Tally }
+import ./helpers { Small, Tenths, mark, span }
+import ./plain
+import ./validation_set
 
 test "images add up by label" {
   var scores = Scores()
@@ -61,4 +63,47 @@ test "large labels are counted as small ones are" {
   expect scores.labels() == labels.reversed()
   expect labels.all(label => scores.tally(label) == Tally { correct: 1 })
   expect scores.tally(each(0, 4094, 4097)) == Tally {}
+}
+
+test "a higher near bar turns a poor detection into a spurious one" {
+  var scores = Scores(Bars { near: 0.3 })
+  scores.add([span(0, 20, 0.9)], [mark(0, 100)])
+  expect scores.total == Tally { spurious: 1, misses: 1 }
+}
+
+fn expect_plain_tallies(images: [(List<Detection>, List<Answer>)], bars: Bars) {
+  var scores = Scores(bars), tallies = plain.Tallies {}
+  for (detections, answers) in images {
+    scores.add(detections, answers)
+    tallies.add(detections, answers, plain.judge(detections, answers, bars, (a, b) => a.overlap(b)))
+    expect tallies.matches(scores)
+  }
+}
+
+test "each kind is counted as the plain version's verdicts are" (
+  images: List<(List<Small>, List<Small>)>,
+  on: Tenths,
+  near: Tenths,
+) {
+  // Small and large labels are counted in different places.
+  for cat in [u32(1), 4095, 4096] {
+    labeled = images.map(((found, objects)) => {
+      detections = (found + objects[..objects.size / 2]).map(small => small.detection(0, 1))
+      answers = objects.map(small => small.answer())
+      (
+        detections.map(detection => Detection { ..detection, label: detection.label * cat }),
+        answers.map(answer => Answer { ..answer, label: answer.label * cat }),
+      )
+    })
+
+    expect_plain_tallies(labeled, Bars { on: F64(on) / 10, near: F64(near) / 10 })
+  }
+}
+
+test "photos and crowds are scored as the plain version's verdicts are" {
+  images = [validation_set.photo(0), validation_set.crowd_frame(1, people: 70)]
+  expect_plain_tallies(
+    images.map(image => (copy image.detections.first_items(600), copy image.answers)),
+    each(Bars {}, Bars { on: 0.75, near: 0.3 }, Bars { on: 0.3, near: 0.6 }),
+  )
 }
