@@ -19,6 +19,14 @@ internal const read_ahead = 96
 // A share of two rectangles' combined area.
 pub type Overlap = F64 where 0.0 <= it <= 1.0
 
+// The detection at `a` is more confident than the one at `b`, or ties with it and is earlier.
+internal spec fn ranks_before(detections: [Detection], a: Int, b: Int) -> Bool {
+  0 <= a < detections.size
+    and 0 <= b < detections.size
+    and (detections[a].confidence > detections[b].confidence
+      or (detections[a].confidence == detections[b].confidence and a < b))
+}
+
 // Returns a key that sorts the most confident first.
 internal inline fn rank_key(confidence: F32) -> u32 {
   // Adding 0 turns -0 into 0, so that the two tie.

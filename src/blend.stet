@@ -18,14 +18,27 @@ NegativeConfidence is Shown {
 pub fn blend(detections: [Detection], max_overlap: Overlap = 0.5) -> Thinned
     fails NegativeConfidence {
   tested claim fails == detections.any(detection => detection.confidence < 0.0)
+  tested claim if succeeds { result.accounts_for(detections) }
+  tested claim if succeeds { result.removes_only_duplicates(detections, max_overlap) }
+  tested claim if succeeds { result.names_first_keeper(detections, max_overlap) }
+
+  // A blended rectangle never reaches outside the rectangles that went into it.
   tested claim if succeeds {
-    every at, detection in detections {
-      stands_for(result.survivors[result.survivor_of[at]], detection)
+    every place, survivor in result.survivors {
+      pile = range_list(0, detections.size).filter(at => result.survivor_of[at] == place)
+      is_within(survivor.rect, pile.map(at => detections[at].rect))
     }
   }
 
   if first_negative(detections) is some(at) { fail NegativeConfidence { at } }
   thin_with(detections, max_overlap, :blended)
+}
+
+spec fn is_within(rect: Rect, pile: [Rect]) -> Bool {
+  pile.any(other => other.left <= rect.left)
+    and pile.any(other => other.top <= rect.top)
+    and pile.any(other => other.right >= rect.right)
+    and pile.any(other => other.bottom >= rect.bottom)
 }
 
 // A list that's longer than this is worth searching on several cores.

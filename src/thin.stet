@@ -22,21 +22,69 @@ pub data Thinned {
 // removed if a survivor of its label overlaps it by more than `max_overlap`, and then names the
 // first such survivor. Otherwise it survives.
 pub fn thin(detections: [Detection], max_overlap: Overlap = 0.5) -> Thinned {
-  tested claim result.survivor_of.size == detections.size
-  tested claim every at, detection in detections {
-    stands_for(result.survivors[result.survivor_of[at]], detection)
-  }
+  tested claim result.accounts_for(detections)
+  tested claim result.has_edges_of(detections)
+  tested claim result.removes_only_duplicates(detections, max_overlap)
+  tested claim result.names_first_keeper(detections, max_overlap)
 
-  tested claim every at, place in result.survivor_of {
-    result.sources[place] == at
-      or result.survivors[place].rect.overlap(detections[at].rect) > max_overlap
+  // No duplicate survives.
+  tested claim every j, later in result.survivors {
+    every earlier in result.survivors[..j] { not is_duplicate(earlier, later, max_overlap) }
   }
 
   thin_with(detections, max_overlap, :dropped)
 }
 
-spec fn stands_for(survivor: Detection, detection: Detection) -> Bool {
+// Each survivor is a detection that stands for itself, and the most confident come first. Each
+// detection names a survivor of its label and at least its confidence.
+internal spec fn Thinned.accounts_for(self, detections: [Detection]) -> Bool {
+  @survivors.size == @sources.size
+    and @survivor_of.size == detections.size
+    and (every place, at in @sources {
+      at < detections.size
+        and @survivor_of[at] == place
+        and @survivors[place].label == detections[at].label
+        and identical(@survivors[place].confidence, detections[at].confidence)
+    })
+    and (every j in 0..@sources.size {
+      every i in 0..j { ranks_before(detections, @sources[i], @sources[j]) }
+    })
+    and every at, place in @survivor_of {
+      place < @survivors.size and stands_for(@survivors[place], detections[at])
+    }
+}
+
+internal spec fn Thinned.has_edges_of(self, detections: [Detection]) -> Bool {
+  @survivors.size == @sources.size and every place, at in @sources {
+    at < detections.size and identical(@survivors[place].rect, detections[at].rect)
+  }
+}
+
+// No object vanishes: each removed detection is a duplicate of an earlier one that survives.
+spec fn Thinned.removes_only_duplicates(self, detections: [Detection], max_overlap: F64) -> Bool {
+  every at, place in @survivor_of {
+    source = @sources[place]
+    source == at
+      or (ranks_before(detections, source, at)
+        and is_duplicate(detections[source], detections[at], max_overlap))
+  }
+}
+
+// No detection is a duplicate of a survivor that comes before the one that it names.
+spec fn Thinned.names_first_keeper(self, detections: [Detection], max_overlap: F64) -> Bool {
+  every at, place in @survivor_of {
+    every source in @sources[..place] {
+      not is_duplicate(detections[source], detections[at], max_overlap)
+    }
+  }
+}
+
+internal spec fn stands_for(survivor: Detection, detection: Detection) -> Bool {
   survivor.label == detection.label and survivor.confidence >= detection.confidence
+}
+
+spec fn is_duplicate(survivor: Detection, detection: Detection, max_overlap: F64) -> Bool {
+  survivor.label == detection.label and survivor.rect.overlap(detection.rect) > max_overlap
 }
 
 // What becomes of the duplicates' edges.
