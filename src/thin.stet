@@ -3,7 +3,7 @@
 part of overlap
 
 import ./choice { Choice }
-import ./order { Position, items_at, order_by, positions_where }
+import ./order { Position, is_in_order, items_at, order_by, positions_where }
 import ./parts
 import ./small_image
 import ./sweep
