@@ -61,6 +61,9 @@ fn find_negative(detections: [Detection]) -> Size? {
 
 // Blends the survivors whose sources are in `keepers`. Any other is its own mean.
 simd fn Thinned.blend_piles(edit self, detections: [Detection], keepers: [Position]) {
+  claim @sources == old @sources and @survivor_of == old @survivor_of
+  claim differ_only_in_edges(@survivors, old @survivors)
+
   var has_pile = List.filled(@survivors.size, u8(0))
   for keeper in keepers { has_pile[@survivor_of[keeper]] = 1 }
   places = positions_where(has_pile, flag => flag == 1)
@@ -77,7 +80,15 @@ simd fn Thinned.blend_piles(edit self, detections: [Detection], keepers: [Positi
   var votes = List.filled(places.size, Votes {})
   for at in voters[..count] { votes[pile_of[@survivor_of[at]]].add(detections[at]) }
   for pile, place in places {
+    invariant differ_only_in_edges(@survivors, old @survivors)
+
     if votes[pile].mean() is some(rect) { @survivors[place].rect = rect }
+  }
+}
+
+spec fn differ_only_in_edges(these: [Detection], those: [Detection]) -> Bool {
+  these.size == those.size and every at, this in these {
+    this.label == those[at].label and identical(this.confidence, those[at].confidence)
   }
 }
 

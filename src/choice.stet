@@ -1,8 +1,9 @@
 // What thinning decides, as positions in its input.
 
 import cpu/filters
+import ../overlap { Detection, are_ranked, is_ranking, ranks_before, stands_for }
 import ./blocks { Mask, lanes }
-import ./order { Position }
+import ./order { Position, lists }
 
 // No list is long enough to have this position.
 pub const nobody = u32.max_value()
@@ -15,12 +16,50 @@ pub data Choice {
   keepers: List<Position>,
 }
 
+// Each detection is either kept or removed, and the survivors are in order.
+pub spec fn Choice.splits(self, detections: [Detection]) -> Bool {
+  are_ranked(@kept, detections)
+    and @keepers.size == @removed.size
+    and (every at in @removed { at < detections.size })
+    and every at in 0..detections.size { lists(@kept, at) != lists(@removed, at) }
+}
+
+// Also, each one that's removed names a survivor that can stand for it.
+pub spec fn Choice.is_sound(self, detections: [Detection]) -> Bool {
+  @splits(detections) and every i, keeper in @keepers {
+    lists(@kept, keeper) and can_remove(detections, keeper, @removed[i])
+  }
+}
+
+pub spec fn can_remove(detections: [Detection], keeper: Position, at: Position) -> Bool {
+  keeper < detections.size
+    and at < detections.size
+    and stands_for(detections[keeper], detections[at])
+}
+
 // Collects removals a block at a time. The first `count` items of each list are in use.
-pub type Removals { removed: List<Position>, keepers: List<Position>, count: Size }
+pub type Removals {
+  pub readonly removed: List<Position>,
+  pub readonly keepers: List<Position>,
+  pub readonly count: Size,
+} where count <= removed.size and keepers.size == removed.size
 
 pub inline fn Removals.new(detections: Size) -> Removals {
+  claim result.count == 0
+
   room = detections + lanes
   Removals { removed: List.filled(room, u32(0)), keepers: List.filled(room, u32(0)), count: 0 }
+}
+
+// Each keeper can stand for what it removed, and wasn't removed itself.
+pub spec fn Removals.is_sound(self, detections: [Detection]) -> Bool {
+  every i in 0..@count {
+    can_remove(detections, @keepers[i], @removed[i]) and @spares(@keepers[i])
+  }
+}
+
+pub spec fn Removals.spares(self, at: Position) -> Bool {
+  every i in 0..@count { @removed[i] != at }
 }
 
 // Notes that each member in the lanes `gone` was removed by its owner. Call it from a `simd fn`.
@@ -30,24 +69,68 @@ pub inline fn Removals.add(
   owners: [Position; lanes],
   gone: Mask,
 ) {
+  claim @count >= old @count
+  claim every i in 0..old @count {
+    @removed[i] == (old @removed)[i] and @keepers[i] == (old @keepers)[i]
+  }
+
+  claim every i in old @count..@count {
+    any k in 0..lanes {
+      has_bit(gone, k) and @removed[i] == members[k] and @keepers[i] == owners[k]
+    }
+  }
+
   _ = filters.append_selected_u32(owners, gone, edit @keepers, @count)
   @count = filters.append_selected_u32(members, gone, edit @removed, @count)
 }
 
 // `order` has every position once, with the most confident first.
-pub fn Removals.finish(take self, take order: List<Position>) -> Choice {
+pub fn Removals.finish(
+  take self,
+  take order: List<Position>,
+  detections: ProofOnly<List<Detection>>,
+) -> Choice {
+  proved require is_ranking(order, detections)
+  claim result.splits(detections)
+  claim if (old self).is_sound(detections) { result.is_sound(detections) }
+
   var removed = take @removed, keepers = take @keepers
   removed.truncate(@count)
   keepers.truncate(@count)
 
   var is_removed = List.filled(order.size, false), count: Size = 0
-  for at in removed { is_removed[at] = true }
+  for i, at in removed {
+    invariant every j in 0..i { removed[j] < order.size }
+    invariant every other, flag in is_removed {
+      flag == any j in 0..i { removed[j] == other }
+    }
+
+    is_removed[at] = true
+  }
+
+  prove every at, flag in is_removed { flag == lists(removed, at) }
+  spec ranking = order
   for turn in 0..order.size {
+    invariant count <= turn and every t in turn..order.size { order[t] == ranking[t] }
+    invariant every i in 0..count { order[i] < order.size and not is_removed[order[i]] }
+    invariant every i in 0..count {
+      every t in turn..order.size { ranks_before(detections, order[i], ranking[t]) }
+    }
+
+    invariant every j in 0..count {
+      every i in 0..j { ranks_before(detections, order[i], order[j]) }
+    }
+
+    invariant every t in 0..turn {
+      is_removed[ranking[t]] or any i in 0..count { order[i] == ranking[t] }
+    }
+
     at = order[turn]
     order[count] = at
     count += Int(not is_removed[at])
   }
 
   order.truncate(count)
+  prove every at, flag in is_removed { flag != lists(order, at) }
   Choice { kept: order, removed, keepers }
 }

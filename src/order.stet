@@ -37,9 +37,7 @@ pub inline fn positions_where<T>(items: [T], is_wanted: fn(T) -> Bool) -> List<P
   claim is_rising(result)
   claim every at in result { at < items.size and is_wanted(items[at]) }
   claim every at, item in items {
-    if is_wanted(item) {
-      any other in result { other == at }
-    }
+    if is_wanted(item) { lists(result, at) }
   }
 
   (count, found) = (items.size, items.count(is_wanted))
@@ -113,6 +111,10 @@ inline fn append_positions(
   for k in 0..16 { row[k] = start +% u32(k) }
   prove every k in 0..16 { row[k] == start + k }
   filters.append_selected_u32(row, wanted, edit positions, end)
+}
+
+pub spec fn lists(positions: [Position], at: Int) -> Bool {
+  any other in positions { other == at }
 }
 
 pub spec fn is_rising(positions: [Position]) -> Bool {

@@ -37,9 +37,7 @@ internal spec fn are_ranked(positions: [Position], detections: [Detection]) -> B
 internal spec fn is_ranking(order: [Position], detections: [Detection]) -> Bool {
   order.size == detections.size
     and are_ranked(order, detections)
-    and every at in 0..detections.size {
-      any other in order { other == at }
-    }
+    and every at in 0..detections.size { lists(order, at) }
 }
 
 proof fn bits_order(a: F32, b: F32) {

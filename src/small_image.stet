@@ -4,7 +4,7 @@
 import masks
 import cpu/simd
 import cpu/simd512
-import ../overlap { Detection, rank_key, read_ahead }
+import ../overlap { Detection, keys_rank, rank_key, read_ahead }
 import ./blocks {
   Block, Probe, Shares, exact_duplicates, first_lanes, has_lane, lanes, lanes_where, row_at,
 }
@@ -24,13 +24,19 @@ pub simd fn choose(detections: [Detection], max_overlap: F64) -> Choice? {
   if count > most_detections { return none }
   var confidences = List.filled(count, F32(0)), labels = List.filled(count, u32(0))
   for at, detection in detections {
+    invariant every i in 0..at {
+      identical(confidences[i], detections[i].confidence) and labels[i] == detections[i].label
+    }
+
     detections.prefetch(at + read_ahead)
     (confidences[at], labels[at]) = (detection.confidence, detection.label)
   }
 
   groups = Groups(labels)
   if groups.largest() > most_of_a_label { return none }
-  order = order_of(confidences.map(confidence => rank_key(confidence)))
+  keys = confidences.map(confidence => rank_key(confidence))
+  order = order_of(keys)
+  proof keys_rank(order, keys, detections)
 
   // Each label's slots run from its most confident detection to its least.
   var positions = List.filled(count + lanes, u32(0)), cursors = copy groups.starts
@@ -42,7 +48,7 @@ pub simd fn choose(detections: [Detection], max_overlap: F64) -> Choice? {
   }
 
   removals = try sweep_labels(detections, positions, groups, max_overlap)
-  removals.finish(order)
+  removals.finish(order, proof_only(detections))
 }
 
 simd fn sweep_labels(

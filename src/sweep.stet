@@ -31,7 +31,7 @@ pub fn choose(detections: [Detection], max_overlap: F64) -> Choice? {
 
   var sweep = try laid_out
   if not sweep.run(detections, order, max_overlap) { return none }
-  sweep.removals().finish(order)
+  sweep.removals().finish(order, proof_only(detections))
 }
 
 type Sweep {

@@ -2,8 +2,8 @@
 
 part of overlap
 
-import ./choice { Choice }
-import ./order { Position, is_in_order, items_at, order_by, positions_where }
+import ./choice { Choice, can_remove }
+import ./order { Position, is_in_order, items_at, lists, order_by, positions_where }
 import ./parts
 import ./small_image
 import ./sweep
@@ -113,14 +113,34 @@ fn choose_in_label(detections: [Detection], max_overlap: F64) -> Choice {
 }
 
 simd fn choose_by_tree(detections: [Detection], max_overlap: F64) -> Choice {
+  claim if have_one_label(detections) { result.is_sound(detections) }
+
   rects = detections.map(detection => detection.rect)
   var tree = Tree(rects, max_overlap), is_decided = List.filled(rects.size, false)
   var chosen = Choice { kept: [], removed: [], keepers: [] }
-  for at in most_confident_first(detections) {
+  order = most_confident_first(detections)
+  for turn, at in order {
+    invariant is_under_way(chosen, is_decided, detections)
+    invariant every t in 0..turn { is_decided[order[t]] }
+    invariant every kept in chosen.kept {
+      every t in turn..order.size { ranks_before(detections, kept, order[t]) }
+    }
+
     if is_decided[at] { continue }
+    prove every other, flag in is_decided {
+      flag or other == at or ranks_before(detections, at, other)
+    }
+
     is_decided[at] = true
     chosen.kept.push(at)
+    spec kept = chosen.kept
+    spec decided = is_decided
     tree.each_near(rects[at], other => {
+      invariant is_under_way(chosen, is_decided, detections) and chosen.kept == kept
+      invariant every i, flag in decided {
+        if flag { is_decided[i] }
+      }
+
       if not is_decided[other] and rects[at].overlap(rects[other]) > max_overlap {
         is_decided[other] = true
         chosen.removed.push(other)
@@ -132,11 +152,61 @@ simd fn choose_by_tree(detections: [Detection], max_overlap: F64) -> Choice {
   chosen
 }
 
+internal spec fn have_one_label(detections: [Detection]) -> Bool {
+  every detection in detections { detection.label == detections[0].label }
+}
+
+// The choice is sound, as far as the detections that have been decided.
+spec fn is_under_way(chosen: Choice, is_decided: [Bool], detections: [Detection]) -> Bool {
+  is_decided.size == detections.size
+    and are_ranked(chosen.kept, detections)
+    and chosen.keepers.size == chosen.removed.size
+    and (every at in chosen.kept { is_decided[at] })
+    and (every at in chosen.removed { at < detections.size and is_decided[at] })
+    and (every at, flag in is_decided {
+      if flag { lists(chosen.kept, at) != lists(chosen.removed, at) }
+    })
+    and every i, keeper in chosen.keepers {
+      lists(chosen.kept, keeper) and ranks_before(detections, keeper, chosen.removed[i])
+    }
+}
+
 simd fn thinned_by(chosen: Choice, detections: [Detection], duplicates: Duplicates) -> Thinned {
+  claim if chosen.is_sound(detections) { result.accounts_for(detections) }
+  claim duplicates is :blended or result.has_edges_of(detections)
+
   Choice { kept, removed, keepers } = chosen
+  spec is_sound = chosen.is_sound(detections)
   var survivor_of = List<Size>.filled(detections.size, 0)
-  for place, at in kept { survivor_of[at] = place }
-  for i, at in removed { survivor_of[at] = survivor_of[keepers[i]] }
+  for place, at in kept {
+    invariant if is_sound {
+      every p in 0..place { survivor_of[kept[p]] == p }
+    }
+
+    survivor_of[at] = place
+  }
+
+  for i, at in removed {
+    invariant if is_sound {
+      every p in 0..kept.size { survivor_of[kept[p]] == p }
+    }
+
+    invariant if is_sound {
+      every j in 0..i {
+        survivor_of[removed[j]] < kept.size
+          and can_remove(detections, kept[survivor_of[removed[j]]], removed[j])
+      }
+    }
+
+    survivor_of[at] = survivor_of[keepers[i]]
+  }
+
+  prove if is_sound {
+    every at, place in survivor_of {
+      place < kept.size and stands_for(detections[kept[place]], detections[at])
+    }
+  }
+
   var thinned = Thinned {
     survivors: items_at(detections, kept),
     sources: kept.map(at => at),
