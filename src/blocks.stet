@@ -126,6 +126,8 @@ pub inline fn has_lane(mask: Mask, k: Lane) -> Bool { u32.wrap(mask) & (u32(1) <
 pub inline fn first_lanes(count: Size) -> Mask { (u64(1) << min(count, lanes)) - 1 }
 
 pub inline fn row_at(numbers: [u32], start: Size) -> [u32; lanes] {
+  claim start + lanes <= numbers.size and every k in 0..lanes { result[k] == numbers[start + k] }
+
   var row = [u32(0); lanes]
   row.copy_from(numbers[start..start + lanes])
   row

@@ -1,16 +1,18 @@
 // Thins an image whose labels have few detections each, as most photos' do. They're sorted once,
 // and then each block of a label's detections is compared with all of its survivors so far.
 
+part proofs/small_image
+
 import masks
 import cpu/simd
 import cpu/simd512
-import ../overlap { Detection, keys_rank, rank_key, read_ahead }
+import ../overlap { Detection, is_ranking, keys_rank, rank_key, ranks_before, read_ahead }
 import ./blocks {
   Block, Probe, Shares, exact_duplicates, first_lanes, has_lane, lanes, lanes_where, row_at,
 }
-import ./groups { Groups }
-import ./order { Position, order_of }
-import ./choice { Choice, Removals, nobody }
+import ./groups { Groups, never_falls }
+import ./order { Position, lists, order_of }
+import ./choice { Choice, Removals, can_remove, nobody }
 
 const most_detections = 12_000
 const most_of_a_label = 3000
@@ -20,6 +22,8 @@ const grid_cost = 200
 
 // Returns none if a grid would be faster, or a rectangle can't be compared in F32.
 pub simd fn choose(detections: [Detection], max_overlap: F64) -> Choice? {
+  claim if result is some(chosen) { chosen.is_sound(detections) }
+
   count = detections.size
   if count > most_detections { return none }
   var confidences = List.filled(count, F32(0)), labels = List.filled(count, u32(0))
@@ -39,14 +43,8 @@ pub simd fn choose(detections: [Detection], max_overlap: F64) -> Choice? {
   proof keys_rank(order, keys, detections)
 
   // Each label's slots run from its most confident detection to its least.
-  var positions = List.filled(count + lanes, u32(0)), cursors = copy groups.starts
-  for at in order {
-    number = groups.numbers[at]
-    slot = cursors[number]
-    cursors[number] = slot + 1
-    positions[slot] = at
-  }
-
+  positions = groups.dealt(order, padding: lanes)
+  proof dealt_is_lined_up(positions, order, groups, detections)
   removals = try sweep_labels(detections, positions, groups, max_overlap)
   removals.finish(order, proof_only(detections))
 }
@@ -57,14 +55,25 @@ simd fn sweep_labels(
   groups: Groups,
   max_overlap: F64,
 ) -> Removals? {
+  proved require is_lined_up(positions, groups.starts, detections)
+  claim if result is some(removals) { removals.is_sound(detections) }
+
   simd512.enable()
   simd.enable_gathers()
-  Shares { low, high } = Shares(max_overlap)
+  shares = Shares(max_overlap)
   var removals = Removals(detections.size), kept = List.filled(groups.largest(), u32(0))
   for number in 1..groups.starts.size {
+    invariant is_settled(removals, positions, groups.starts.get(number - 1) else 0, detections)
+
     var start = Int(groups.starts[number - 1]), kept_count: Size = 0
     end = Int(groups.starts[number])
+    spec first = start
+    prove is_line(positions, first, end, detections)
     while start < end {
+      invariant first <= start <= end and kept_count <= kept.size
+      invariant is_settled(removals, positions, start, detections)
+      invariant are_spared(kept[..kept_count], removals, positions, first, start)
+
       if kept_count * (end - start) > grid_cost * detections.size { return none }
 
       // The short block goes first, where it has no survivors to be compared with.
@@ -73,49 +82,140 @@ simd fn sweep_labels(
       block = Block.gather(detections, row_at(members, 0))
       if block.has_misfit() { return none }
 
-      // Each lane ends up with the first survivor that surely removes it, and the first that may.
-      var owners = [nobody; lanes], suspects = [nobody; lanes]
-      for keeper in reverse kept[..kept_count] {
-        probe = Probe(detections[keeper].rect)
-        for k in 0..lanes {
-          suspects[k] = if block.shares(k, probe, low) { keeper } else { suspects[k] }
-          owners[k] = if block.shares(k, probe, high) { keeper } else { owners[k] }
-        }
-      }
-
-      if lanes_where(k => suspects[k] != owners[k]) != 0 {
-        owners = exact_owners(detections, members, kept[..kept_count], max_overlap)
-      }
-
-      // The first lane that's left survives, and may remove later ones.
-      var undecided = first_lanes(size) & lanes_where(k => owners[k] == nobody)
-      while undecided != 0 {
-        keeper = members[masks.first_set_bit(undecided)]
-        undecided = masks.clear_first_set_bit(undecided)
-        kept[kept_count] = keeper
-        kept_count += 1
-
-        probe = Probe(detections[keeper].rect)
-        var found = undecided & lanes_where(k => block.shares(k, probe, low))
-        if found == 0 { continue }
-        if found & ~lanes_where(k => block.shares(k, probe, high)) != 0 {
-          found &= exact_duplicates(detections, members, keeper, max_overlap)
-        }
-
-        for k in 0..lanes {
-          owners[k] = if has_lane(found, k) { keeper } else { owners[k] }
-        }
-
-        undecided &= ~found
-      }
-
+      spec (had_kept, had_removed) = (kept[..kept_count], removals)
+      var owners = owners_among(kept[..kept_count], block, members, shares, detections, max_overlap)
+      kept_count = thin_block(
+        edit owners,
+        edit kept,
+        kept_count,
+        block,
+        members,
+        size,
+        shares,
+        detections,
+        max_overlap,
+      )
       gone = first_lanes(size) & lanes_where(k => owners[k] != nobody)
+      prove every k in 0..lanes { has_bit(gone, k) == (k < size and owners[k] != nobody) }
       removals.add(row_at(members, 0), owners, gone)
+      proof block_is_settled(
+        had_removed,
+        removals,
+        had_kept,
+        kept[..kept_count],
+        owners,
+        positions,
+        first,
+        start,
+        size,
+        detections,
+      )
       start += size
     }
   }
 
   removals
+}
+
+// Returns the first of `kept` that removes each member.
+inline fn owners_among(
+  kept: [Position],
+  block: Block,
+  members: [Position],
+  shares: Shares,
+  detections: [Detection],
+  max_overlap: F64,
+) -> [Position; lanes] {
+  claim every owner in result { owner == nobody or lists(kept, owner) }
+
+  // Each lane ends up with the first survivor that surely removes it, and the first that may.
+  Shares { low, high } = shares
+  var owners = [nobody; lanes], suspects = [nobody; lanes]
+  for keeper in reverse kept {
+    invariant every owner in owners { owner == nobody or lists(kept, owner) }
+
+    probe = Probe(detections[keeper].rect)
+    for k in 0..lanes {
+      invariant every owner in owners { owner == nobody or lists(kept, owner) }
+
+      suspects[k] = if block.shares(k, probe, low) { keeper } else { suspects[k] }
+      owners[k] = if block.shares(k, probe, high) { keeper } else { owners[k] }
+    }
+  }
+
+  if lanes_where(k => suspects[k] != owners[k]) != 0 {
+    owners = exact_owners(detections, members, kept, max_overlap)
+  }
+
+  owners
+}
+
+// Thins those of the first `size` members that have no owner yet. It adds their survivors to the
+// first `count` of `kept`, and returns the new count.
+inline fn thin_block(
+  edit owners: [Position; lanes],
+  edit kept: [Position],
+  count: Size,
+  block: Block,
+  members: [Position],
+  size: Size,
+  shares: Shares,
+  detections: [Detection],
+  max_overlap: F64,
+) -> Size {
+  proved require count <= kept.size, members.size == lanes, size <= lanes
+  claim count <= result <= kept.size and every i in 0..count { kept[i] == (old kept)[i] }
+  claim every i in count..result { survives_in(members, owners, size, kept[i]) }
+  claim every k in 0..lanes {
+    owners[k] == (old owners)[k] or survives_in(members, owners, k, owners[k])
+  }
+
+  // The first lane that's left survives, and may remove later ones.
+  var kept_count = count, undecided = first_lanes(size) & lanes_where(k => owners[k] == nobody)
+  spec var from = 0
+  while undecided != 0 {
+    invariant 0 <= from <= size and count <= kept_count <= kept.size
+    invariant every k in 0..64 {
+      if has_bit(undecided, k) { from <= k < size and owners[k] == nobody }
+    }
+
+    invariant every i in 0..count { kept[i] == (old kept)[i] }
+    invariant every i in count..kept_count { survives_in(members, owners, from, kept[i]) }
+    invariant every k in 0..lanes {
+      owners[k] == (old owners)[k] or survives_in(members, owners, min(k, from), owners[k])
+    }
+
+    spec from = masks.first_set_bit(undecided) + 1
+    keeper = members[masks.first_set_bit(undecided)]
+    undecided = masks.clear_first_set_bit(undecided)
+    kept[kept_count] = keeper
+    kept_count += 1
+
+    probe = Probe(detections[keeper].rect)
+    var found = undecided & lanes_where(k => block.shares(k, probe, shares.low))
+    if found == 0 { continue }
+    if found & ~lanes_where(k => block.shares(k, probe, shares.high)) != 0 {
+      found &= exact_duplicates(detections, members, keeper, max_overlap)
+    }
+
+    prove every k in 0..lanes {
+      if has_lane(found, k) { has_bit(undecided, k) and from <= k }
+    }
+
+    spec before = owners
+    for k in 0..lanes {
+      invariant every j in 0..lanes {
+        owners[j] == if j < k and has_lane(found, j) { keeper } else { before[j] }
+      }
+
+      owners[k] = if has_lane(found, k) { keeper } else { owners[k] }
+    }
+
+    prove every k in 0..lanes { has_lane(found, k) == has_bit(found, k) }
+    undecided &= ~found
+  }
+
+  kept_count
 }
 
 // Returns the first of `kept` that overlaps each member by too much.
@@ -125,8 +225,12 @@ fn exact_owners(
   kept: [Position],
   max_overlap: F64,
 ) -> [Position; lanes] {
+  claim every owner in result { owner == nobody or lists(kept, owner) }
+
   var owners = [nobody; lanes]
   for k, at in members {
+    invariant every owner in owners { owner == nobody or lists(kept, owner) }
+
     rect = detections[at].rect
     owners[k] =
       kept.first_where(keeper => detections[keeper].rect.overlap(rect) > max_overlap) else nobody
