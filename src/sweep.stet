@@ -4,13 +4,13 @@
 import parallel
 import cpu/simd
 import cpu/simd512
-import ../overlap { Detection, most_confident_first }
+import ../overlap { Detection, have_one_label, most_confident_first }
 import ./blocks {
   Block, Mask, Shares, exact_duplicates, first_lanes, has_lane, lanes, lanes_where, no_area, row_at,
 }
 import ./choice { Choice, Removals, nobody }
 import ./grid { Grid, Layout, most_blocks_per_rect }
-import ./order { Position, prefetch_at }
+import ./order { Position, lists, prefetch_at }
 
 // Searches are planned for this many detections at a time, and then run without branching.
 const batch_size = 256
@@ -22,8 +22,11 @@ const long_plan = 512
 // can't be removed again or remove another.
 type Patch { block: Block, members: [Position; lanes], owners: [Position; lanes] }
 
-// Returns none if a rectangle can't be compared in F32, or they don't suit a grid.
+// Returns none if a rectangle can't be compared in F32, they don't suit a grid, or the result
+// fails its check.
 pub fn choose(detections: [Detection], max_overlap: F64) -> Choice? {
+  claim if have_one_label(detections) and result is some(chosen) { chosen.is_sound(detections) }
+
   (laid_out, order) = parallel.both_complete(
     () => lay_out(detections, max_overlap),
     () => most_confident_first(detections),
@@ -31,7 +34,41 @@ pub fn choose(detections: [Detection], max_overlap: F64) -> Choice? {
 
   var sweep = try laid_out
   if not sweep.run(detections, order, max_overlap) { return none }
-  sweep.removals().finish(order, proof_only(detections))
+  chosen = sweep.removals().finish(order, proof_only(detections))
+  if has_sound_keepers(chosen, detections) { chosen } else { none }
+}
+
+// A survivor could only be removed by a later one if its own search had missed that one. That it
+// never does rests on the grid's allowance for rounding, which isn't proved, so this makes sure.
+simd fn has_sound_keepers(chosen: Choice, detections: [Detection]) -> Bool {
+  claim if result and chosen.splits(detections) and have_one_label(detections) {
+    chosen.is_sound(detections)
+  }
+
+  Choice { kept, removed, keepers } = chosen
+  var is_kept = List.filled(detections.size, false)
+  for at in kept {
+    invariant every other, flag in is_kept {
+      if flag { lists(kept, other) }
+    }
+
+    is_kept[at] = true
+  }
+
+  for i, keeper in keepers {
+    invariant every j in 0..i {
+      j < removed.size
+        and keepers[j] < detections.size
+        and removed[j] < detections.size
+        and lists(kept, keepers[j])
+        and detections[keepers[j]].confidence >= detections[removed[j]].confidence
+    }
+
+    if not is_kept[keeper] { return false }
+    if detections[keeper].confidence < detections[removed[i]].confidence { return false }
+  }
+
+  true
 }
 
 type Sweep {

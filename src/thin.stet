@@ -109,6 +109,8 @@ fn thin_with(detections: [Detection], max_overlap: Overlap, duplicates: Duplicat
 
 // The detections all have one label.
 fn choose_in_label(detections: [Detection], max_overlap: F64) -> Choice {
+  claim if have_one_label(detections) { result.is_sound(detections) }
+
   sweep.choose(detections, max_overlap) else choose_by_tree(detections, max_overlap)
 }
 
