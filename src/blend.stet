@@ -17,8 +17,8 @@ NegativeConfidence is Shown {
 // for, weighted by confidence. A survivor keeps its label and its confidence.
 pub fn blend(detections: [Detection], max_overlap: Overlap = 0.5) -> Thinned
     fails NegativeConfidence {
-  tested claim fails == detections.any(detection => detection.confidence < 0.0)
-  tested claim if succeeds { result.accounts_for(detections) }
+  claim fails == detections.any(detection => detection.confidence < 0.0)
+  claim if succeeds { result.accounts_for(detections) }
   tested claim if succeeds { result.removes_only_duplicates(detections, max_overlap) }
   tested claim if succeeds { result.names_first_keeper(detections, max_overlap) }
 
@@ -45,12 +45,16 @@ spec fn is_within(rect: Rect, pile: [Rect]) -> Bool {
 const most_for_one_core = 16_000
 
 fn first_negative(detections: [Detection]) -> Size? {
+  claim result == detections.find_where(detection => detection.confidence < 0.0)
+
   if detections.size <= most_for_one_core { return find_negative(detections) }
   has_one = parallel.map(detections.chunks(4096).list(), chunk => find_negative(chunk) is not none)
   if has_one.has(true) { find_negative(detections) } else { none }
 }
 
 fn find_negative(detections: [Detection]) -> Size? {
+  claim result == detections.find_where(detection => detection.confidence < 0.0)
+
   for at, detection in detections {
     detections.prefetch(at + read_ahead)
     if detection.confidence < 0.0 { return at }

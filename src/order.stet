@@ -337,10 +337,11 @@ inline fn sort_run(edit run: [u32], position_mask: u32, keys: [u32]) {
   proof permutation_has_same_items(run, positions)
 }
 
-inline fn wide_word(at: Position, keys: [u32]) -> u64 {
-  claim at < keys.size and result == Int(keys[at]) * (1 << 32) + at and u32.wrap(result) == at
+// Words sort by key, and then by position.
+pub inline fn wide_word(key: u32, at: Position) -> u64 {
+  claim result == Int(key) * (1 << 32) + at and u32.wrap(result) == at
 
-  (u64(keys[at]) << 32) | u64(at)
+  (u64(key) << 32) | u64(at)
 }
 
 // The same number as `wide_word`, for any position.
@@ -350,7 +351,7 @@ fn sort_wide(edit order: [Position], keys: [u32]) {
   proved require order.all_distinct(at => at), every at in order { at < keys.size }
   claim is_in_order(order, keys) and is_permutation(order, old order)
 
-  var words = order.map(at => wide_word(at, keys))
+  var words = order.map(at => wide_word(keys[at], at))
   prove every i, word in words {
     u32.wrap(word) == order[i] and word == weight(order[i], keys)
   }
@@ -396,7 +397,7 @@ inline fn sort_few(edit order: [Position], keys: [u32]) {
       every i in 0..j { weight(order[i], keys) <= weight(order[j], keys) }
     }
 
-    var last = wide_word(order[0], keys)
+    var last = wide_word(keys[order[0]], order[0])
     spec before = order
     for i in 0..end {
       invariant last == weight(u32.wrap(last), keys)
@@ -405,7 +406,7 @@ inline fn sort_few(edit order: [Position], keys: [u32]) {
       invariant every k in 0..i { weight(order[k], keys) <= last }
       invariant every j in end + 1..order.size { last <= weight(before[j], keys) }
 
-      word = wide_word(order[i + 1], keys)
+      word = wide_word(keys[order[i + 1]], order[i + 1])
       order[i] = u32.wrap(min(last, word))
       last = max(last, word)
     }

@@ -45,7 +45,7 @@ proof fn bits_order(a: F32, b: F32) {
   claim (~(a + 0.0).ordered_bits() <= ~(b + 0.0).ordered_bits()) == (a >= b)
 }
 
-proof fn key_order(a: Confidence, b: Confidence) {
+internal proof fn key_order(a: Confidence, b: Confidence) {
   claim (rank_key(a) < rank_key(b)) == (a > b) and (rank_key(a) == rank_key(b)) == (a == b)
 
   bits_order(a, b)

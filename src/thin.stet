@@ -22,8 +22,8 @@ pub data Thinned {
 // removed if a survivor of its label overlaps it by more than `max_overlap`, and then names the
 // first such survivor. Otherwise it survives.
 pub fn thin(detections: [Detection], max_overlap: Overlap = 0.5) -> Thinned {
-  tested claim result.accounts_for(detections)
-  tested claim result.has_edges_of(detections)
+  claim result.accounts_for(detections)
+  claim result.has_edges_of(detections)
   tested claim result.removes_only_duplicates(detections, max_overlap)
   tested claim result.names_first_keeper(detections, max_overlap)
 
@@ -88,10 +88,17 @@ spec fn is_duplicate(survivor: Detection, detection: Detection, max_overlap: F64
 }
 
 // What becomes of the duplicates' edges.
-type Duplicates = dropped | blended
+internal type Duplicates = dropped | blended
 
 // Tries the fastest way first. Each returns none for an image that doesn't suit it.
-fn thin_with(detections: [Detection], max_overlap: Overlap, duplicates: Duplicates) -> Thinned {
+internal fn thin_with(
+  detections: [Detection],
+  max_overlap: Overlap,
+  duplicates: Duplicates,
+) -> Thinned {
+  claim result.accounts_for(detections)
+  claim duplicates is :blended or result.has_edges_of(detections)
+
   // Nothing overlaps by more than 1, and a search would visit every pair of copies.
   if max_overlap == 1.0 {
     everyone = Choice { kept: most_confident_first(detections), removed: [], keepers: [] }
@@ -102,8 +109,7 @@ fn thin_with(detections: [Detection], max_overlap: Overlap, duplicates: Duplicat
     return thinned_by(chosen, detections, duplicates)
   }
 
-  // allow(may-not-terminate): each level settles one of a label's 8 hex digits
-  parts.thin(detections, part => thin_with(part, max_overlap, duplicates))
+  parts.thin(detections, max_overlap, duplicates)
     else thinned_by(choose_in_label(detections, max_overlap), detections, duplicates)
 }
 
