@@ -4,6 +4,7 @@
 pub module
 
 part src/rect, src/overlap_table, src/ranks, src/thin, src/blend, src/marks, src/judge, src/scores
+part src/proofs/scores
 
 // The detector's number for a kind of object.
 pub type Label = u32

@@ -46,16 +46,21 @@ pub simd fn judge(detections: [Detection], answers: [Answer], bars: Bars = Bars 
     }
   }
 
-  var marks = mark(detections, answers, bars)
-  var verdicts = List.filled_by(detections.size, at => marks.verdict_without_credit(at))
-  for a, finder in marks.found_by {
-    invariant every i, verdict in verdicts {
-      if verdict is :correct(b) { b < answers.size and marks.found_by[b] == i }
+  // An answer is only reported as found by the detection whose verdict credits it with that answer.
+  claim every a, finder in result.found_by {
+    if finder is some(at) {
+      at < detections.size and result.verdicts[at] is :correct(b) and b == a
     }
-
-    if finder is some(at) { verdicts[at] = :correct(a) }
   }
 
+  // Scores rely on this, since they count the marks without making verdicts of them.
+  claim result.is_read_from(mark(detections, answers, bars))
+
+  var marks = mark(detections, answers, bars)
+  verdicts = List.filled_by(
+    detections.size,
+    at => verdict_for(marks.best.grades[at], marks.best.answers[at]),
+  )
   Judgment { verdicts, found_by: take marks.found_by }
 }
 
@@ -63,9 +68,17 @@ spec fn is_right(detection: Detection, answer: Answer, bars: Bars) -> Bool {
   detection.label == answer.label and detection.rect.overlap(answer.rect) >= bars.on
 }
 
-inline fn Marks.verdict_without_credit(self, at: Size) -> Verdict {
-  (grade, answer) = (@best.grades[at], @best.answers[at])
-  if grade >= picks.right { return :duplicate(answer) }
+spec fn Judgment.is_read_from(self, marks: Marks) -> Bool {
+  @found_by == marks.found_by
+    and @verdicts.size == marks.best.grades.size == marks.best.answers.size
+    and every at, verdict in @verdicts {
+      verdict == verdict_for(marks.best.grades[at], marks.best.answers[at])
+    }
+}
+
+inline fn verdict_for(grade: Grade, answer: Position) -> Verdict {
+  if grade == credited { return :correct(answer) }
+  if grade == picks.right { return :duplicate(answer) }
   if grade == picks.mislabeled { return :wrong_label(answer) }
   if grade == picks.near { :poor_placement(answer) } else { :spurious }
 }

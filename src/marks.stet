@@ -6,16 +6,15 @@ part of overlap
 import cpu/simd512
 import ./picks { Grade, Picks }
 
-// None of the picks is unsure.
+// The grade of a detection that's credited with its answer. One that's only `right` is a duplicate.
+const credited: Grade = picks.right + 1
+
+// Each grade is `credited` or lower, and stands for one kind of verdict.
 type Marks { best: Picks, found_by: List<Size?> }
 
 simd fn mark(detections: [Detection], answers: [Answer], bars: Bars) -> Marks {
-  claim result.found_by.size == answers.size
-  claim every a, finder in result.found_by {
-    if finder is some(at) {
-      at < detections.size and is_right(detections[at], answers[a], bars)
-    }
-  }
+  require detections.size < 1 << 32, answers.size < 1 << 32
+  claim result.is_sound(detections, answers, bars)
 
   simd512.enable()
   var best = Picks(detections, answers, bars)
@@ -28,23 +27,73 @@ simd fn mark(detections: [Detection], answers: [Answer], bars: Bars) -> Marks {
 
   var found_by = List<Size?>.filled(answers.size, none)
   contenders = positions_where(best.grades, grade => grade >= picks.right)
-  for turn in order_by(contenders, at => rank_key(detections[at].confidence)) {
-    invariant every b, finder in found_by {
-      if finder is some(i) {
-        i < detections.size and is_right(detections[i], answers[b], bars)
-      }
+  turns = order_by(contenders, at => rank_key(detections[at].confidence))
+  spec graded = best.grades
+  for done, turn in turns {
+    invariant best.grades.size == detections.size == best.answers.size
+    invariant credits_are_earned(best, found_by, detections, answers, bars)
+    invariant every finder in found_by {
+      every t in done..turns.size { finder != Int(contenders[turns[t]]) }
+    }
+
+    invariant every at, grade in graded {
+      if grade < picks.right { best.grades[at] == grade }
+    }
+
+    invariant every t in 0..done {
+      at = contenders[turns[t]]
+      best.grades[at] == picks.right
+        or (best.grades[at] == credited and found_by.get(best.answers[at]) == some(some(Int(at))))
     }
 
     at = contenders[turn]
+    prove every t in 0..turns.size { t == done or contenders[turns[t]] != at }
     var a = best.answers[at]
     if best.grades[at] == picks.right_twice and found_by[a] is not none {
       a = best_fit(edit tree, detections[at], answers, bars, b => found_by[b] is none).answer
     }
 
-    if found_by[a] is none and earns_credit(detections[at], answers[a], bars) { found_by[a] = at }
+    if found_by[a] is none and earns_credit(detections[at], answers[a], bars) {
+      (found_by[a], best.grades[at], best.answers[at]) = (at, credited, a)
+    } else {
+      best.grades[at] = picks.right
+    }
+  }
+
+  proof pigeonhole_in_range(turns, turn => Int(turn), 0, turns.size)
+  prove every at, grade in graded {
+    grade < picks.right or any turn in turns { contenders[turn] == at }
   }
 
   Marks { best, found_by }
+}
+
+// Each detection has a grade, and the credited ones are paired with the answers that are found.
+spec fn Marks.is_sound(self, detections: [Detection], answers: [Answer], bars: Bars) -> Bool {
+  @best.grades.size == detections.size == @best.answers.size
+    and credits_are_earned(@best, @found_by, detections, answers, bars)
+    and every at, grade in @best.grades {
+      grade < credited or (grade == credited and @found_by.get(@best.answers[at]) == some(some(at)))
+    }
+}
+
+// Each answer that's found names a detection that's right for it, and is credited with just it.
+spec fn credits_are_earned(
+  best: Picks,
+  found_by: [Size?],
+  detections: [Detection],
+  answers: [Answer],
+  bars: Bars,
+) -> Bool {
+  found_by.size == answers.size and every a, finder in found_by {
+    if finder is some(at) {
+      at < detections.size
+        and best.grades.get(at) == credited
+        and best.answers.get(at) is some(answer)
+        and answer == a
+        and is_right(detections[at], answers[a], bars)
+    }
+  }
 }
 
 inline fn earns_credit(detection: Detection, answer: Answer, bars: Bars) -> Bool {

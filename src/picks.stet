@@ -31,6 +31,8 @@ const few_answers = 64
 const clear_lead: F32 = 1.0 / F32(1 << 19)
 
 pub fn Picks.new(detections: [Detection], answers: [Answer], bars: Bars) -> Picks {
+  claim result.grades.size == detections.size == result.answers.size
+
   hurdles = Hurdles { on: Shares(bars.on), near: Shares(lesser(bars.on, bars.near)) }
   found = if answers.size <= few_answers {
     pick_among_all(detections, answers, hurdles)
@@ -47,6 +49,8 @@ inline fn Picks.filled(count: Size, grade: Grade) -> Picks {
 
 // Returns none if a rectangle can't be compared in F32.
 simd fn pick_among_all(detections: [Detection], answers: [Answer], hurdles: Hurdles) -> Picks? {
+  claim if result is some(picks) { picks.grades.size == detections.size == picks.answers.size }
+
   simd512.enable()
   simd.enable_gathers()
   if answers.any(answer => not Probe.fits(answer.rect)) { return none }
@@ -74,6 +78,8 @@ simd fn pick_by_grid(
   hurdles: Hurdles,
   bar: F64,
 ) -> Picks? {
+  claim if result is some(picks) { picks.grades.size == detections.size == picks.answers.size }
+
   simd512.enable()
   simd.enable_gathers()
   layout = Layout(detections, bar)
