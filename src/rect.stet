@@ -24,7 +24,15 @@ inline fn is_span(low: F32, high: F32) -> Bool {
 
 // Makes a rectangle from edges that nothing has checked yet, such as a detector's raw output.
 pub fn Rect.new(left: F32, top: F32, right: F32, bottom: F32) -> Rect fails BadRect {
-  if not [left, top, right, bottom].all(edge => edge.is_finite()) { fail :not_finite }
+  claim succeeds == (is_span(left, right) and is_span(top, bottom))
+  claim if succeeds {
+    identical((result.left, result.top, result.right, result.bottom), (left, top, right, bottom))
+  }
+
+  if not (left.is_finite() and top.is_finite() and right.is_finite() and bottom.is_finite()) {
+    fail :not_finite
+  }
+
   if left > right or top > bottom { fail :inside_out }
   Rect { left, top, right, bottom }
 }

@@ -25,10 +25,20 @@ pub fn Tally.answers(self) -> Size {
 }
 
 // Returns the share of the detections that were correct, or none if there weren't any.
-pub fn Tally.precision(self) -> F64? { share(@correct, @detections()) }
+pub fn Tally.precision(self) -> F64? {
+  claim (result is none) == (@detected() == 0)
+  claim if result is some(precision) { identical(precision, F64(@correct) / F64(@detections())) }
+
+  share(@correct, @detections())
+}
 
 // Returns the share of the answers that were found, or none if there weren't any.
-pub fn Tally.recall(self) -> F64? { share(@correct, @answers()) }
+pub fn Tally.recall(self) -> F64? {
+  claim (result is none) == (@marked() == 0)
+  claim if result is some(recall) { identical(recall, F64(@correct) / F64(@answers())) }
+
+  share(@correct, @answers())
+}
 
 fn share(count: Size, total: Size) -> F64? {
   if total == 0 { none } else { F64(count) / F64(total) }
