@@ -53,6 +53,30 @@ pub simd fn judge(detections: [Detection], answers: [Answer], bars: Bars = Bars 
     }
   }
 
+  // No detection is blamed for a mistake that it didn't make.
+  tested claim every at, verdict in result.verdicts {
+    detection = detections[at]
+    match verdict {
+      :correct(_) => true
+      :duplicate(a) => is_right(detection, answers[a], bars) and result.found_by[a] is not none
+      :wrong_label(a) =>
+        detection.label != answers[a].label and detection.rect.overlap(answers[a].rect) >= bars.on
+      :poor_placement(a) => detection.label == answers[a].label
+        and bars.near <= detection.rect.overlap(answers[a].rect) < bars.on
+      :spurious => not answers.any(answer => {
+        overlap = detection.rect.overlap(answer.rect)
+        overlap >= bars.on or (detection.label == answer.label and overlap >= bars.near)
+      })
+    }
+  }
+
+  // An answer is only missed if each detection that's right for it was credited with another.
+  tested claim every a, finder in result.found_by {
+    finder is not none or every at, verdict in result.verdicts {
+      verdict is :correct(_) or not is_right(detections[at], answers[a], bars)
+    }
+  }
+
   // Scores rely on this, since they count the marks without making verdicts of them.
   claim result.is_read_from(mark(detections, answers, bars))
 
