@@ -14,9 +14,10 @@ pub type Tree {
   screen: Screen,
   // The leaves come first, then each level above them, and the root last.
   tiles: List<Tile>,
-  leaf_count: Size,
-  // The tiles that a search has yet to screen. It's kept here so that searches don't allocate.
-  pending: List<Position>,
+  // The number of levels above the leaves.
+  height: Size,
+  // The tiles that a search has reached. It's kept here so that searches don't allocate.
+  reached: List<Position>,
 }
 
 // Holds `rects`, to look for overlaps of at least `bar`.
@@ -30,7 +31,7 @@ pub simd fn Tree.new(rects: [Rect], bar: F64) -> Tree {
     tiles[slot / lanes].put(slot % lanes, screen.probe(rects[at]), at)
   }
 
-  var level_start = 0
+  var level_start = 0, height: Size = 0
   while tiles.size - level_start > 1 {
     level_end = tiles.size
     tiles.grow_by((level_end - level_start).ceil_div(lanes), Tile.empty())
@@ -41,9 +42,10 @@ pub simd fn Tree.new(rects: [Rect], bar: F64) -> Tree {
     }
 
     level_start = level_end
+    height += 1
   }
 
-  Tree { screen, tiles, leaf_count, pending: [] }
+  Tree { screen, tiles, height, reached: [] }
 }
 
 // Visits the position of every rectangle that shares some area with `rect` and overlaps it by at
@@ -51,12 +53,21 @@ pub simd fn Tree.new(rects: [Rect], bar: F64) -> Tree {
 // Call it from a `simd fn`.
 pub inline fn Tree.each_near(edit self, rect: Rect, visit: fn(Position)) {
   probe = @screen.probe(rect)
-  @pending.push(u32(@tiles.size - 1))
-  while @pending.pop() is some(at) {
-    if at < @leaf_count {
-      @tiles[at].each_near(probe, visit)
-    } else {
-      @tiles[at].each_near(probe, child => @pending.push(child))
+  @reached.clear()
+  @reached.push(u32(@tiles.size - 1))
+
+  // This goes down a level at a time, and that level's tiles are the ones from `start` on.
+  var start: Size = 0
+  for _ in 0..@height {
+    end = @reached.size
+    for i in start..end {
+      invariant end <= @reached.size
+
+      @tiles[@reached[i]].each_near(probe, child => @reached.push(child))
     }
+
+    start = end
   }
+
+  for at in @reached[start..] { @tiles[at].each_near(probe, visit) }
 }
