@@ -3,6 +3,8 @@
 
 pub module
 
+must only panic explicitly
+
 part src/rect, src/overlap_table, src/ranks, src/thin, src/blend, src/marks, src/judge, src/scores
 part src/proofs/scores
 
@@ -19,3 +21,12 @@ internal const read_ahead = 96
 
 // A share of two rectangles' combined area.
 pub type Overlap = F64 where 0.0 <= it <= 1.0
+
+// A position in a list has to fit in 32 bits.
+inline fn check_size(size: Size) {
+  claim size < 1 << 32
+
+  if size >= 1 << 32 {
+    panic("a list can't have more than 2^32 - 1 detections or answers")
+  }
+}

@@ -63,20 +63,33 @@ fn find_negative(detections: [Detection]) -> Size? {
   none
 }
 
+type Flag = u8 where it <= 1
+
 // Blends the survivors whose sources are in `keepers`. Any other is its own mean.
 simd fn Thinned.blend_piles(edit self, detections: [Detection], keepers: [Position]) {
+  proved require @survivor_of.size == detections.size < 1 << 32, @survivors.size < 1 << 32
+  proved require are_below(keepers, detections.size)
+  proved require every place in @survivor_of { place < @survivors.size }
   claim @sources == old @sources and @survivor_of == old @survivor_of
   claim differ_only_in_edges(@survivors, old @survivors)
 
-  var has_pile = List.filled(@survivors.size, u8(0))
+  var has_pile = List<Flag>.filled(@survivors.size, 0)
   for keeper in keepers { has_pile[@survivor_of[keeper]] = 1 }
   places = positions_where(has_pile, flag => flag == 1)
+  proof pigeonhole_in_range(places, place => Int(place), 0, has_pile.size)
   var pile_of = List.filled(@survivors.size, u32(0))
-  for pile, place in places { pile_of[place] = u32(pile) }
+  for pile, place in places {
+    invariant are_below(pile_of, max(places.size, 1))
+
+    pile_of[place] = u32(pile)
+  }
 
   // Votes are added in input order, since another order could round differently.
-  var voters = List.filled(keepers.size + places.size + 1, u32(0)), count: Size = 0
+  var voters = List.filled(detections.size, u32(0)), count: Size = 0
   for at, place in @survivor_of {
+    invariant count <= at and are_below(voters, detections.size)
+    invariant count == 0 or places.size > 0
+
     voters[count] = u32(at)
     count += has_pile[place]
   }
@@ -112,5 +125,7 @@ inline fn Votes.mean(self) -> Rect? {
   if @weight == 0.0 { return none }
   var edges = [F32(0); 4]
   for k in 0..4 { edges[k] = F32(@edges[k] / @weight) }
-  Rect { left: edges[0], top: edges[1], right: edges[2], bottom: edges[3] }
+  Rect(edges[0], edges[1], edges[2], edges[3]) catch _ {
+    panic("a mean of rectangles is a rectangle")
+  }
 }

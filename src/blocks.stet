@@ -9,7 +9,7 @@
 
 import masks
 import ../overlap { Detection, Rect, greater, lesser }
-import ./order { Position }
+import ./order { Position, are_below }
 
 pub const lanes = 16
 
@@ -65,6 +65,8 @@ pub data Block {
 }
 
 pub inline fn Block.gather(detections: [Detection], positions: [Position; lanes]) -> Block {
+  proved require are_below(positions, detections.size)
+
   var left = [F32(0); lanes], top = left, right = left, bottom = left, area = left
   for k in 0..lanes { left[k] = detections[Int(positions[k])].rect.left }
   for k in 0..lanes { top[k] = detections[Int(positions[k])].rect.top }
@@ -110,6 +112,10 @@ pub inline fn exact_duplicates(
   keeper: Position,
   max_overlap: F64,
 ) -> Mask {
+  proved require keeper < detections.size,
+    members.size <= lanes,
+    are_below(members, detections.size)
+
   var found: Mask = 0
   for k, at in members {
     found |= u64(Int(detections[keeper].rect.overlap(detections[at].rect) > max_overlap)) << k
@@ -126,7 +132,8 @@ pub inline fn has_lane(mask: Mask, k: Lane) -> Bool { u32.wrap(mask) & (u32(1) <
 pub inline fn first_lanes(count: Size) -> Mask { (u64(1) << min(count, lanes)) - 1 }
 
 pub inline fn row_at(numbers: [u32], start: Size) -> [u32; lanes] {
-  claim start + lanes <= numbers.size and every k in 0..lanes { result[k] == numbers[start + k] }
+  proved require start + lanes <= numbers.size
+  claim every k in 0..lanes { result[k] == numbers[start + k] }
 
   var row = [u32(0); lanes]
   row.copy_from(numbers[start..start + lanes])
@@ -135,6 +142,9 @@ pub inline fn row_at(numbers: [u32], start: Size) -> [u32; lanes] {
 
 // Returns the positions from `start` on. Any that would reach `end` repeat the last one before it.
 pub inline fn row_from(start: Size, end: Size) -> [Position; lanes] {
+  proved require start < end < 1 << 32
+  claim are_below(result, end)
+
   (first, last_lane) = (u32(start), u32(end - 1 - start))
   var row = [u32(0); lanes]
   for k in 0..lanes { row[k] = first + min(u32(k), last_lane) }
@@ -147,6 +157,8 @@ pub inline fn Block.gather_from(
   positions: [Position],
   start: Size,
 ) -> Block {
+  proved require start + lanes <= positions.size, are_below(positions, detections.size)
+
   if start + 3 * lanes <= positions.size {
     for k in 2 * lanes..3 * lanes { detections.prefetch(positions[start + k]) }
   }

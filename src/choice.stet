@@ -2,8 +2,8 @@
 
 import cpu/filters
 import ../overlap { Detection, are_ranked, is_ranking, ranks_before, stands_for }
-import ./blocks { Mask, lanes }
-import ./order { Position, lists }
+import ./blocks { first_lanes, lanes, lanes_where }
+import ./order { Position, are_below, lists }
 
 // No list is long enough to have this position.
 pub const nobody = u32.max_value()
@@ -45,7 +45,7 @@ pub type Removals {
 } where count <= removed.size and keepers.size == removed.size
 
 pub inline fn Removals.new(detections: Size) -> Removals {
-  claim result.count == 0
+  claim result.count == 0 and result.removed.size == detections + lanes
 
   room = detections + lanes
   Removals { removed: List.filled(room, u32(0)), keepers: List.filled(room, u32(0)), count: 0 }
@@ -58,26 +58,38 @@ pub spec fn Removals.is_sound(self, detections: [Detection]) -> Bool {
   }
 }
 
+pub spec fn Removals.are_below(self, end: Int) -> Bool {
+  every i in 0..@count { @removed[i] < end and @keepers[i] < end }
+}
+
 pub spec fn Removals.spares(self, at: Position) -> Bool {
   every i in 0..@count { @removed[i] != at }
 }
 
-// Notes that each member in the lanes `gone` was removed by its owner. Call it from a `simd fn`.
+// Notes that each of the first `size` members was removed by its owner, if it has one. Call it from
+// a `simd fn`.
 pub inline fn Removals.add(
   edit self,
   members: [Position; lanes],
   owners: [Position; lanes],
-  gone: Mask,
+  size: Size,
 ) {
-  claim @count >= old @count
+  proved require @count + lanes <= @removed.size
+  claim old @count <= @count <= old @count + min(size, lanes) and @removed.size == old @removed.size
   claim every i in 0..old @count {
     @removed[i] == (old @removed)[i] and @keepers[i] == (old @keepers)[i]
   }
 
   claim every i in old @count..@count {
-    any k in 0..lanes {
-      has_bit(gone, k) and @removed[i] == members[k] and @keepers[i] == owners[k]
+    any k in 0..min(size, lanes) {
+      owners[k] != nobody and @removed[i] == members[k] and @keepers[i] == owners[k]
     }
+  }
+
+  gone = first_lanes(size) & lanes_where(k => owners[k] != nobody)
+  prove every k in 0..lanes { has_bit(gone, k) == (k < size and owners[k] != nobody) }
+  prove every end in 0..=lanes {
+    range_list(0, end).count(k => has_bit(gone, k)) <= min(size, end)
   }
 
   _ = filters.append_selected_u32(owners, gone, edit @keepers, @count)
@@ -90,8 +102,8 @@ pub fn Removals.finish(
   take order: List<Position>,
   detections: ProofOnly<List<Detection>>,
 ) -> Choice {
-  proved require is_ranking(order, detections)
-  claim result.splits(detections)
+  proved require is_ranking(order, detections), @are_below(detections.size)
+  claim result.splits(detections) and are_below(result.keepers, detections.size)
   claim if (old self).is_sound(detections) { result.is_sound(detections) }
 
   var removed = take @removed, keepers = take @keepers

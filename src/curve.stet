@@ -2,7 +2,7 @@
 // tree's speed, since it finds the same rectangles whatever their order.
 
 import ../overlap { Rect, greater, lesser }
-import ./order { Position, order_by }
+import ./order { Position, are_below, order_by }
 
 // Screening this many costs less than sorting them.
 const few = 64
@@ -17,22 +17,34 @@ const last_cell = (1 << cell_bits) - 1
 
 // Returns each position in `rects` once.
 pub fn neighbors_together(rects: [Rect]) -> List<Position> {
+  require rects.size < 1 << 32
+  claim result.size == rects.size and are_below(result, rects.size)
+
   if rects.size <= few { return List.filled_by(rects.size, at => u32(at)) }
   keys = curve_keys(rects)
   var order = order_by(keys, key => key)
 
+  spec sorted = order
+  prove every j in 0..sorted.size {
+    every i in 0..j { keys[sorted[i]] <= keys[sorted[j]] }
+  }
+
   // One stray rectangle far away squeezes all the others into a cell, so look for such cells.
   for sample in crowded..order.size by crowded {
+    invariant order.size == rects.size and has_keys_of(order, sorted, keys)
+
     key = keys[order[sample]]
     if keys[order[sample - crowded]] != key { continue }
-    start = order.partition_point(at => keys[at] < key)
-    end = order.partition_point(at => keys[at] <= key)
+    (start, end) = (count_below(order, keys, key), count_below(order, keys, Int(key) + 1))
+    prove start <= sample < end and every i in start..end { keys[order[i]] == key }
     is_first_sample = sample - start < 2 * crowded
     if is_first_sample and end - start < order.size {
       crowd = copy order[start..end]
 
       // allow(may-not-terminate): each level magnifies 255 times, and F32's range has room for 35
       for i, member in neighbors_together(crowd.map(at => rects[at])) {
+        invariant order.size == rects.size and has_keys_of(order, sorted, keys)
+
         order[start + i] = crowd[member]
       }
     }
@@ -41,9 +53,29 @@ pub fn neighbors_together(rects: [Rect]) -> List<Position> {
   order
 }
 
+// Counts the positions whose keys are below `limit`.
+inline fn count_below(order: [Position], keys: [u32], limit: Int) -> Size {
+  proved require are_below(order, keys.size)
+  proved require every j in 0..order.size {
+    every i in 0..j { keys[order[i]] <= keys[order[j]] }
+  }
+
+  claim result <= order.size and every i, at in order { (keys[at] < limit) == (i < result) }
+
+  order.partition_point(at => keys[at] < limit)
+}
+
+spec fn has_keys_of(order: [Position], sorted: [Position], keys: [u32]) -> Bool {
+  order.size == sorted.size and every i, at in order {
+    at < keys.size and sorted[i] < keys.size and keys[at] == keys[sorted[i]]
+  }
+}
+
 // A key has a rectangle's rough size, so that a large one doesn't stretch the bounds of small ones,
 // and then its center's place along a Z curve.
 simd fn curve_keys(rects: [Rect]) -> List<u32> {
+  claim result.size == rects.size
+
   var left = F32.infinity(), top = F32.infinity(), right = -F32.infinity(), bottom = -F32.infinity()
   for rect in rects {
     (x, y) = center(rect)

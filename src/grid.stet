@@ -8,7 +8,8 @@ import cpu/simd
 import cpu/simd512
 import ../overlap { Detection, Rect, greater, lesser }
 import ./blocks { Block, Lane, lanes, row_from }
-import ./order { Position }
+import ./groups { count_below, never_falls }
+import ./order { Position, are_below }
 
 const samples = 64
 
@@ -25,7 +26,9 @@ type Axis { origin: F32 = 0, scale: F32 = 0, last: u16 = 0 }
 
 // A later center never has an earlier cell, however the arithmetic rounds or overflows.
 inline fn Axis.cell(self, center: F32) -> u32 {
-  u32(lesser(F32(@last), (center - @origin) * @scale).to_int_clamped(0, 0xffff))
+  claim result <= @last
+
+  min(u32(((center - @origin) * @scale).to_int_clamped(0, 0xffff)), u32(@last))
 }
 
 pub type Grid {
@@ -39,6 +42,17 @@ pub type Grid {
   tallest: F32,
 }
 
+// There's a start for each cell, and the cells have `count` slots between them.
+pub spec fn Grid.has_slots(self, count: Int) -> Bool {
+  @starts.size == (@x.last + 1) * (@y.last + 1) + 1
+    and never_falls(@starts)
+    and every start in @starts { start <= count }
+}
+
+pub spec fn Grid.has_window(self, window: Window) -> Bool {
+  max(window.left, window.right) <= @x.last and max(window.top, window.bottom) <= @y.last
+}
+
 pub data Layout {
   grid: Grid,
   // Which rectangle is in each slot, and a block's worth of padding.
@@ -49,19 +63,31 @@ pub data Layout {
 
 // Lays out the detections, to look for overlaps of at least `bar`.
 pub simd fn Layout.new(detections: [Detection], bar: F64) -> Layout {
+  require detections.size < 1 << 32
+  claim result.grid.has_slots(detections.size)
+  claim result.slots.size == detections.size and are_below(result.slots, detections.size)
+  claim result.positions.size == detections.size + lanes
+    and are_below(result.positions, max(detections.size, 1))
+
   simd512.enable()
   simd.enable_gathers()
   reach = F32((1.0 - bar) / (2.0 * bar) + 1e-6)
   (x, y) = fit_axes(detections, reach)
 
+  cell_count = (Int(x.last) + 1) * (Int(y.last) + 1)
+
   // This has each rectangle's cell, until its slot is known.
   var slots = List.filled(detections.size + lanes, u32(0))
   var widths = [F32(0); lanes], heights = [F32(0); lanes]
   for start in 0..detections.size by lanes {
+    invariant are_below(slots, cell_count)
+
     Block { left, top, right, bottom, .. } =
       Block.gather(detections, row_from(start, detections.size))
     var cells = [u32(0); lanes]
     for k in 0..lanes {
+      invariant are_below(cells, cell_count)
+
       (column, row) = (x.cell(middle(left[k], right[k])), y.cell(middle(top[k], bottom[k])))
       cells[k] = row * (u32(x.last) + 1) + column
       widths[k] = greater(right[k] - left[k], widths[k])
@@ -72,30 +98,73 @@ pub simd fn Layout.new(detections: [Detection], bar: F64) -> Layout {
   }
 
   slots.truncate(detections.size)
+  (starts, positions) = give_slots(edit slots, cell_count)
+  (widest, tallest) = (widths.max() else 0, heights.max() else 0)
+  Layout { grid: Grid { x, y, starts, reach, widest, tallest }, positions, slots }
+}
+
+// Replaces each rectangle's cell with a slot of its own. Returns where each cell's slots start, and
+// which rectangle is in each slot.
+inline fn give_slots(edit slots: [u32], cell_count: Size) -> (List<u32>, List<Position>) {
+  proved require slots.size < 1 << 32, cell_count <= 1 << 32, are_below(slots, cell_count)
+  claim result.0.size == cell_count + 1 and never_falls(result.0)
+  claim every start in result.0 { start <= slots.size }
+  claim are_below(slots, slots.size)
+  claim result.1.size == slots.size + lanes and are_below(result.1, max(slots.size, 1))
 
   // Each cell's entry moves from its end back to its start as it's filled.
-  var starts = List.filled((Int(x.last) + 1) * (Int(y.last) + 1) + 1, u32(0)), total: u32 = 0
-  for cell in slots { starts[cell] += 1 }
-  for edit start in starts {
+  spec cells = slots
+  var starts = List.filled(cell_count + 1, u32(0)), total: u32 = 0
+  for at, cell in slots {
+    invariant every c, start in starts { start == cells[..at].count(each => each == c) }
+
+    starts[cell] += 1
+  }
+
+  for cell, edit start in starts {
+    invariant total == cells.count(each => each < cell)
+    invariant every c in 0..starts.size {
+      starts[c]
+        == if c < cell { cells.count(each => each < c + 1) } else { cells.count(each => each == c) }
+    }
+
+    proof count_below(cells, cell)
     total += start
     start = total
   }
 
-  var positions = List.filled(detections.size + lanes, u32(0))
+  var positions = List.filled(slots.size + lanes, u32(0))
   for at, edit slot in slots {
+    invariant every i in 0..slots.size {
+      if i < at { slots[i] < slots.size } else { slots[i] == cells[i] }
+    }
+
+    invariant every c, start in starts {
+      start == cells.count(each => each < c + 1) - cells[..at].count(each => each == c)
+    }
+
+    invariant are_below(positions, max(slots.size, 1))
+
     cell = slot
+    proof count_below(cells, cell)
+    proof count_join(cells[..at + 1], cells[at + 1..], each => each == cell)
     slot = starts[cell] - 1
     starts[cell] = slot
     positions[slot] = u32(at)
   }
 
-  (widest, tallest) = (widths.max() else 0, heights.max() else 0)
-  Layout { grid: Grid { x, y, starts, reach, widest, tallest }, positions, slots }
+  prove every c, start in starts { start == cells.count(each => each < c) } by {
+    count_below(cells, c)
+  }
+
+  (starts, positions)
 }
 
 // A row is a little taller than a usual search, so that one takes a span or two. A row's cells
 // can be narrow, since a span costs the same however many it crosses.
 fn fit_axes(detections: [Detection], reach: F32) -> (Axis, Axis) {
+  require detections.size < 1 << 32
+
   if detections.size <= few { return (Axis {}, Axis {}) }
   sample = List.filled_by(samples, i => detections[i * detections.size / samples].rect)
   (left, width) = extent(sample.map(rect => middle(rect.left, rect.right)))
@@ -111,12 +180,16 @@ fn fit_axes(detections: [Detection], reach: F32) -> (Axis, Axis) {
 // Returns the start and the length of a range that holds most centers. It leaves out the sample's
 // extremes, so that a stray doesn't squeeze the rest into one cell.
 fn extent(take centers: List<F32>) -> (F32, F32) {
+  require centers.size == samples
+
   centers.sort()
   (low, high) = (centers[1], centers[samples - 2])
   (low - (high - low) / 16, (high - low) * 1.125)
 }
 
 fn cut(origin: F32, length: F32, cells: Int) -> Axis {
+  require 1 <= cells <= 1 << 16
+
   Axis { origin, scale: F32(cells) / length, last: u16(cells - 1) }
 }
 
@@ -125,6 +198,8 @@ fn cut(origin: F32, length: F32, cells: Int) -> Axis {
 pub type Window { left: u32, top: u32, right: u32, bottom: u32 }
 
 pub inline fn Grid.window(self, rect: Rect) -> Window {
+  claim @has_window(result)
+
   (left, right) = @x.cells_near(rect.left, rect.right, @reach, @widest)
   (top, bottom) = @y.cells_near(rect.top, rect.bottom, @reach, @tallest)
   Window { left, top, right, bottom }
@@ -139,8 +214,14 @@ pub type Windows {
 }
 
 pub inline fn Grid.windows(self, block: Block) -> Windows {
+  claim every k in 0..lanes { @has_window(result.lane(k)) }
+
   var left = [u32(0); lanes], top = left, right = left, bottom = left
   for k in 0..lanes {
+    invariant every j in 0..lanes {
+      max(left[j], right[j]) <= @x.last and max(top[j], bottom[j]) <= @y.last
+    }
+
     (left[k], right[k]) = @x.cells_near(block.left[k], block.right[k], @reach, @widest)
     (top[k], bottom[k]) = @y.cells_near(block.top[k], block.bottom[k], @reach, @tallest)
   }
@@ -155,16 +236,39 @@ pub inline fn Windows.lane(self, k: Lane) -> Window {
 // Visits spans of blocks that have all of a window's slots between them, and no block twice. Block
 // n has the 16 slots from 16 * n on. Returns the number of spans plus the number of blocks.
 pub inline fn Grid.each_span(self, window: Window, visit: fn(u32, u32)) -> Size {
+  proved require @has_slots(@slot_count()), @has_window(window)
+
+  if window.left > window.right { panic("a later center never has an earlier cell") }
   var cost: Size = 0, end: u32 = 0
   for row in window.top..=window.bottom {
-    cell = Int(row) * (Int(@x.last) + 1)
-    first = max(@starts[cell + window.left] / lanes, end)
-    end = u32((Int(@starts[cell + window.right + 1]) + lanes - 1) / lanes)
-    visit(first, end)
+    invariant end <= @blocks_before(row) and cost <= end + row - window.top
+
+    (first, last) = @span(window, row, end)
+    visit(first, last)
+    end = last
     cost += Int(end - first) + 1
   }
 
   cost
+}
+
+// Returns the blocks that have the window's slots in one row, apart from those before `from`.
+inline fn Grid.span(self, window: Window, row: u32, from: u32) -> (u32, u32) {
+  proved require @has_slots(@slot_count()), @has_window(window), window.left <= window.right
+  proved require row <= @y.last, from <= @blocks_before(row)
+  claim from <= result.0 <= result.1 <= @blocks_before(row + 1)
+  claim result.1 <= @slot_count().ceil_div(lanes)
+
+  cell = Int(row) * (Int(@x.last) + 1)
+  prove cell + @x.last + 1 < @starts.size
+  first = max(@starts[cell + window.left] / lanes, from)
+  (first, u32((Int(@starts[cell + window.right + 1]) + lanes - 1) / lanes))
+}
+
+spec fn Grid.slot_count(self) -> Int { Int(@starts.last() else 0) }
+
+spec fn Grid.blocks_before(self, row: Int) -> Int {
+  Int(@starts.get(row * (@x.last + 1)) else 0).ceil_div(lanes)
 }
 
 inline fn Axis.cells_near(self, low: F32, high: F32, reach: F32, largest: F32) -> (u32, u32) {

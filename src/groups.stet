@@ -1,7 +1,7 @@
 // Lays out an image's detections by label.
 
 import cpu/simd512
-import ./order { Position, order_of }
+import ./order { Position, are_below, order_of }
 
 // Labels go in rising order, and each has a group of consecutive slots, which may be empty.
 pub data Groups {
@@ -15,6 +15,7 @@ pub data Groups {
 pub spec fn Groups.is_counted(self) -> Bool {
   @starts.size > 0
     and @starts[0] == 0
+    and @starts[@starts.size - 1] == @numbers.size
     and never_falls(@starts)
     and (every number in @numbers { number < @starts.size - 1 })
     and every group in 0..@starts.size - 1 {
@@ -64,7 +65,9 @@ pub simd fn Groups.new(take labels: List<u32>) -> Groups {
 }
 
 inline fn counted(take numbers: List<u32>, count: Size) -> Groups {
-  proved require count <= 1 << 32, every number in numbers { number < count }
+  proved require numbers.size < 1 << 32,
+    count <= 1 << 32,
+    every number in numbers { number < count }
   claim result.is_counted() and result.numbers == old numbers
 
   var starts = List.filled(count + 1, u32(0)), total: u32 = 0
@@ -72,6 +75,8 @@ inline fn counted(take numbers: List<u32>, count: Size) -> Groups {
     invariant every group in 0..count {
       starts[group] == numbers[..at].count(each => each == group)
     }
+
+    invariant starts[count] == 0
 
     starts[number] += 1
   }
@@ -90,6 +95,9 @@ inline fn counted(take numbers: List<u32>, count: Size) -> Groups {
       starts[j] <= total and every i in 0..j { starts[i] <= starts[j] }
     }
 
+    invariant total == numbers.count(each => each < group)
+
+    proof count_below(numbers, group)
     (start, total) = (total, total + start)
   }
 
@@ -104,6 +112,8 @@ pub inline fn Groups.dealt(self, order: [Position], padding: Size) -> List<Posit
     @has_dealt(result, order, group, @starts[group + 1], order.size)
   }
 
+  claim result.size == order.size + padding and are_below(result, max(order.size, 1))
+
   var positions = List.filled(order.size + padding, u32(0)), cursors = copy @starts
   spec drawn = order.map(at => @numbers[at])
   proof reordered(order, @numbers)
@@ -112,7 +122,7 @@ pub inline fn Groups.dealt(self, order: [Position], padding: Size) -> List<Posit
   }
 
   for turn, at in order {
-    invariant cursors.size == @starts.size
+    invariant cursors.size == @starts.size and are_below(positions, max(order.size, 1))
     invariant every group in 0..@starts.size - 1 {
       cursors[group] == @starts[group] + drawn[..turn].count(each => each == group)
     }
@@ -162,12 +172,22 @@ pub spec fn Groups.has_dealt(
 }
 
 pub inline fn Groups.largest(self) -> u32 {
+  proved require never_falls(@starts)
+  claim every number in 1..@starts.size { @starts[number] - @starts[number - 1] <= result }
+
   var largest: u32 = 0
   for number in 1..@starts.size {
+    invariant every done in 1..number { @starts[done] - @starts[done - 1] <= largest }
+
     largest = max(largest, @starts[number] - @starts[number - 1])
   }
 
   largest
+}
+
+pub proof fn count_below(numbers: [u32], end: Int) {
+  claim numbers.count(each => each < end + 1)
+    == numbers.count(each => each < end) + numbers.count(each => each == end)
 }
 
 // Taking each item once, in any order, gives the same items.

@@ -13,24 +13,32 @@ const credited: Grade = picks.right + 1
 type Marks { best: Picks, found_by: List<Size?> }
 
 simd fn mark(detections: [Detection], answers: [Answer], bars: Bars) -> Marks {
-  require detections.size < 1 << 32, answers.size < 1 << 32
   claim result.is_sound(detections, answers, bars)
 
   simd512.enable()
+  check_size(max(detections.size, answers.size))
   var best = Picks(detections, answers, bars)
   var tree = Tree(answers.map(answer => answer.rect), lesser(bars.on, bars.near))
-  for at in positions_where(best.grades, grade => grade == picks.unsure) {
+  doubtful = positions_where(best.grades, grade => grade == picks.unsure)
+  prove are_below(doubtful, detections.size)
+  for at in doubtful {
+    invariant best.is_for(detections, answers) and tree.size == answers.size
+
     fit = best_fit(edit tree, detections[at], answers, bars, _ => true)
     best.grades[at] = if fit.grade == picks.right { picks.right_twice } else { fit.grade }
     best.answers[at] = fit.answer
   }
 
+  prove if answers.is_empty() {
+    every grade in best.grades { grade == picks.apart }
+  }
+
   var found_by = List<Size?>.filled(answers.size, none)
   contenders = positions_where(best.grades, grade => grade >= picks.right)
-  turns = order_by(contenders, at => rank_key(detections[at].confidence))
+  turns = order_by(contenders, at => key_at(detections, at))
   spec graded = best.grades
   for done, turn in turns {
-    invariant best.grades.size == detections.size == best.answers.size
+    invariant best.is_for(detections, answers) and tree.size == answers.size
     invariant credits_are_earned(best, found_by, detections, answers, bars)
     invariant every finder in found_by {
       every t in done..turns.size { finder != Int(contenders[turns[t]]) }
@@ -50,7 +58,7 @@ simd fn mark(detections: [Detection], answers: [Answer], bars: Bars) -> Marks {
     prove every t in 0..turns.size { t == done or contenders[turns[t]] != at }
     var a = best.answers[at]
     if best.grades[at] == picks.right_twice and found_by[a] is not none {
-      a = best_fit(edit tree, detections[at], answers, bars, b => found_by[b] is none).answer
+      a = best_fit(edit tree, detections[at], answers, bars, b => is_free(found_by, b)).answer
     }
 
     if found_by[a] is none and earns_credit(detections[at], answers[a], bars) {
@@ -96,11 +104,32 @@ spec fn credits_are_earned(
   }
 }
 
+inline fn key_at(detections: [Detection], at: Position) -> u32 {
+  proved require at < detections.size
+
+  rank_key(detections[at].confidence)
+}
+
+inline fn is_free(found_by: [Size?], answer: Position) -> Bool {
+  proved require answer < found_by.size
+
+  found_by[answer] is none
+}
+
 inline fn earns_credit(detection: Detection, answer: Answer, bars: Bars) -> Bool {
   detection.label == answer.label and detection.rect.overlap(answer.rect) >= bars.on
 }
 
 type Fit { grade: Grade = picks.apart, overlap: F64 = 0.0, answer: Position = 0 }
+
+inline fn Fit.new(detection: Detection, answers: [Answer], answer: Position, bars: Bars) -> Fit {
+  proved require answer < answers.size
+
+  overlap = detection.rect.overlap(answers[answer].rect)
+  is_on = overlap >= bars.on
+  is_near = (detection.label == answers[answer].label) & (is_on | (overlap >= bars.near))
+  Fit { grade: u32(2 * Int(is_on) + Int(is_near)), overlap, answer }
+}
 
 // Returns a key that's highest for the best fit.
 inline fn Fit.merit(self) -> (Grade, F64, Int) { (@grade, @overlap, -Int(@answer)) }
@@ -113,13 +142,15 @@ inline fn best_fit(
   bars: Bars,
   is_wanted: fn(Position) -> Bool,
 ) -> Fit {
+  proved require tree.size == answers.size
+  claim result.answer < max(answers.size, 1) and tree.size == answers.size
+
   var best = Fit {}
   tree.each_near(detection.rect, answer => {
+    invariant best.answer < max(answers.size, 1)
+
     if is_wanted(answer) {
-      overlap = detection.rect.overlap(answers[answer].rect)
-      is_on = overlap >= bars.on
-      is_near = (detection.label == answers[answer].label) & (is_on | (overlap >= bars.near))
-      fit = Fit { grade: u32(2 * Int(is_on) + Int(is_near)), overlap, answer }
+      fit = Fit(detection, answers, answer, bars)
       if fit.merit() > best.merit() { best = fit }
     }
   })

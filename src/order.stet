@@ -21,8 +21,9 @@ pub inline fn prefetch_at<T>(items: [T], positions: [Position], i: Size) {
 
 // Copies the items at `positions`, in that order.
 pub fn items_at<T: Copy>(items: [T], positions: [Position]) -> List<T> {
+  proved require are_below(positions, items.size)
   claim result.size == positions.size
-  claim every i, at in positions { at < items.size and identical(result[i], items[at]) }
+  claim every i, at in positions { identical(result[i], items[at]) }
 
   if items.size <= most_cached { return positions.map(at => items[at]) }
   List.filled_by(positions.size, i => {
@@ -44,7 +45,7 @@ pub inline fn positions_where<T>(items: [T], is_wanted: fn(T) -> Bool) -> List<P
   if found == 0 { return [] }
   var positions = List.filled(found + 16, u32(0)), end: Size = 0, start: Size = 0
   while start + 16 <= count {
-    invariant start <= count and end <= positions.size
+    invariant start <= count and end == items[..start].count(is_wanted)
     invariant every j in 0..end {
       every i in 0..j { positions[i] < positions[j] }
     }
@@ -58,12 +59,14 @@ pub inline fn positions_where<T>(items: [T], is_wanted: fn(T) -> Bool) -> List<P
 
     wanted = u64(masks.bitmask_x16(k => is_wanted(items[start + k])))
     prove every at in start..start + 16 { has_bit(wanted, at - start) == is_wanted(items[at]) }
+    prove range_list(0, 16).count(k => has_bit(wanted, k))
+      == items[start..start + 16].count(is_wanted)
     end = append_positions(u32(start), wanted, edit positions, end)
     start += 16
   }
 
   for at in start..count {
-    invariant end <= positions.size
+    invariant end == items[..at].count(is_wanted)
     invariant every j in 0..end {
       every i in 0..j { positions[i] < positions[j] }
     }
@@ -90,7 +93,8 @@ inline fn append_positions(
   edit positions: List<Position>,
   end: Size,
 ) -> Size {
-  proved require start + 16 <= 1 << 32
+  proved require start + 16 <= 1 << 32, end + 16 <= positions.size
+  claim result == end + range_list(0, 16).count(k => has_bit(wanted, k))
   claim end <= result <= positions.size and positions.size == old positions.size
   claim every i in 0..end { positions[i] == (old positions)[i] }
   claim every j in end..result {
@@ -111,6 +115,10 @@ inline fn append_positions(
   for k in 0..16 { row[k] = start +% u32(k) }
   prove every k in 0..16 { row[k] == start + k }
   filters.append_selected_u32(row, wanted, edit positions, end)
+}
+
+pub spec fn are_below(positions: [Position], end: Int) -> Bool {
+  every at in positions { at < end }
 }
 
 pub spec fn lists(positions: [Position], at: Int) -> Bool {

@@ -26,7 +26,9 @@ pub simd fn OverlapTable.new(rows: [Rect], columns: [Rect]) -> OverlapTable {
 
   strips = strips_of(columns)
   var values = List<F64>()
-  values.reserve(rows.size * columns.size + strip_lanes)
+  size =
+    Size.of(i128(rows.size) * i128(columns.size)) else panic("the table is too large for memory")
+  values.reserve(size + strip_lanes)
   for done, row in rows {
     invariant values.size == done * columns.size
     invariant every r in 0..done {

@@ -25,6 +25,7 @@ type Part { members: List<Position>, thinned: Thinned }
 
 // Returns none if there aren't two labels. Otherwise each part has fewer than the image.
 pub fn thin(detections: [Detection], max_overlap: Overlap, duplicates: Duplicates) -> Thinned? {
+  require detections.size < 1 << 32
   claim if result is some(thinned) {
     thinned.accounts_for(detections)
       and (duplicates is :blended or thinned.has_edges_of(detections))
@@ -47,7 +48,7 @@ fn Part.new(
   max_overlap: Overlap,
   duplicates: Duplicates,
 ) -> Part {
-  require 0 <= digit < most_parts, digits.size == detections.size
+  require 0 <= digit < most_parts, digits.size == detections.size < 1 << 32
   claim result.is_for(digit, digits, detections)
   claim duplicates is :blended or result.keeps_edges(detections)
 
@@ -82,7 +83,8 @@ fn telling_digits(detections: [Detection]) -> List<Digit>? {
 }
 
 simd fn members_with(digits: [Digit], wanted: u8) -> List<Position> {
-  claim digits.size < 1 << 32 and is_rising(result)
+  require digits.size < 1 << 32
+  claim is_rising(result)
   claim every at in result { at < digits.size and digits[at] == wanted }
   claim every at, digit in digits {
     if digit == wanted { lists(result, at) }
@@ -93,12 +95,14 @@ simd fn members_with(digits: [Digit], wanted: u8) -> List<Position> {
 }
 
 fn merged(parts: [Part], digits: [Digit], detections: ProofOnly<List<Detection>>) -> Thinned {
-  proved require are_parts(parts, digits, detections)
+  proved require are_parts(parts, digits, detections), digits.size < 1 << 32
   claim result.accounts_for(detections)
   claim if every part in parts { part.keeps_edges(detections) } { result.has_edges_of(detections) }
 
   sources = ranked_sources(parts, proof_only(digits), detections)
   proof merge_keeps_order(sources, parts, digits, detections)
+
+  proof pigeonhole_in_range(sources, at => at, 0, digits.size)
 
   // Each part's survivors come up in their own order. This notes the place that each one gets.
   var places = parts.map(part => List.filled(part.thinned.survivors.size, u32(0)))
@@ -149,6 +153,7 @@ fn all_named(parts: [Part], places: [List<u32>], digits: [Digit]) -> List<Size> 
       and every at in part.members { at < digits.size and digits[at] == digit }
   }
 
+  proved require every digit, part in parts { part.has_survivors(places[digit].size) }
   claim result.size == digits.size
   claim every digit, part in parts { part.is_named(result, 0, digits.size, places[digit]) }
 
@@ -196,6 +201,7 @@ simd fn ranked_sources(
 
 // A word has a survivor's rank key, and below that its position in the image.
 fn Part.survivor_words(self) -> List<u64> {
+  proved require @has_survivors(@count())
   claim @is_spelled_by(result)
 
   List.filled_by(@thinned.survivors.size, place => {
@@ -206,7 +212,7 @@ fn Part.survivor_words(self) -> List<u64> {
 
 // Fills in this part's members in the chunk of the image's `survivor_of` that begins at `start`.
 fn Part.name_survivors(self, places: [u32], start: Size, edit chunk: [Size]) {
-  proved require is_rising(@members)
+  proved require is_rising(@members), @has_survivors(places.size)
   claim @is_named(chunk, start, start + chunk.size, places)
   claim every k, place in chunk { place == (old chunk)[k] or lists(@members, start + k) }
 

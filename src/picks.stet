@@ -6,7 +6,7 @@ import cpu/simd512
 import ../overlap { Answer, Bars, Detection, Label, greater, lesser }
 import ./blocks { Block, Lane, Probe, Shares, lanes, row_at, row_from }
 import ./grid { Layout, most_blocks_per_rect }
-import ./order { Position }
+import ./order { Position, are_below }
 
 // Says how a detection fits an answer. It's a number so that it can go in a lane.
 pub type Grade = u32
@@ -24,6 +24,10 @@ pub const unsure: Grade = 5
 // Has each detection's best grade, and the answer that it overlaps most with that grade.
 pub data Picks { grades: List<Grade>, answers: List<Position> }
 
+pub spec fn Picks.is_for(self, detections: [Detection], answers: [Answer]) -> Bool {
+  @grades.size == detections.size == @answers.size and are_below(@answers, max(answers.size, 1))
+}
+
 // Comparing each detection with this many answers costs less than finding its cell.
 const few_answers = 64
 
@@ -31,8 +35,13 @@ const few_answers = 64
 const clear_lead: F32 = 1.0 / F32(1 << 19)
 
 pub fn Picks.new(detections: [Detection], answers: [Answer], bars: Bars) -> Picks {
-  claim result.grades.size == detections.size == result.answers.size
+  require detections.size < 1 << 32, answers.size < 1 << 32
+  claim result.is_for(detections, answers)
+  claim if answers.is_empty() {
+    every grade in result.grades { grade == apart }
+  }
 
+  if answers.is_empty() { return Picks.filled(detections.size, apart) }
   hurdles = Hurdles { on: Shares(bars.on), near: Shares(lesser(bars.on, bars.near)) }
   found = if answers.size <= few_answers {
     pick_among_all(detections, answers, hurdles)
@@ -49,7 +58,8 @@ inline fn Picks.filled(count: Size, grade: Grade) -> Picks {
 
 // Returns none if a rectangle can't be compared in F32.
 simd fn pick_among_all(detections: [Detection], answers: [Answer], hurdles: Hurdles) -> Picks? {
-  claim if result is some(picks) { picks.grades.size == detections.size == picks.answers.size }
+  require detections.size < 1 << 32, answers.size < 1 << 32
+  claim if result is some(picks) { picks.is_for(detections, answers) }
 
   simd512.enable()
   simd.enable_gathers()
@@ -57,11 +67,18 @@ simd fn pick_among_all(detections: [Detection], answers: [Answer], hurdles: Hurd
   probes = answers.map(answer => (Probe(answer.rect), answer.label))
   var picks = Picks.filled(detections.size + lanes, apart)
   for start in 0..detections.size by lanes {
+    invariant are_below(picks.answers, max(answers.size, 1))
+
     members = row_from(start, detections.size)
     (block, labels) = (Block.gather(detections, members), labels_of(detections, members))
     if block.has_misfit() { return none }
     var race = Race {}
-    for at, (probe, label) in probes { race.enter(block, labels, probe, label, u32(at), hurdles) }
+    for at, (probe, label) in probes {
+      invariant are_below(race.leader, max(answers.size, 1))
+
+      race.enter(block, labels, probe, label, u32(at), hurdles)
+    }
+
     picks.grades[start..start + lanes].copy_from(race.grades(hurdles))
     picks.answers[start..start + lanes].copy_from(race.leader)
   }
@@ -78,7 +95,8 @@ simd fn pick_by_grid(
   hurdles: Hurdles,
   bar: F64,
 ) -> Picks? {
-  claim if result is some(picks) { picks.grades.size == detections.size == picks.answers.size }
+  require detections.size < 1 << 32, answers.size < 1 << 32
+  claim if result is some(picks) { picks.is_for(detections, answers) }
 
   simd512.enable()
   simd.enable_gathers()
@@ -86,6 +104,8 @@ simd fn pick_by_grid(
   var heats = List<Heat>()
   heats.reserve_exact(detections.size.ceil_div(lanes))
   for start in 0..detections.size by lanes {
+    invariant heats.size * lanes == start and are_led_by(heats, answers)
+
     members = row_at(layout.positions, start)
     block = Block.gather_from(detections, layout.positions, start)
     if block.has_misfit() { return none }
@@ -94,13 +114,19 @@ simd fn pick_by_grid(
 
   var budget = (detections.size + answers.size) * most_blocks_per_rect
   for at, answer in answers {
+    invariant are_led_by(heats, answers)
+
+    invariant heats.size == detections.size.ceil_div(lanes)
+
     if not Probe.fits(answer.rect) { return none }
     if answer.rect.area() == 0.0 { continue }
     probe = Probe(answer.rect)
     budget -= layout.grid.each_span(layout.grid.window(answer.rect), (first, end) => {
-      for edit heat in heats[first..end] {
-        heat.race.enter(heat.block, heat.labels, probe, answer.label, u32(at), hurdles)
-      }
+      invariant are_led_by(heats, answers)
+
+      invariant heats.size == detections.size.ceil_div(lanes)
+
+      enter_heats(edit heats, first, end, probe, answer.label, u32(at), hurdles)
     })
 
     if budget < 0 { return none }
@@ -108,13 +134,48 @@ simd fn pick_by_grid(
 
   var picks = Picks.filled(detections.size, apart)
   for number, heat in heats {
+    invariant are_below(picks.answers, max(answers.size, 1))
+
     grades = heat.race.grades(hurdles)
     for k, at in layout.positions[number * lanes..detections.size].first_items(lanes) {
+      invariant are_below(picks.answers, max(answers.size, 1))
+
       (picks.grades[at], picks.answers[at]) = (grades[k], heat.race.leader[k])
     }
   }
 
   picks
+}
+
+inline fn enter_heats(
+  edit heats: [Heat],
+  first: u32,
+  end: u32,
+  probe: Probe,
+  label: Label,
+  at: Position,
+  hurdles: Hurdles,
+) {
+  proved require first <= end <= heats.size
+  claim every i, heat in heats {
+    every k in 0..lanes {
+      heat.race.leader[k] == at or heat.race.leader[k] == (old heats)[i].race.leader[k]
+    }
+  }
+
+  for edit heat in heats[first..end] {
+    invariant every i, other in heats {
+      every k in 0..lanes {
+        other.race.leader[k] == at or other.race.leader[k] == (old heats)[i].race.leader[k]
+      }
+    }
+
+    heat.race.enter(heat.block, heat.labels, probe, label, at, hurdles)
+  }
+}
+
+spec fn are_led_by(heats: [Heat], answers: [Answer]) -> Bool {
+  every heat in heats { are_below(heat.race.leader, max(answers.size, 1)) }
 }
 
 inline fn labels_of(detections: [Detection], members: [Position; lanes]) -> [Label; lanes] {
@@ -145,7 +206,11 @@ inline fn Race.enter(
   at: Position,
   hurdles: Hurdles,
 ) {
+  claim every k in 0..lanes { @leader[k] == at or @leader[k] == (old @leader)[k] }
+
   for k in 0..lanes {
+    invariant every j in 0..lanes { @leader[j] == at or @leader[j] == (old @leader)[j] }
+
     share = block.share(k, probe)
     placed = if share >= hurdles.on.low { share + F32(mislabeled) } else { share }
     is_near = (labels[k] == label) & (share >= hurdles.near.low)

@@ -10,6 +10,7 @@ internal inline fn rank_key(confidence: F32) -> u32 {
 
 // Returns the detections' positions from most to least confident, with ties in their input order.
 internal simd fn most_confident_first(detections: [Detection]) -> List<Position> {
+  require detections.size < 1 << 32
   claim is_ranking(result, detections)
 
   // The keys are worked out faster from a list of plain numbers, in vectors.

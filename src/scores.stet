@@ -15,13 +15,19 @@ pub data Tally {
 pub fn Tally.detections(self) -> Size {
   claim result == @detected()
 
-  @correct + @duplicates + @wrong_labels + @poor_placements + @spurious
+  as_count(@correct + @duplicates + @wrong_labels + @poor_placements + @spurious)
 }
 
 pub fn Tally.answers(self) -> Size {
   claim result == @marked()
 
-  @correct + @misses
+  as_count(@correct + @misses)
+}
+
+inline fn as_count(sum: Int) -> Size {
+  claim result == sum
+
+  Size.of(sum) else panic("a tally can't count past 2^56")
 }
 
 // Returns the share of the detections that were correct, or none if there weren't any.
@@ -179,12 +185,12 @@ inline fn Tally.count_all(
   }
 
   proof all_are_missed(marks.found_by, answers, answers.size)
-  @correct += grades.count(grade => grade == credited)
-  @duplicates += grades.count(grade => grade == picks.right)
-  @wrong_labels += grades.count(grade => grade == picks.mislabeled)
-  @poor_placements += grades.count(grade => grade == picks.near)
-  @spurious += grades.count(grade => grade == picks.apart)
-  @misses += marks.found_by.count(finder => finder is none)
+  @correct = as_count(@correct + grades.count(grade => grade == credited))
+  @duplicates = as_count(@duplicates + grades.count(grade => grade == picks.right))
+  @wrong_labels = as_count(@wrong_labels + grades.count(grade => grade == picks.mislabeled))
+  @poor_placements = as_count(@poor_placements + grades.count(grade => grade == picks.near))
+  @spurious = as_count(@spurious + grades.count(grade => grade == picks.apart))
+  @misses = as_count(@misses + marks.found_by.count(finder => finder is none))
 }
 
 inline fn Scores.count_by_label(

@@ -11,7 +11,7 @@ import ./blocks {
   Block, Probe, Shares, exact_duplicates, first_lanes, has_lane, lanes, lanes_where, row_at,
 }
 import ./groups { Groups, never_falls }
-import ./order { Position, lists, order_of }
+import ./order { Position, are_below, lists, order_of }
 import ./choice { Choice, Removals, can_remove, nobody }
 
 const most_detections = 12_000
@@ -56,6 +56,9 @@ simd fn sweep_labels(
   max_overlap: F64,
 ) -> Removals? {
   proved require is_lined_up(positions, groups.starts, detections)
+  proved require positions.size == detections.size + lanes,
+    are_below(positions, max(detections.size, 1))
+  proved require every start in groups.starts { start <= detections.size }
   claim if result is some(removals) { removals.is_sound(detections) }
 
   simd512.enable()
@@ -65,12 +68,17 @@ simd fn sweep_labels(
   for number in 1..groups.starts.size {
     invariant is_settled(removals, positions, groups.starts.get(number - 1) else 0, detections)
 
+    invariant removals.count <= (groups.starts.get(number - 1) else 0)
+      and removals.removed.size == positions.size
+
     var start = Int(groups.starts[number - 1]), kept_count: Size = 0
     end = Int(groups.starts[number])
     spec first = start
     prove is_line(positions, first, end, detections)
     while start < end {
-      invariant first <= start <= end and kept_count <= kept.size
+      invariant first <= start <= end and kept_count <= start - first and end - first <= kept.size
+      invariant removals.count <= start and removals.removed.size == positions.size
+      invariant are_below(kept[..kept_count], detections.size)
       invariant is_settled(removals, positions, start, detections)
       invariant are_spared(kept[..kept_count], removals, positions, first, start)
 
@@ -95,9 +103,7 @@ simd fn sweep_labels(
         detections,
         max_overlap,
       )
-      gone = first_lanes(size) & lanes_where(k => owners[k] != nobody)
-      prove every k in 0..lanes { has_bit(gone, k) == (k < size and owners[k] != nobody) }
-      removals.add(row_at(members, 0), owners, gone)
+      removals.add(row_at(members, 0), owners, size)
       proof block_is_settled(
         had_removed,
         removals,
@@ -126,6 +132,9 @@ inline fn owners_among(
   detections: [Detection],
   max_overlap: F64,
 ) -> [Position; lanes] {
+  proved require members.size == lanes,
+    are_below(members, detections.size),
+    are_below(kept, detections.size)
   claim every owner in result { owner == nobody or lists(kept, owner) }
 
   // Each lane ends up with the first survivor that surely removes it, and the first that may.
@@ -163,8 +172,9 @@ inline fn thin_block(
   detections: [Detection],
   max_overlap: F64,
 ) -> Size {
-  proved require count <= kept.size, members.size == lanes, size <= lanes
-  claim count <= result <= kept.size and every i in 0..count { kept[i] == (old kept)[i] }
+  proved require count + size <= kept.size, members.size == lanes, size <= lanes
+  proved require are_below(members, detections.size)
+  claim count <= result <= count + size and every i in 0..count { kept[i] == (old kept)[i] }
   claim every i in count..result { survives_in(members, owners, size, kept[i]) }
   claim every k in 0..lanes {
     owners[k] == (old owners)[k] or survives_in(members, owners, k, owners[k])
@@ -174,7 +184,7 @@ inline fn thin_block(
   var kept_count = count, undecided = first_lanes(size) & lanes_where(k => owners[k] == nobody)
   spec var from = 0
   while undecided != 0 {
-    invariant 0 <= from <= size and count <= kept_count <= kept.size
+    invariant 0 <= from <= size and count <= kept_count <= count + from
     invariant every k in 0..64 {
       if has_bit(undecided, k) { from <= k < size and owners[k] == nobody }
     }
@@ -225,6 +235,9 @@ fn exact_owners(
   kept: [Position],
   max_overlap: F64,
 ) -> [Position; lanes] {
+  proved require members.size == lanes,
+    are_below(members, detections.size),
+    are_below(kept, detections.size)
   claim every owner in result { owner == nobody or lists(kept, owner) }
 
   var owners = [nobody; lanes]

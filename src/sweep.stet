@@ -6,11 +6,11 @@ import cpu/simd
 import cpu/simd512
 import ../overlap { Detection, have_one_label, most_confident_first }
 import ./blocks {
-  Block, Mask, Shares, exact_duplicates, first_lanes, has_lane, lanes, lanes_where, no_area, row_at,
+  Block, Mask, Shares, exact_duplicates, has_lane, lanes, lanes_where, no_area, row_at,
 }
 import ./choice { Choice, Removals, nobody }
 import ./grid { Grid, Layout, most_blocks_per_rect }
-import ./order { Position, lists, prefetch_at }
+import ./order { Position, are_below, lists, prefetch_at }
 
 // Searches are planned for this many detections at a time, and then run without branching.
 const batch_size = 256
@@ -25,6 +25,7 @@ type Patch { block: Block, members: [Position; lanes], owners: [Position; lanes]
 // Returns none if a rectangle can't be compared in F32, they don't suit a grid, or the result
 // fails its check.
 pub fn choose(detections: [Detection], max_overlap: F64) -> Choice? {
+  require detections.size < 1 << 32
   claim if have_one_label(detections) and result is some(chosen) { chosen.is_sound(detections) }
 
   (laid_out, order) = parallel.both_complete(
@@ -41,9 +42,8 @@ pub fn choose(detections: [Detection], max_overlap: F64) -> Choice? {
 // A survivor could only be removed by a later one if its own search had missed that one. That it
 // never does rests on the grid's allowance for rounding, which isn't proved, so this makes sure.
 simd fn has_sound_keepers(chosen: Choice, detections: [Detection]) -> Bool {
-  claim if result and chosen.splits(detections) and have_one_label(detections) {
-    chosen.is_sound(detections)
-  }
+  proved require chosen.splits(detections), are_below(chosen.keepers, detections.size)
+  claim if result and have_one_label(detections) { chosen.is_sound(detections) }
 
   Choice { kept, removed, keepers } = chosen
   var is_kept = List.filled(detections.size, false)
@@ -57,10 +57,7 @@ simd fn has_sound_keepers(chosen: Choice, detections: [Detection]) -> Bool {
 
   for i, keeper in keepers {
     invariant every j in 0..i {
-      j < removed.size
-        and keepers[j] < detections.size
-        and removed[j] < detections.size
-        and lists(kept, keepers[j])
+      lists(kept, keepers[j])
         and detections[keepers[j]].confidence >= detections[removed[j]].confidence
     }
 
@@ -79,14 +76,27 @@ type Sweep {
   // Each patch's removed lanes, in a list that's small enough to stay in the cache.
   gone: List<u16>,
 }
+  claim @slots.size < 1 << 32 and @grid.has_slots(@slots.size) and are_below(@slots, @slots.size)
+  claim @patches.size == @slots.size.ceil_div(lanes) == @gone.size
+  claim every patch in @patches { patch.is_within(@slots.size) }
+
+spec fn Patch.is_within(self, count: Int) -> Bool {
+  are_below(@members, count) and every owner in @owners { owner < count or owner == nobody }
+}
 
 simd fn lay_out(detections: [Detection], max_overlap: F64) -> Sweep? {
+  require detections.size < 1 << 32
+  claim if result is some(sweep) { sweep.slots.size == detections.size }
+
   simd512.enable()
   simd.enable_gathers()
   Layout { grid, positions, slots } = Layout(detections, max_overlap)
   var patches = List<Patch>()
   patches.reserve_exact(detections.size.ceil_div(lanes))
   for start in 0..detections.size by lanes {
+    invariant patches.size * lanes == start
+      and every patch in patches { patch.is_within(detections.size) }
+
     members = row_at(positions, start)
     block = Block.gather_from(detections, positions, start)
     if block.has_misfit() { return none }
@@ -98,25 +108,43 @@ simd fn lay_out(detections: [Detection], max_overlap: F64) -> Sweep? {
 
 // Returns false if it gave up, because the searches were too long.
 simd fn Sweep.run(edit self, detections: [Detection], order: [Position], max_overlap: F64) -> Bool {
+  proved require @slots.size == detections.size, are_below(order, detections.size)
+  claim @slots.size == detections.size
+
   simd512.enable()
   simd.enable_gathers()
   var budget = detections.size * most_blocks_per_rect
   var waiting = [u32(0); batch_size], plan = Plan {}
   for batch in order.chunks(batch_size) {
+    invariant @is_ready(plan, detections) and are_below(waiting, max(detections.size, 1))
+
     // Most were removed long ago, and this passes over them without a branch.
     var count: Size = 0
-    for at in batch {
+    for i, at in batch {
+      invariant count <= i and are_below(waiting, detections.size)
+
       waiting[count] = at
       count += Int(not @is_gone(@slots[at]))
     }
 
     for at in waiting[..count] { detections.prefetch(at) }
     for start in 0..count by lanes {
+      invariant @is_ready(plan, detections)
+
+      invariant start % lanes == 0
+
       windows = @grid.windows(Block.gather(detections, row_at(waiting, start)))
       for k in 0..min(count - start, lanes) {
+        invariant @is_ready(plan, detections)
+
         slot = @slots[waiting[start + k]]
         if @is_gone(slot) { continue }
-        budget -= @grid.each_span(windows.lane(k), (first, end) => plan.add(slot, first, end))
+        budget -= @grid.each_span(windows.lane(k), (first, end) => {
+          invariant plan.is_within(@slots.size, @patches.size)
+
+          plan.add(slot, first, end)
+        })
+
         if budget < 0 { return false }
         if plan.size > long_plan { @carry_out(edit plan, detections, max_overlap) }
       }
@@ -128,13 +156,22 @@ simd fn Sweep.run(edit self, detections: [Detection], order: [Position], max_ove
   true
 }
 
+spec fn Sweep.is_ready(self, plan: Plan, detections: [Detection]) -> Bool {
+  @slots.size == detections.size and plan.is_within(@slots.size, @patches.size)
+}
+
 inline fn Sweep.is_gone(self, slot: u32) -> Bool { has_lane(@gone[slot / lanes], slot % lanes) }
 
 // Takes the plan's steps in order, and empties it.
 simd fn Sweep.carry_out(edit self, edit plan: Plan, detections: [Detection], max_overlap: F64) {
+  proved require @is_ready(plan, detections)
+  claim @is_ready(plan, detections) and identical(@grid, old @grid)
+
   simd512.enable()
   shares = Shares(max_overlap)
   for step, slot in plan.slots[..plan.size] {
+    invariant every patch in @patches { patch.is_within(detections.size) }
+
     prefetch_at(@patches, plan.patches, step + 6)
     number = plan.patches[step]
     found = remove_duplicates(edit @patches, slot, number, shares, detections, max_overlap)
@@ -146,12 +183,33 @@ simd fn Sweep.carry_out(edit self, edit plan: Plan, detections: [Detection], max
 
 // Lists the patch that each step searches, and the slot of the detection that it searches for.
 type Plan { slots: List<u32> = [], patches: List<u32> = [], size: Size = 0 }
+  where size <= slots.size and patches.size == slots.size
+
+spec fn Plan.is_within(self, slots: Int, patches: Int) -> Bool {
+  every step in 0..@size { @slots[step] < slots and @patches[step] < patches }
+}
 
 // Adds a step for each patch in `first..end`. It writes whole rows, to spare a branch.
 inline fn Plan.add(edit self, slot: u32, first: u32, end: u32) {
+  proved require first <= end <= 1 << 28
+  claim @size == old @size + end - first
+  claim every step in 0..old @size {
+    @slots[step] == (old @slots)[step] and @patches[step] == (old @patches)[step]
+  }
+
+  claim every step in old @size..@size { @slots[step] == slot and @patches[step] < end }
+
   steps = Int(end - first)
   if @slots.size < @size + steps + lanes { @grow(2 * (@size + steps + lanes)) }
   for done in 0..=steps by lanes {
+    invariant every step in 0..@size {
+      @slots[step] == (old @slots)[step] and @patches[step] == (old @patches)[step]
+    }
+
+    invariant every step in @size..@size + min(done, steps) {
+      @slots[step] == slot and @patches[step] < end
+    }
+
     from = first + u32(done)
     var row = [u32(0); lanes]
     for k in 0..lanes { row[k] = from + u32(k) }
@@ -163,6 +221,11 @@ inline fn Plan.add(edit self, slot: u32, first: u32, end: u32) {
 }
 
 fn Plan.grow(edit self, room: Size) {
+  claim @size == old @size and @slots.size >= room
+  claim every step in 0..@size {
+    @slots[step] == (old @slots)[step] and @patches[step] == (old @patches)[step]
+  }
+
   @slots.grow_to(room, 0)
   @patches.grow_to(room, 0)
 }
@@ -177,6 +240,10 @@ inline fn remove_duplicates(
   detections: [Detection],
   max_overlap: F64,
 ) -> Mask {
+  proved require slot / lanes < patches.size, number < patches.size
+  proved require every patch in patches { patch.is_within(detections.size) }
+  claim result < 1 << lanes and every patch in patches { patch.is_within(detections.size) }
+
   probe = patches[slot / lanes].block.probe(slot % lanes)
   keeper = patches[slot / lanes].members[slot % lanes]
   edit patch = patches[number]
@@ -188,6 +255,8 @@ inline fn remove_duplicates(
 
   var areas = copy patch.block.area, owners = copy patch.owners
   for k in 0..lanes {
+    invariant every owner in owners { owner < detections.size or owner == nobody }
+
     areas[k] = if has_lane(found, k) { no_area } else { areas[k] }
     owners[k] = if has_lane(found, k) { keeper } else { owners[k] }
   }
@@ -197,11 +266,15 @@ inline fn remove_duplicates(
 }
 
 simd fn Sweep.removals(take self) -> Removals {
+  claim result.are_below((old self).slots.size)
+
   simd512.enable()
   var removals = Removals(@slots.size)
   for number, patch in @patches {
-    in_use = first_lanes(@slots.size - number * lanes)
-    removals.add(patch.members, patch.owners, in_use & lanes_where(k => patch.owners[k] != nobody))
+    invariant removals.are_below(@slots.size)
+    invariant removals.count <= number * lanes and removals.removed.size == @slots.size + lanes
+
+    removals.add(patch.members, patch.owners, @slots.size - number * lanes)
   }
 
   removals

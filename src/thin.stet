@@ -3,7 +3,7 @@
 part of overlap
 
 import ./choice { Choice, can_remove }
-import ./order { Position, is_in_order, items_at, lists, order_by, positions_where }
+import ./order { Position, are_below, is_in_order, items_at, lists, order_by, positions_where }
 import ./parts
 import ./small_image
 import ./sweep
@@ -99,6 +99,8 @@ internal fn thin_with(
   claim result.accounts_for(detections)
   claim duplicates is :blended or result.has_edges_of(detections)
 
+  check_size(detections.size)
+
   // Nothing overlaps by more than 1, and a search would visit every pair of copies.
   if max_overlap == 1.0 {
     everyone = Choice { kept: most_confident_first(detections), removed: [], keepers: [] }
@@ -109,18 +111,21 @@ internal fn thin_with(
     return thinned_by(chosen, detections, duplicates)
   }
 
+  // allow(may-not-terminate): each level settles one of a label's 8 hex digits
   parts.thin(detections, max_overlap, duplicates)
     else thinned_by(choose_in_label(detections, max_overlap), detections, duplicates)
 }
 
 // The detections all have one label.
 fn choose_in_label(detections: [Detection], max_overlap: F64) -> Choice {
+  require detections.size < 1 << 32
   claim if have_one_label(detections) { result.is_sound(detections) }
 
   sweep.choose(detections, max_overlap) else choose_by_tree(detections, max_overlap)
 }
 
 simd fn choose_by_tree(detections: [Detection], max_overlap: F64) -> Choice {
+  require detections.size < 1 << 32
   claim if have_one_label(detections) { result.is_sound(detections) }
 
   rects = detections.map(detection => detection.rect)
@@ -129,6 +134,7 @@ simd fn choose_by_tree(detections: [Detection], max_overlap: F64) -> Choice {
   order = most_confident_first(detections)
   for turn, at in order {
     invariant is_under_way(chosen, is_decided, detections)
+    invariant tree.size == detections.size
     invariant every t in 0..turn { is_decided[order[t]] }
     invariant every kept in chosen.kept {
       every t in turn..order.size { ranks_before(detections, kept, order[t]) }
@@ -149,15 +155,28 @@ simd fn choose_by_tree(detections: [Detection], max_overlap: F64) -> Choice {
         if flag { is_decided[i] }
       }
 
-      if not is_decided[other] and rects[at].overlap(rects[other]) > max_overlap {
-        is_decided[other] = true
-        chosen.removed.push(other)
-        chosen.keepers.push(at)
-      }
+      remove_if_duplicate(edit chosen, edit is_decided, rects, at, other, max_overlap)
     })
   }
 
   chosen
+}
+
+inline fn remove_if_duplicate(
+  edit chosen: Choice,
+  edit is_decided: [Bool],
+  rects: [Rect],
+  keeper: Position,
+  at: Position,
+  max_overlap: F64,
+) {
+  proved require is_decided.size == rects.size, keeper < rects.size, at < rects.size
+
+  if not is_decided[at] and rects[keeper].overlap(rects[at]) > max_overlap {
+    is_decided[at] = true
+    chosen.removed.push(at)
+    chosen.keepers.push(keeper)
+  }
 }
 
 internal spec fn have_one_label(detections: [Detection]) -> Bool {
@@ -180,41 +199,33 @@ spec fn is_under_way(chosen: Choice, is_decided: [Bool], detections: [Detection]
 }
 
 simd fn thinned_by(chosen: Choice, detections: [Detection], duplicates: Duplicates) -> Thinned {
-  claim if chosen.is_sound(detections) { result.accounts_for(detections) }
+  proved require chosen.is_sound(detections), detections.size < 1 << 32
+  claim result.accounts_for(detections)
   claim duplicates is :blended or result.has_edges_of(detections)
 
   Choice { kept, removed, keepers } = chosen
-  spec is_sound = chosen.is_sound(detections)
   var survivor_of = List<Size>.filled(detections.size, 0)
   for place, at in kept {
-    invariant if is_sound {
-      every p in 0..place { survivor_of[kept[p]] == p }
-    }
+    invariant every p in 0..place { survivor_of[kept[p]] == p }
 
     survivor_of[at] = place
   }
 
   for i, at in removed {
-    invariant if is_sound {
-      every p in 0..kept.size { survivor_of[kept[p]] == p }
-    }
-
-    invariant if is_sound {
-      every j in 0..i {
-        survivor_of[removed[j]] < kept.size
-          and can_remove(detections, kept[survivor_of[removed[j]]], removed[j])
-      }
+    invariant every p in 0..kept.size { survivor_of[kept[p]] == p }
+    invariant every j in 0..i {
+      survivor_of[removed[j]] < kept.size
+        and can_remove(detections, kept[survivor_of[removed[j]]], removed[j])
     }
 
     survivor_of[at] = survivor_of[keepers[i]]
   }
 
-  prove if is_sound {
-    every at, place in survivor_of {
-      place < kept.size and stands_for(detections[kept[place]], detections[at])
-    }
+  prove every at, place in survivor_of {
+    place < kept.size and stands_for(detections[kept[place]], detections[at])
   }
 
+  proof pigeonhole_in_range(kept, at => Int(at), 0, detections.size)
   var thinned = Thinned {
     survivors: items_at(detections, kept),
     sources: kept.map(at => at),

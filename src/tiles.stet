@@ -40,16 +40,22 @@ pub type Tile {
   right: [F32; lanes],
   bottom: [F32; lanes],
   quota: [F32; lanes],
-  ids: [Position; lanes],
+  pub readonly ids: [Position; lanes],
 }
 
-pub fn Tile.empty() -> Tile {
+// The spare lanes' id is never used, and only has to be in range for the proof.
+pub fn Tile.empty(id: Position) -> Tile {
+  claim every other in result.ids { other == id }
+
   (high, low) = ([F32.infinity(); lanes], [-F32.infinity(); lanes])
-  Tile { left: high, top: high, right: low, bottom: low, quota: high, ids: [u32(0); lanes] }
+  Tile { left: high, top: high, right: low, bottom: low, quota: high, ids: [id; lanes] }
 }
 
 pub inline fn Tile.put(edit self, lane: Size, probe: Probe, id: Position) {
   require lane < lanes
+  claim every k in 0..lanes {
+    @ids[k] == if k == lane { id } else { (old @ids)[k] }
+  }
 
   @left[lane] = probe.left
   @top[lane] = probe.top

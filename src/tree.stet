@@ -5,37 +5,68 @@
 
 import ../overlap { Rect }
 import ./curve { neighbors_together }
-import ./order { Position }
-import ./tiles { Screen, Tile, lanes }
+import ./order { Position, are_below }
+import ./tiles { Probe, Screen, Tile, lanes }
 
 const max_levels = 8  // That's enough for 2^32 rectangles.
 
 pub type Tree {
+  pub readonly size: Size,
   screen: Screen,
   // The leaves come first, then each level above them, and the root last.
   tiles: List<Tile>,
   // The number of levels above the leaves.
   height: Size,
+  // How far each tile is above the leaves.
+  levels: ProofOnly<List<Size>>,
   // The tiles that a search has reached. It's kept here so that searches don't allocate.
   reached: List<Position>,
+}
+  claim are_linked(@tiles, @levels, @size) and @levels.last() == @height
+
+// A leaf's ids are positions of rectangles, and any other tile's are tiles one level down.
+spec fn are_linked(tiles: [Tile], levels: [Size], size: Size) -> Bool {
+  levels.size == tiles.size and 0 < tiles.size < 1 << 32 and every at, tile in tiles {
+    if levels[at] == 0 {
+      are_below(tile.ids, max(size, 1))
+    } else {
+      every id in tile.ids { id < tiles.size and levels[id] == levels[at] - 1 }
+    }
+  }
 }
 
 // Holds `rects`, to look for overlaps of at least `bar`.
 pub simd fn Tree.new(rects: [Rect], bar: F64) -> Tree {
+  require rects.size < 1 << 32
+  claim result.size == rects.size
+
   screen = Screen(bar)
   leaf_count = max(rects.size.ceil_div(lanes), 1)
   var tiles = List<Tile>()
   tiles.reserve(leaf_count + leaf_count / (lanes - 1) + max_levels)
-  tiles.grow_by(leaf_count, Tile.empty())
+  tiles.grow_by(leaf_count, Tile.empty(0))
+  spec var levels = range_list(0, leaf_count).map(_ => Size(0))
   for slot, at in neighbors_together(rects) {
+    invariant tiles.size == leaf_count and are_linked(tiles, levels, rects.size)
+
     tiles[slot / lanes].put(slot % lanes, screen.probe(rects[at]), at)
   }
 
   var level_start = 0, height: Size = 0
   while tiles.size - level_start > 1 {
+    invariant 0 <= level_start < tiles.size and height <= level_start
+    invariant level_start + 2 * (tiles.size - level_start) <= 2 * leaf_count + height
+    invariant height + (tiles.size - level_start) <= leaf_count
+    invariant are_linked(tiles, levels, rects.size)
+    invariant every at in level_start..tiles.size { levels[at] == height }
+
     level_end = tiles.size
-    tiles.grow_by((level_end - level_start).ceil_div(lanes), Tile.empty())
+    parents = (level_end - level_start).ceil_div(lanes)
+    tiles.grow_by(parents, Tile.empty(u32(level_start)))
+    spec levels = levels + range_list(0, parents).map(_ => Size(height + 1))
     for slot in 0..level_end - level_start {
+      invariant tiles.size == level_end + parents and are_linked(tiles, levels, rects.size)
+
       child = level_start + slot
       bounds = tiles[child].bounds()
       tiles[level_end + slot / lanes].put(slot % lanes, bounds, u32(child))
@@ -45,29 +76,58 @@ pub simd fn Tree.new(rects: [Rect], bar: F64) -> Tree {
     height += 1
   }
 
-  Tree { screen, tiles, height, reached: [] }
+  Tree { size: rects.size, screen, tiles, height, levels: proof_only(levels), reached: [] }
 }
 
 // Visits the position of every rectangle that shares some area with `rect` and overlaps it by at
 // least the bar, and maybe of some that fall just short. Each is visited once, in no set order.
 // Call it from a `simd fn`.
 pub inline fn Tree.each_near(edit self, rect: Rect, visit: fn(Position)) {
+  if @size == 0 { return }
   probe = @screen.probe(rect)
+  start = @reach_leaves(probe)
+  for i in start..@reached.size {
+    prove @reached[i] < @tiles.size and @levels[@reached[i]] == 0
+    prove are_below(@tiles[@reached[i]].ids, @size)
+    @tiles[@reached[i]].each_near(probe, visit)
+  }
+}
+
+// Finds the leaves that the probe gets through to, and returns where they start in `reached`.
+inline fn Tree.reach_leaves(edit self, probe: Probe) -> Size {
+  claim @size == old @size and result <= @reached.size
+  claim are_at(@reached, result, @reached.size, @levels, 0)
+
   @reached.clear()
   @reached.push(u32(@tiles.size - 1))
 
   // This goes down a level at a time, and that level's tiles are the ones from `start` on.
   var start: Size = 0
-  for _ in 0..@height {
+  for depth in 0..@height {
+    invariant start <= @reached.size
+      and are_at(@reached, start, @reached.size, @levels, @height - depth)
+
     end = @reached.size
     for i in start..end {
-      invariant end <= @reached.size
+      invariant end <= @reached.size and are_at(@reached, start, end, @levels, @height - depth)
+      invariant are_at(@reached, end, @reached.size, @levels, @height - depth - 1)
 
-      @tiles[@reached[i]].each_near(probe, child => @reached.push(child))
+      @tiles[@reached[i]].each_near(probe, child => {
+        invariant end <= @reached.size and are_at(@reached, start, end, @levels, @height - depth)
+        invariant are_at(@reached, end, @reached.size, @levels, @height - depth - 1)
+
+        @reached.push(child)
+      })
     }
 
     start = end
   }
 
-  for at in @reached[start..] { @tiles[at].each_near(probe, visit) }
+  start
+}
+
+spec fn are_at(reached: [Position], start: Int, end: Int, levels: [Size], level: Int) -> Bool {
+  every i in start..end {
+    reached.get(i) is some(at) and at < levels.size and levels[at] == level
+  }
 }
