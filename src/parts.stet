@@ -22,6 +22,10 @@ const chunk_size = 4096
 
 // The members are the positions in the image that the part has, in rising order.
 type Part { members: List<Position>, thinned: Thinned }
+  claim @thinned.sources.size == @thinned.survivors.size
+    and @thinned.survivor_of.size == @members.size
+  claim every at in @thinned.sources { at < @members.size }
+  claim every place in @thinned.survivor_of { place < @thinned.survivors.size }
 
 // Returns none if there aren't two labels. Otherwise each part has fewer than the image.
 pub fn thin(detections: [Detection], max_overlap: Overlap, duplicates: Duplicates) -> Thinned? {
@@ -153,7 +157,7 @@ fn all_named(parts: [Part], places: [List<u32>], digits: [Digit]) -> List<Size> 
       and every at in part.members { at < digits.size and digits[at] == digit }
   }
 
-  proved require every digit, part in parts { part.has_survivors(places[digit].size) }
+  proved require every digit, part in parts { places[digit].size == part.count() }
   claim result.size == digits.size
   claim every digit, part in parts { part.is_named(result, 0, digits.size, places[digit]) }
 
@@ -201,7 +205,6 @@ simd fn ranked_sources(
 
 // A word has a survivor's rank key, and below that its position in the image.
 fn Part.survivor_words(self) -> List<u64> {
-  proved require @has_survivors(@count())
   claim @is_spelled_by(result)
 
   List.filled_by(@thinned.survivors.size, place => {
@@ -212,7 +215,7 @@ fn Part.survivor_words(self) -> List<u64> {
 
 // Fills in this part's members in the chunk of the image's `survivor_of` that begins at `start`.
 fn Part.name_survivors(self, places: [u32], start: Size, edit chunk: [Size]) {
-  proved require is_rising(@members), @has_survivors(places.size)
+  proved require is_rising(@members), places.size == @count()
   claim @is_named(chunk, start, start + chunk.size, places)
   claim every k, place in chunk { place == (old chunk)[k] or lists(@members, start + k) }
 

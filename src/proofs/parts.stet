@@ -18,14 +18,6 @@ spec fn Part.is_for(self, digit: Int, digits: [Digit], detections: [Detection]) 
     and @thinned.accounts_for(@detections(detections))
 }
 
-// The part has this many survivors, and its positions and places are in range.
-spec fn Part.has_survivors(self, count: Int) -> Bool {
-  @thinned.survivors.size == count == @thinned.sources.size
-    and @thinned.survivor_of.size == @members.size
-    and (every at in @thinned.sources { at < @members.size })
-    and every place in @thinned.survivor_of { place < count }
-}
-
 spec fn Part.keeps_edges(self, detections: [Detection]) -> Bool {
   (every at in @members { at < detections.size }) and @thinned.has_edges_of(@detections(detections))
 }
