@@ -19,6 +19,7 @@ pub fn blend(detections: [Detection], max_overlap: Overlap = 0.5) -> Thinned
     fails NegativeConfidence {
   claim fails == detections.any(detection => detection.confidence < 0.0)
   claim if succeeds { result.accounts_for(detections) }
+  claim if succeeds { result.loses_no_object(detections, max_overlap) }
   tested claim if succeeds { result.removes_only_duplicates(detections, max_overlap) }
   tested claim if succeeds { result.names_first_keeper(detections, max_overlap) }
 

@@ -7,8 +7,11 @@
 //
 // Call a block's functions from a `simd fn`.
 
+part proofs/blocks
+
 import masks
-import ../overlap { Detection, Rect, greater, lesser }
+import ../overlap { Detection, Rect, covers, greater, is_usual, is_usual_side, lesser }
+import ./choice { nobody }
 import ./order { Position, are_below }
 
 pub const lanes = 16
@@ -51,6 +54,8 @@ pub inline fn Probe.fits(rect: Rect) -> Bool {
 pub data Shares { low: F32, high: F32 }
 
 pub fn Shares.new(bar: F64) -> Shares {
+  claim if 0.0 <= bar <= 1.0 { is_above(result.high, bar) }
+
   share = bar / (1.0 + bar)
   low = if share < least_share { 0.0 } else { share * (1.0 - margin) }
   Shares { low: F32(low), high: F32(greater(share, least_share) * (1.0 + margin)) }
@@ -66,6 +71,7 @@ pub data Block {
 
 pub inline fn Block.gather(detections: [Detection], positions: [Position; lanes]) -> Block {
   proved require are_below(positions, detections.size)
+  claim result.is_of(positions, detections)
 
   var left = [F32(0); lanes], top = left, right = left, bottom = left, area = left
   for k in 0..lanes { left[k] = detections[Int(positions[k])].rect.left }
@@ -105,8 +111,39 @@ pub inline fn Block.share(self, k: Lane, probe: Probe) -> F32 {
   if width < 0.0 { -1.0 } else { share }
 }
 
+// Returns those of the lanes `found` that `keeper`, whose probe this is, does overlap by too much.
+pub inline fn Block.confirmed(
+  self,
+  found: Mask,
+  members: [Position],
+  keeper: Position,
+  probe: Probe,
+  high: F32,
+  detections: [Detection],
+  max_overlap: F64,
+) -> Mask {
+  proved require @is_of(members, detections), is_above(high, max_overlap)
+  proved require keeper < detections.size, probe.is_of(detections[keeper].rect)
+  claim result & found == result
+  claim every k in 0..lanes {
+    if has_lane(result, k) { covers(detections, keeper, members[k], max_overlap) }
+  }
+
+  sure = lanes_where(k => @shares(k, probe, high))
+  if found & ~sure != 0 {
+    return found & exact_duplicates(detections, members, keeper, max_overlap)
+  }
+
+  proof passing_is_covering(self, members, probe, keeper, high, detections, max_overlap)
+  prove every k in 0..lanes {
+    if has_lane(found, k) { has_bit(sure, k) }
+  }
+
+  found
+}
+
 // Returns a bit for each member that `keeper` overlaps by too much.
-pub inline fn exact_duplicates(
+inline fn exact_duplicates(
   detections: [Detection],
   members: [Position],
   keeper: Position,
@@ -116,8 +153,18 @@ pub inline fn exact_duplicates(
     members.size <= lanes,
     are_below(members, detections.size)
 
+  claim every k, at in members {
+    if has_bit(result, k) { covers(detections, keeper, at, max_overlap) }
+  }
+
   var found: Mask = 0
   for k, at in members {
+    invariant every j in 0..lanes {
+      if has_bit(found, j) {
+        j < k and covers(detections, keeper, members[j], max_overlap)
+      }
+    }
+
     found |= u64(Int(detections[keeper].rect.overlap(detections[at].rect) > max_overlap)) << k
   }
 
@@ -158,6 +205,8 @@ pub inline fn Block.gather_from(
   start: Size,
 ) -> Block {
   proved require start + lanes <= positions.size, are_below(positions, detections.size)
+
+  claim result.is_of(positions[start..start + lanes], detections)
 
   if start + 3 * lanes <= positions.size {
     for k in 2 * lanes..3 * lanes { detections.prefetch(positions[start + k]) }

@@ -1,7 +1,7 @@
 // What thinning decides, as positions in its input.
 
 import cpu/filters
-import ../overlap { Detection, are_ranked, is_ranking, ranks_before, stands_for }
+import ../overlap { Detection, are_ranked, covers, is_ranking, ranks_before, stands_for }
 import ./blocks { first_lanes, lanes, lanes_where }
 import ./order { Position, are_below, lists }
 
@@ -29,6 +29,11 @@ pub spec fn Choice.is_sound(self, detections: [Detection]) -> Bool {
   @splits(detections) and every i, keeper in @keepers {
     lists(@kept, keeper) and can_remove(detections, keeper, @removed[i])
   }
+}
+
+pub spec fn Choice.is_covered(self, detections: [Detection], limit: F64) -> Bool {
+  @keepers.size == @removed.size
+    and every i, keeper in @keepers { covers(detections, keeper, @removed[i], limit) }
 }
 
 pub spec fn can_remove(detections: [Detection], keeper: Position, at: Position) -> Bool {
@@ -60,6 +65,10 @@ pub spec fn Removals.is_sound(self, detections: [Detection]) -> Bool {
 
 pub spec fn Removals.are_below(self, end: Int) -> Bool {
   every i in 0..@count { @removed[i] < end and @keepers[i] < end }
+}
+
+pub spec fn Removals.is_covered(self, detections: [Detection], limit: F64) -> Bool {
+  every i in 0..@count { covers(detections, @keepers[i], @removed[i], limit) }
 }
 
 pub spec fn Removals.spares(self, at: Position) -> Bool {
@@ -105,6 +114,9 @@ pub fn Removals.finish(
   proved require is_ranking(order, detections), @are_below(detections.size)
   claim result.splits(detections) and are_below(result.keepers, detections.size)
   claim if (old self).is_sound(detections) { result.is_sound(detections) }
+
+  claim result.removed == (old self).removed[..(old self).count]
+    and result.keepers == (old self).keepers[..(old self).count]
 
   var removed = take @removed, keepers = take @keepers
   removed.truncate(@count)

@@ -7,8 +7,8 @@ import parallel
 import cpu/simd512
 import sorted/numbers
 import ../overlap {
-  Detection, Duplicates, Overlap, Thinned, have_one_label, key_order, rank_key, ranks_before,
-  read_ahead, stands_for, thin_with,
+  Detection, Duplicates, Overlap, Thinned, covers, have_one_label, key_order, rank_key,
+  ranks_before, read_ahead, stands_for, thin_with,
 }
 import ./order { Position, is_rising, items_at, lists, positions_where, wide_word }
 
@@ -32,6 +32,7 @@ pub fn thin(detections: [Detection], max_overlap: Overlap, duplicates: Duplicate
   require detections.size < 1 << 32
   claim if result is some(thinned) {
     thinned.accounts_for(detections)
+      and thinned.loses_no_object(detections, max_overlap)
       and (duplicates is :blended or thinned.has_edges_of(detections))
   } else {
     have_one_label(detections)
@@ -42,7 +43,7 @@ pub fn thin(detections: [Detection], max_overlap: Overlap, duplicates: Duplicate
     Part.new(digit, digits, detections, max_overlap, duplicates)
   })
 
-  merged(parts, digits, proof_only(detections))
+  merged(parts, digits, proof_only(detections), proof_only(max_overlap))
 }
 
 fn Part.new(
@@ -55,6 +56,7 @@ fn Part.new(
   require 0 <= digit < most_parts, digits.size == detections.size < 1 << 32
   claim result.is_for(digit, digits, detections)
   claim duplicates is :blended or result.keeps_edges(detections)
+  claim result.loses_no_object(detections, max_overlap)
 
   members = members_with(digits, u8(digit))
   own_detections = items_at(detections, members)
@@ -98,9 +100,15 @@ simd fn members_with(digits: [Digit], wanted: u8) -> List<Position> {
   positions_where(digits, digit => digit == wanted)
 }
 
-fn merged(parts: [Part], digits: [Digit], detections: ProofOnly<List<Detection>>) -> Thinned {
+fn merged(
+  parts: [Part],
+  digits: [Digit],
+  detections: ProofOnly<List<Detection>>,
+  limit: ProofOnly<F64>,
+) -> Thinned {
   proved require are_parts(parts, digits, detections), digits.size < 1 << 32
-  claim result.accounts_for(detections)
+  proved require every part in parts { part.loses_no_object(detections, limit) }
+  claim result.accounts_for(detections) and result.loses_no_object(detections, limit)
   claim if every part in parts { part.keeps_edges(detections) } { result.has_edges_of(detections) }
 
   sources = ranked_sources(parts, proof_only(digits), detections)
@@ -146,6 +154,7 @@ fn merged(parts: [Part], digits: [Digit], detections: ProofOnly<List<Detection>>
 
   thinned = Thinned { survivors, sources, survivor_of: all_named(parts, places, digits) }
   proof merged_is_sound(thinned, parts, places, digits, detections)
+  proof merged_loses_no_object(thinned, parts, places, digits, detections, limit)
   thinned
 }
 

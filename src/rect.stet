@@ -22,6 +22,16 @@ inline fn is_span(low: F32, high: F32) -> Bool {
   low.is_finite() and high.is_finite() and low <= high
 }
 
+// The edges are within a billion of 0, and each side is either 0 or at least a millionth. The
+// proofs about F32's rounding only cover such rectangles.
+internal spec fn is_usual(rect: Rect) -> Bool {
+  is_usual_side(rect.left, rect.right) and is_usual_side(rect.top, rect.bottom)
+}
+
+internal spec fn is_usual_side(low: F32, high: F32) -> Bool {
+  -1e9 <= low <= high <= 1e9 and (low == high or high - low >= 1e-6)
+}
+
 // Makes a rectangle from edges that nothing has checked yet, such as a detector's raw output.
 pub fn Rect.new(left: F32, top: F32, right: F32, bottom: F32) -> Rect fails BadRect {
   claim succeeds == (is_span(left, right) and is_span(top, bottom))

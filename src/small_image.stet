@@ -6,9 +6,10 @@ part proofs/small_image
 import masks
 import cpu/simd
 import cpu/simd512
-import ../overlap { Detection, is_ranking, keys_rank, rank_key, ranks_before, read_ahead }
+import ../overlap { Detection, Overlap, is_ranking, keys_rank, rank_key, ranks_before, read_ahead }
 import ./blocks {
-  Block, Probe, Shares, exact_duplicates, first_lanes, has_lane, lanes, lanes_where, row_at,
+  Block, Probe, Shares, are_covered, first_lanes, has_lane, is_above, passing_is_covering, lanes,
+  lanes_where, row_at,
 }
 import ./groups { Groups, never_falls }
 import ./order { Position, are_below, lists, order_of }
@@ -21,8 +22,10 @@ const most_of_a_label = 3000
 const grid_cost = 200
 
 // Returns none if a grid would be faster, or a rectangle can't be compared in F32.
-pub simd fn choose(detections: [Detection], max_overlap: F64) -> Choice? {
-  claim if result is some(chosen) { chosen.is_sound(detections) }
+pub simd fn choose(detections: [Detection], max_overlap: Overlap) -> Choice? {
+  claim if result is some(chosen) {
+    chosen.is_sound(detections) and chosen.is_covered(detections, max_overlap)
+  }
 
   count = detections.size
   if count > most_detections { return none }
@@ -53,13 +56,15 @@ simd fn sweep_labels(
   detections: [Detection],
   positions: [Position],
   groups: Groups,
-  max_overlap: F64,
+  max_overlap: Overlap,
 ) -> Removals? {
   proved require is_lined_up(positions, groups.starts, detections)
   proved require positions.size == detections.size + lanes,
     are_below(positions, max(detections.size, 1))
   proved require every start in groups.starts { start <= detections.size }
-  claim if result is some(removals) { removals.is_sound(detections) }
+  claim if result is some(removals) {
+    removals.is_sound(detections) and removals.is_covered(detections, max_overlap)
+  }
 
   simd512.enable()
   simd.enable_gathers()
@@ -71,6 +76,8 @@ simd fn sweep_labels(
     invariant removals.count <= (groups.starts.get(number - 1) else 0)
       and removals.removed.size == positions.size
 
+    invariant removals.is_covered(detections, max_overlap)
+
     var start = Int(groups.starts[number - 1]), kept_count: Size = 0
     end = Int(groups.starts[number])
     spec first = start
@@ -78,6 +85,7 @@ simd fn sweep_labels(
     while start < end {
       invariant first <= start <= end and kept_count <= start - first and end - first <= kept.size
       invariant removals.count <= start and removals.removed.size == positions.size
+      invariant removals.is_covered(detections, max_overlap)
       invariant are_below(kept[..kept_count], detections.size)
       invariant is_settled(removals, positions, start, detections)
       invariant are_spared(kept[..kept_count], removals, positions, first, start)
@@ -104,6 +112,7 @@ simd fn sweep_labels(
         max_overlap,
       )
       removals.add(row_at(members, 0), owners, size)
+      prove removals.is_covered(detections, max_overlap)
       proof block_is_settled(
         had_removed,
         removals,
@@ -135,16 +144,21 @@ inline fn owners_among(
   proved require members.size == lanes,
     are_below(members, detections.size),
     are_below(kept, detections.size)
+  proved require block.is_of(members, detections), is_above(shares.high, max_overlap)
+  claim are_covered(members, result, detections, max_overlap)
   claim every owner in result { owner == nobody or lists(kept, owner) }
 
   // Each lane ends up with the first survivor that surely removes it, and the first that may.
   Shares { low, high } = shares
   var owners = [nobody; lanes], suspects = [nobody; lanes]
   for keeper in reverse kept {
+    invariant are_covered(members, owners, detections, max_overlap)
     invariant every owner in owners { owner == nobody or lists(kept, owner) }
 
     probe = Probe(detections[keeper].rect)
+    proof passing_is_covering(block, members, probe, keeper, high, detections, max_overlap)
     for k in 0..lanes {
+      invariant are_covered(members, owners, detections, max_overlap)
       invariant every owner in owners { owner == nobody or lists(kept, owner) }
 
       suspects[k] = if block.shares(k, probe, low) { keeper } else { suspects[k] }
@@ -174,6 +188,9 @@ inline fn thin_block(
 ) -> Size {
   proved require count + size <= kept.size, members.size == lanes, size <= lanes
   proved require are_below(members, detections.size)
+  proved require block.is_of(members, detections), is_above(shares.high, max_overlap)
+  proved require are_covered(members, owners, detections, max_overlap)
+  claim are_covered(members, owners, detections, max_overlap)
   claim count <= result <= count + size and every i in 0..count { kept[i] == (old kept)[i] }
   claim every i in count..result { survives_in(members, owners, size, kept[i]) }
   claim every k in 0..lanes {
@@ -184,6 +201,7 @@ inline fn thin_block(
   var kept_count = count, undecided = first_lanes(size) & lanes_where(k => owners[k] == nobody)
   spec var from = 0
   while undecided != 0 {
+    invariant are_covered(members, owners, detections, max_overlap)
     invariant 0 <= from <= size and count <= kept_count <= count + from
     invariant every k in 0..64 {
       if has_bit(undecided, k) { from <= k < size and owners[k] == nobody }
@@ -204,10 +222,7 @@ inline fn thin_block(
     probe = Probe(detections[keeper].rect)
     var found = undecided & lanes_where(k => block.shares(k, probe, shares.low))
     if found == 0 { continue }
-    if found & ~lanes_where(k => block.shares(k, probe, shares.high)) != 0 {
-      found &= exact_duplicates(detections, members, keeper, max_overlap)
-    }
-
+    found = block.confirmed(found, members, keeper, probe, shares.high, detections, max_overlap)
     prove every k in 0..lanes {
       if has_lane(found, k) { has_bit(undecided, k) and from <= k }
     }
@@ -238,10 +253,12 @@ fn exact_owners(
   proved require members.size == lanes,
     are_below(members, detections.size),
     are_below(kept, detections.size)
+  claim are_covered(members, result, detections, max_overlap)
   claim every owner in result { owner == nobody or lists(kept, owner) }
 
   var owners = [nobody; lanes]
   for k, at in members {
+    invariant are_covered(members, owners, detections, max_overlap)
     invariant every owner in owners { owner == nobody or lists(kept, owner) }
 
     rect = detections[at].rect

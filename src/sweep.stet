@@ -4,9 +4,9 @@
 import parallel
 import cpu/simd
 import cpu/simd512
-import ../overlap { Detection, have_one_label, most_confident_first }
+import ../overlap { Detection, Overlap, have_one_label, most_confident_first }
 import ./blocks {
-  Block, Mask, Shares, exact_duplicates, has_lane, lanes, lanes_where, no_area, row_at,
+  Block, Mask, Shares, are_covered, has_lane, is_above, lanes, lanes_where, no_area, row_at,
 }
 import ./choice { Choice, Removals, nobody }
 import ./grid { Grid, Layout, most_blocks_per_rect }
@@ -24,9 +24,10 @@ type Patch { block: Block, members: [Position; lanes], owners: [Position; lanes]
 
 // Returns none if a rectangle can't be compared in F32, they don't suit a grid, or the result
 // fails its check.
-pub fn choose(detections: [Detection], max_overlap: F64) -> Choice? {
+pub fn choose(detections: [Detection], max_overlap: Overlap) -> Choice? {
   require detections.size < 1 << 32
   claim if have_one_label(detections) and result is some(chosen) { chosen.is_sound(detections) }
+  claim if result is some(chosen) { chosen.is_covered(detections, max_overlap) }
 
   (laid_out, order) = parallel.both_complete(
     () => lay_out(detections, max_overlap),
@@ -35,7 +36,8 @@ pub fn choose(detections: [Detection], max_overlap: F64) -> Choice? {
 
   var sweep = try laid_out
   if not sweep.run(detections, order, max_overlap) { return none }
-  chosen = sweep.removals().finish(order, proof_only(detections))
+  chosen = sweep.removals(proof_only(detections), proof_only(max_overlap))
+    .finish(order, proof_only(detections))
   if has_sound_keepers(chosen, detections) { chosen } else { none }
 }
 
@@ -80,13 +82,23 @@ type Sweep {
   claim @patches.size == @slots.size.ceil_div(lanes) == @gone.size
   claim every patch in @patches { patch.is_within(@slots.size) }
 
+// Each lane is its member's, and each member that's been removed is covered by its owner.
+spec fn are_faithful(patches: [Patch], detections: [Detection], limit: F64) -> Bool {
+  every patch in patches {
+    patch.block.is_of(patch.members, detections)
+      and are_covered(patch.members, patch.owners, detections, limit)
+  }
+}
+
 spec fn Patch.is_within(self, count: Int) -> Bool {
   are_below(@members, count) and every owner in @owners { owner < count or owner == nobody }
 }
 
 simd fn lay_out(detections: [Detection], max_overlap: F64) -> Sweep? {
   require detections.size < 1 << 32
-  claim if result is some(sweep) { sweep.slots.size == detections.size }
+  claim if result is some(sweep) {
+    sweep.slots.size == detections.size and are_faithful(sweep.patches, detections, max_overlap)
+  }
 
   simd512.enable()
   simd.enable_gathers()
@@ -96,6 +108,8 @@ simd fn lay_out(detections: [Detection], max_overlap: F64) -> Sweep? {
   for start in 0..detections.size by lanes {
     invariant patches.size * lanes == start
       and every patch in patches { patch.is_within(detections.size) }
+
+    invariant are_faithful(patches, detections, max_overlap)
 
     members = row_at(positions, start)
     block = Block.gather_from(detections, positions, start)
@@ -107,16 +121,23 @@ simd fn lay_out(detections: [Detection], max_overlap: F64) -> Sweep? {
 }
 
 // Returns false if it gave up, because the searches were too long.
-simd fn Sweep.run(edit self, detections: [Detection], order: [Position], max_overlap: F64) -> Bool {
+simd fn Sweep.run(
+  edit self,
+  detections: [Detection],
+  order: [Position],
+  max_overlap: Overlap,
+) -> Bool {
   proved require @slots.size == detections.size, are_below(order, detections.size)
-  claim @slots.size == detections.size
+  proved require are_faithful(@patches, detections, max_overlap)
+  claim @slots.size == detections.size and are_faithful(@patches, detections, max_overlap)
 
   simd512.enable()
   simd.enable_gathers()
   var budget = detections.size * most_blocks_per_rect
   var waiting = [u32(0); batch_size], plan = Plan {}
   for batch in order.chunks(batch_size) {
-    invariant @is_ready(plan, detections) and are_below(waiting, max(detections.size, 1))
+    invariant @is_ready(plan, detections, max_overlap)
+      and are_below(waiting, max(detections.size, 1))
 
     // Most were removed long ago, and this passes over them without a branch.
     var count: Size = 0
@@ -129,13 +150,13 @@ simd fn Sweep.run(edit self, detections: [Detection], order: [Position], max_ove
 
     for at in waiting[..count] { detections.prefetch(at) }
     for start in 0..count by lanes {
-      invariant @is_ready(plan, detections)
+      invariant @is_ready(plan, detections, max_overlap)
 
       invariant start % lanes == 0
 
       windows = @grid.windows(Block.gather(detections, row_at(waiting, start)))
       for k in 0..min(count - start, lanes) {
-        invariant @is_ready(plan, detections)
+        invariant @is_ready(plan, detections, max_overlap)
 
         slot = @slots[waiting[start + k]]
         if @is_gone(slot) { continue }
@@ -156,21 +177,25 @@ simd fn Sweep.run(edit self, detections: [Detection], order: [Position], max_ove
   true
 }
 
-spec fn Sweep.is_ready(self, plan: Plan, detections: [Detection]) -> Bool {
-  @slots.size == detections.size and plan.is_within(@slots.size, @patches.size)
+spec fn Sweep.is_ready(self, plan: Plan, detections: [Detection], limit: F64) -> Bool {
+  @slots.size == detections.size
+    and plan.is_within(@slots.size, @patches.size)
+    and are_faithful(@patches, detections, limit)
 }
 
 inline fn Sweep.is_gone(self, slot: u32) -> Bool { has_lane(@gone[slot / lanes], slot % lanes) }
 
 // Takes the plan's steps in order, and empties it.
-simd fn Sweep.carry_out(edit self, edit plan: Plan, detections: [Detection], max_overlap: F64) {
-  proved require @is_ready(plan, detections)
-  claim @is_ready(plan, detections) and identical(@grid, old @grid)
+simd fn Sweep.carry_out(edit self, edit plan: Plan, detections: [Detection], max_overlap: Overlap) {
+  proved require @is_ready(plan, detections, max_overlap)
+  claim @is_ready(plan, detections, max_overlap) and identical(@grid, old @grid)
 
   simd512.enable()
   shares = Shares(max_overlap)
   for step, slot in plan.slots[..plan.size] {
     invariant every patch in @patches { patch.is_within(detections.size) }
+
+    invariant are_faithful(@patches, detections, max_overlap)
 
     prefetch_at(@patches, plan.patches, step + 6)
     number = plan.patches[step]
@@ -242,6 +267,8 @@ inline fn remove_duplicates(
 ) -> Mask {
   proved require slot / lanes < patches.size, number < patches.size
   proved require every patch in patches { patch.is_within(detections.size) }
+  proved require are_faithful(patches, detections, max_overlap), is_above(shares.high, max_overlap)
+  claim are_faithful(patches, detections, max_overlap)
   claim result < 1 << lanes and every patch in patches { patch.is_within(detections.size) }
 
   probe = patches[slot / lanes].block.probe(slot % lanes)
@@ -249,13 +276,16 @@ inline fn remove_duplicates(
   edit patch = patches[number]
   var found =
     lanes_where(k => patch.block.shares(k, probe, shares.low) & (patch.members[k] != keeper))
-  if found & ~lanes_where(k => patch.block.shares(k, probe, shares.high)) != 0 {
-    found &= exact_duplicates(detections, patch.members, keeper, max_overlap)
-  }
+  found =
+    patch.block.confirmed(found, patch.members, keeper, probe, shares.high, detections, max_overlap)
 
   var areas = copy patch.block.area, owners = copy patch.owners
   for k in 0..lanes {
     invariant every owner in owners { owner < detections.size or owner == nobody }
+    invariant are_covered(patch.members, owners, detections, max_overlap)
+    invariant every j in 0..lanes {
+      areas[j].is_nan() or identical(areas[j], patch.block.area[j])
+    }
 
     areas[k] = if has_lane(found, k) { no_area } else { areas[k] }
     owners[k] = if has_lane(found, k) { keeper } else { owners[k] }
@@ -265,13 +295,19 @@ inline fn remove_duplicates(
   found
 }
 
-simd fn Sweep.removals(take self) -> Removals {
+simd fn Sweep.removals(
+  take self,
+  detections: ProofOnly<List<Detection>>,
+  limit: ProofOnly<F64>,
+) -> Removals {
+  proved require are_faithful(@patches, detections, limit)
+  claim result.is_covered(detections, limit)
   claim result.are_below((old self).slots.size)
 
   simd512.enable()
   var removals = Removals(@slots.size)
   for number, patch in @patches {
-    invariant removals.are_below(@slots.size)
+    invariant removals.are_below(@slots.size) and removals.is_covered(detections, limit)
     invariant removals.count <= number * lanes and removals.removed.size == @slots.size + lanes
 
     removals.add(patch.members, patch.owners, @slots.size - number * lanes)

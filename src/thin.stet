@@ -24,6 +24,7 @@ pub data Thinned {
 pub fn thin(detections: [Detection], max_overlap: Overlap = 0.5) -> Thinned {
   claim result.accounts_for(detections)
   claim result.has_edges_of(detections)
+  claim result.loses_no_object(detections, max_overlap)
   tested claim result.removes_only_duplicates(detections, max_overlap)
   tested claim result.names_first_keeper(detections, max_overlap)
 
@@ -60,7 +61,24 @@ internal spec fn Thinned.has_edges_of(self, detections: [Detection]) -> Bool {
   }
 }
 
-// No object vanishes: each removed detection is a duplicate of an earlier one that survives.
+// No object vanishes: each removed detection is covered by the one that it names, as that was
+// before any blending.
+internal spec fn Thinned.loses_no_object(self, detections: [Detection], max_overlap: F64) -> Bool {
+  every at, place in @survivor_of {
+    @sources.get(place) is some(source)
+      and (source == at or covers(detections, source, at, max_overlap))
+  }
+}
+
+// The keeper overlaps the other by more than the limit, unless either has an unusual size.
+internal spec fn covers(detections: [Detection], keeper: Int, at: Int, limit: F64) -> Bool {
+  0 <= keeper < detections.size
+    and 0 <= at < detections.size
+    and (detections[keeper].rect.overlap(detections[at].rect) > limit
+      or not (is_usual(detections[keeper].rect) and is_usual(detections[at].rect)))
+}
+
+// Each removed detection, of whatever size, is a duplicate of an earlier one that survives.
 spec fn Thinned.removes_only_duplicates(self, detections: [Detection], max_overlap: F64) -> Bool {
   every at, place in @survivor_of {
     source = @sources[place]
@@ -98,6 +116,7 @@ internal fn thin_with(
 ) -> Thinned {
   claim result.accounts_for(detections)
   claim duplicates is :blended or result.has_edges_of(detections)
+  claim result.loses_no_object(detections, max_overlap)
 
   check_size(detections.size)
 
@@ -117,9 +136,10 @@ internal fn thin_with(
 }
 
 // The detections all have one label.
-fn choose_in_label(detections: [Detection], max_overlap: F64) -> Choice {
+fn choose_in_label(detections: [Detection], max_overlap: Overlap) -> Choice {
   require detections.size < 1 << 32
   claim if have_one_label(detections) { result.is_sound(detections) }
+  claim result.is_covered(detections, max_overlap)
 
   sweep.choose(detections, max_overlap) else choose_by_tree(detections, max_overlap)
 }
@@ -127,6 +147,7 @@ fn choose_in_label(detections: [Detection], max_overlap: F64) -> Choice {
 simd fn choose_by_tree(detections: [Detection], max_overlap: F64) -> Choice {
   require detections.size < 1 << 32
   claim if have_one_label(detections) { result.is_sound(detections) }
+  claim result.is_covered(detections, max_overlap)
 
   rects = detections.map(detection => detection.rect)
   var tree = Tree(rects, max_overlap), is_decided = List.filled(rects.size, false)
@@ -134,7 +155,7 @@ simd fn choose_by_tree(detections: [Detection], max_overlap: F64) -> Choice {
   order = most_confident_first(detections)
   for turn, at in order {
     invariant is_under_way(chosen, is_decided, detections)
-    invariant tree.size == detections.size
+    invariant tree.size == detections.size and chosen.is_covered(detections, max_overlap)
     invariant every t in 0..turn { is_decided[order[t]] }
     invariant every kept in chosen.kept {
       every t in turn..order.size { ranks_before(detections, kept, order[t]) }
@@ -151,6 +172,7 @@ simd fn choose_by_tree(detections: [Detection], max_overlap: F64) -> Choice {
     spec decided = is_decided
     tree.each_near(rects[at], other => {
       invariant is_under_way(chosen, is_decided, detections) and chosen.kept == kept
+      invariant chosen.is_covered(detections, max_overlap)
       invariant every i, flag in decided {
         if flag { is_decided[i] }
       }
@@ -198,10 +220,24 @@ spec fn is_under_way(chosen: Choice, is_decided: [Bool], detections: [Detection]
     }
 }
 
+// Each detection names itself or a keeper that removed it.
+spec fn Thinned.follows(self, chosen: Choice) -> Bool {
+  every at, place in @survivor_of {
+    @sources.get(place) is some(source) and (source == at or was_removed_by(chosen, at, source))
+  }
+}
+
+spec fn was_removed_by(chosen: Choice, at: Int, keeper: Int) -> Bool {
+  any i, removed in chosen.removed {
+    removed == at and chosen.keepers.get(i) is some(other) and other == keeper
+  }
+}
+
 simd fn thinned_by(chosen: Choice, detections: [Detection], duplicates: Duplicates) -> Thinned {
   proved require chosen.is_sound(detections), detections.size < 1 << 32
   claim result.accounts_for(detections)
   claim duplicates is :blended or result.has_edges_of(detections)
+  claim result.follows(chosen)
 
   Choice { kept, removed, keepers } = chosen
   var survivor_of = List<Size>.filled(detections.size, 0)
@@ -216,6 +252,10 @@ simd fn thinned_by(chosen: Choice, detections: [Detection], duplicates: Duplicat
     invariant every j in 0..i {
       survivor_of[removed[j]] < kept.size
         and can_remove(detections, kept[survivor_of[removed[j]]], removed[j])
+    }
+
+    invariant every j in 0..i {
+      was_removed_by(chosen, removed[j], kept[survivor_of[removed[j]]])
     }
 
     survivor_of[at] = survivor_of[keepers[i]]

@@ -22,6 +22,11 @@ spec fn Part.keeps_edges(self, detections: [Detection]) -> Bool {
   (every at in @members { at < detections.size }) and @thinned.has_edges_of(@detections(detections))
 }
 
+spec fn Part.loses_no_object(self, detections: [Detection], limit: F64) -> Bool {
+  (every at in @members { at < detections.size })
+    and @thinned.loses_no_object(@detections(detections), limit)
+}
+
 spec fn are_parts(parts: [Part], digits: [Digit], detections: [Detection]) -> Bool {
   parts.size == most_parts and every digit, part in parts { part.is_for(digit, digits, detections) }
 }
@@ -316,5 +321,45 @@ proof fn merged_is_sound(
     prove own < part.count() and stands_for(part.thinned.survivors[own], detections[at])
     prove place == place_of(sources, part.source(own)) and sources[place] == part.source(own)
     prove stands_for(detections[part.source(own)], detections[at])
+  }
+}
+
+proof fn merged_loses_no_object(
+  thinned: Thinned,
+  parts: [Part],
+  places: [List<u32>],
+  digits: [Digit],
+  detections: [Detection],
+  limit: F64,
+) {
+  spec (sources, survivor_of) = (thinned.sources, thinned.survivor_of)
+
+  require are_parts(parts, digits, detections), is_merge(sources, parts, digits, detections)
+  require places.size == most_parts, survivor_of.size == digits.size
+  require every digit, part in parts {
+    part.has_places(places[digit], sources, part.count())
+      and part.is_named(survivor_of, 0, digits.size, places[digit])
+      and part.loses_no_object(detections, limit)
+  }
+
+  claim thinned.loses_no_object(detections, limit)
+
+  merge_keeps_order(sources, parts, digits, detections)
+  prove every at, place in survivor_of {
+    place < sources.size and (sources[place] == at or covers(detections, sources[place], at, limit))
+  } by {
+    spec (part, own_places) = (parts[digits[at]], places[digits[at]])
+    prove part.is_for(digits[at], digits, detections)
+      and part.is_named(survivor_of, 0, digits.size, own_places)
+    prove part.has_places(own_places, sources, part.count()) and part.is_placed(sources)
+    prove part.loses_no_object(detections, limit)
+    spec i = part.members.find_where(other => other == at) else 0
+    prove i < part.members.size and part.members[i] == at
+    spec own = part.thinned.survivor_of[i]
+    prove place == place_of(sources, part.source(own)) and sources[place] == part.source(own)
+    spec source = part.thinned.sources[own]
+    prove source == i or covers(part.detections(detections), source, i, limit)
+    prove identical(part.detections(detections)[source], detections[sources[place]])
+    prove identical(part.detections(detections)[i], detections[at])
   }
 }
