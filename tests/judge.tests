@@ -150,3 +150,20 @@ test "of two answers that F32 may put in the wrong order, the closer is named" {
     expect_same_as_pairs([detection], answers.reversed(), Bars {})
   }
 }
+
+test "an image with no detections or no answers is judged, however many it has of the other" {
+  detections = packed(1, 300, side: 100, end: 100)
+  expect_same_as_pairs([], as_answers(detections), Bars {})
+  expect_same_as_pairs(detections, [], Bars {})
+}
+
+// Scores are proved to count `judge`'s verdicts, so this covers them too.
+test "drawn rectangles are judged in a grid as if each pair were measured alone" (
+  found: List<Detection>,
+  marked: List<Answer>,
+  bars: Bars,
+) {
+  copies = marked.map(answer => Detection { rect: answer.rect, label: answer.label, confidence: 0 })
+  crowd = packed(1, 130, side: 100, end: 100)
+  expect_same_as_pairs(found + copies + crowd, marked + bystanders(), bars)
+}

@@ -147,3 +147,10 @@ test "small rectangles whose centers round thin as the plain version's do" {
   limit = each(0.3, 0.5)
   expect thin(detections, limit) == plain.thin(detections, limit, (a, b) => a.overlap(b))
 }
+
+// Other large images cost too much for `thin`'s tested claims, which are then skipped.
+test "thin's claims hold for an image that's split by label and swept in a grid" {
+  set_max_claim_steps(20_000_000)
+  cats = packed(2, 50, side: 10, end: 100).map(detection => Detection { ..detection, label: 1 })
+  expect_same_as_pairs(packed(1, 3100, side: 10, end: 100) + cats, 0.3)
+}
