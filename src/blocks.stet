@@ -135,9 +135,6 @@ pub inline fn Block.confirmed(
   }
 
   proof passing_is_covering(self, members, probe, keeper, high, detections, max_overlap)
-  prove every k in 0..lanes {
-    if has_lane(found, k) { has_bit(sure, k) }
-  }
 
   found
 }
@@ -159,12 +156,6 @@ inline fn exact_duplicates(
 
   var found: Mask = 0
   for k, at in members {
-    invariant every j in 0..lanes {
-      if has_bit(found, j) {
-        j < k and covers(detections, keeper, members[j], max_overlap)
-      }
-    }
-
     found |= u64(Int(detections[keeper].rect.overlap(detections[at].rect) > max_overlap)) << k
   }
 

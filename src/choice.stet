@@ -124,7 +124,6 @@ pub fn Removals.finish(
 
   var is_removed = List.filled(order.size, false), count: Size = 0
   for i, at in removed {
-    invariant every j in 0..i { removed[j] < order.size }
     invariant every other, flag in is_removed {
       flag == any j in 0..i { removed[j] == other }
     }
@@ -132,10 +131,8 @@ pub fn Removals.finish(
     is_removed[at] = true
   }
 
-  prove every at, flag in is_removed { flag == lists(removed, at) }
   spec ranking = order
   for turn in 0..order.size {
-    invariant count <= turn and every t in turn..order.size { order[t] == ranking[t] }
     invariant every i in 0..count { order[i] < order.size and not is_removed[order[i]] }
     invariant every i in 0..count {
       every t in turn..order.size { ranks_before(detections, order[i], ranking[t]) }
@@ -155,6 +152,5 @@ pub fn Removals.finish(
   }
 
   order.truncate(count)
-  prove every at, flag in is_removed { flag != lists(order, at) }
   Choice { kept: order, removed, keepers }
 }

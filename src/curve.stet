@@ -24,27 +24,17 @@ pub fn neighbors_together(rects: [Rect]) -> List<Position> {
   keys = curve_keys(rects)
   var order = order_by(keys, key => key)
 
-  spec sorted = order
-  prove every j in 0..sorted.size {
-    every i in 0..j { keys[sorted[i]] <= keys[sorted[j]] }
-  }
-
   // One stray rectangle far away squeezes all the others into a cell, so look for such cells.
   for sample in crowded..order.size by crowded {
-    invariant order.size == rects.size and has_keys_of(order, sorted, keys)
-
     key = keys[order[sample]]
     if keys[order[sample - crowded]] != key { continue }
     (start, end) = (count_below(order, keys, key), count_below(order, keys, Int(key) + 1))
-    prove start <= sample < end and every i in start..end { keys[order[i]] == key }
     is_first_sample = sample - start < 2 * crowded
     if is_first_sample and end - start < order.size {
       crowd = copy order[start..end]
 
       // allow(may-not-terminate): each level magnifies 255 times, and F32's range has room for 35
       for i, member in neighbors_together(crowd.map(at => rects[at])) {
-        invariant order.size == rects.size and has_keys_of(order, sorted, keys)
-
         order[start + i] = crowd[member]
       }
     }
@@ -63,12 +53,6 @@ inline fn count_below(order: [Position], keys: [u32], limit: Int) -> Size {
   claim result <= order.size and every i, at in order { (keys[at] < limit) == (i < result) }
 
   order.partition_point(at => keys[at] < limit)
-}
-
-spec fn has_keys_of(order: [Position], sorted: [Position], keys: [u32]) -> Bool {
-  order.size == sorted.size and every i, at in order {
-    at < keys.size and sorted[i] < keys.size and keys[at] == keys[sorted[i]]
-  }
 }
 
 // A key has a rectangle's rough size, so that a large one doesn't stretch the bounds of small ones,

@@ -80,8 +80,6 @@ pub simd fn Layout.new(detections: [Detection], bar: F64) -> Layout {
   var slots = List.filled(detections.size + lanes, u32(0))
   var widths = [F32(0); lanes], heights = [F32(0); lanes]
   for start in 0..detections.size by lanes {
-    invariant are_below(slots, cell_count)
-
     Block { left, top, right, bottom, .. } =
       Block.gather(detections, row_from(start, detections.size))
     var cells = [u32(0); lanes]
@@ -123,10 +121,6 @@ inline fn give_slots(edit slots: [u32], cell_count: Size) -> (List<u32>, List<Po
 
   for cell, edit start in starts {
     invariant total == cells.count(each => each < cell)
-    invariant every c in 0..starts.size {
-      starts[c]
-        == if c < cell { cells.count(each => each < c + 1) } else { cells.count(each => each == c) }
-    }
 
     proof count_below(cells, cell)
     total += start
@@ -143,19 +137,13 @@ inline fn give_slots(edit slots: [u32], cell_count: Size) -> (List<u32>, List<Po
       start == cells.count(each => each < c + 1) - cells[..at].count(each => each == c)
     }
 
-    invariant are_below(positions, max(slots.size, 1))
-
     cell = slot
-    proof count_below(cells, cell)
-    proof count_join(cells[..at + 1], cells[at + 1..], each => each == cell)
     slot = starts[cell] - 1
     starts[cell] = slot
     positions[slot] = u32(at)
   }
 
-  prove every c, start in starts { start == cells.count(each => each < c) } by {
-    count_below(cells, c)
-  }
+  prove every c, start in starts { start == cells.count(each => each < c) }
 
   (starts, positions)
 }
@@ -218,10 +206,6 @@ pub inline fn Grid.windows(self, block: Block) -> Windows {
 
   var left = [u32(0); lanes], top = left, right = left, bottom = left
   for k in 0..lanes {
-    invariant every j in 0..lanes {
-      max(left[j], right[j]) <= @x.last and max(top[j], bottom[j]) <= @y.last
-    }
-
     (left[k], right[k]) = @x.cells_near(block.left[k], block.right[k], @reach, @widest)
     (top[k], bottom[k]) = @y.cells_near(block.top[k], block.bottom[k], @reach, @tallest)
   }
@@ -241,8 +225,6 @@ pub inline fn Grid.each_span(self, window: Window, visit: fn(u32, u32)) -> Size 
   if window.left > window.right { panic("a later center never has an earlier cell") }
   var cost: Size = 0, end: u32 = 0
   for row in window.top..=window.bottom {
-    invariant end <= @blocks_before(row) and cost <= end + row - window.top
-
     (first, last) = @span(window, row, end)
     visit(first, last)
     end = last
@@ -260,7 +242,6 @@ inline fn Grid.span(self, window: Window, row: u32, from: u32) -> (u32, u32) {
   claim result.1 <= @slot_count().ceil_div(lanes)
 
   cell = Int(row) * (Int(@x.last) + 1)
-  prove cell + @x.last + 1 < @starts.size
   first = max(@starts[cell + window.left] / lanes, from)
   (first, u32((Int(@starts[cell + window.right + 1]) + lanes - 1) / lanes))
 }

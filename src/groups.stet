@@ -51,7 +51,6 @@ pub simd fn Groups.new(take labels: List<u32>) -> Groups {
   order = order_of(labels)
   for turn, at in order {
     invariant label_of.size == number + 1 and label_of[number] == last
-    invariant every other in numbers { other <= number }
     invariant every t in 0..turn { label_of[numbers[order[t]]] == labels[order[t]] }
 
     spec label_of = if labels[at] != last { label_of + [labels[at]] } else { label_of }
@@ -91,13 +90,8 @@ inline fn counted(take numbers: List<u32>, count: Size) -> Groups {
       starts[0] == 0 and total == starts[group - 1] + sizes[group - 1]
     }
 
-    invariant every j in 0..group {
-      starts[j] <= total and every i in 0..j { starts[i] <= starts[j] }
-    }
-
     invariant total == numbers.count(each => each < group)
 
-    proof count_below(numbers, group)
     (start, total) = (total, total + start)
   }
 
@@ -122,7 +116,6 @@ pub inline fn Groups.dealt(self, order: [Position], padding: Size) -> List<Posit
   }
 
   for turn, at in order {
-    invariant cursors.size == @starts.size and are_below(positions, max(order.size, 1))
     invariant every group in 0..@starts.size - 1 {
       cursors[group] == @starts[group] + drawn[..turn].count(each => each == group)
     }
@@ -139,7 +132,6 @@ pub inline fn Groups.dealt(self, order: [Position], padding: Size) -> List<Posit
       count_join(drawn[..turn + 1], drawn[turn + 1..], each => each == group)
     }
 
-    prove turn_of(order, at) == turn
     cursors[number] = slot + 1
     positions[slot] = at
   }
@@ -177,8 +169,6 @@ pub inline fn Groups.largest(self) -> u32 {
 
   var largest: u32 = 0
   for number in 1..@starts.size {
-    invariant every done in 1..number { @starts[done] - @starts[done - 1] <= largest }
-
     largest = max(largest, @starts[number] - @starts[number - 1])
   }
 
@@ -198,17 +188,12 @@ proof fn reordered(order: [Position], items: [u32]) {
 
   spec (turns, all) = (order.map(at => Int(at)), range_list(0, order.size))
   pigeonhole_in_range(turns, at => at, 0, order.size)
-  prove turns.all_distinct(at => at) and all.all_distinct(at => at)
-  prove every at in 0..order.size { turns.has(at) and all.has(at) } by { prove all[at] == at }
-  prove every at in turns + all { 0 <= at < order.size }
   prove every at in 0..order.size { turns.count_of(at) == all.count_of(at) } by {
     counted_once(turns, at)
-    counted_once(all, at)
   }
 
   permutation_map(turns, all, at => items.get(at) else 0)
   prove turns.map(at => items.get(at) else 0) == order.map(at => items[at])
-  prove all.map(at => items.get(at) else 0) == items
 }
 
 proof fn counted_once(numbers: [Int], number: Int) {

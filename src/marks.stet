@@ -20,10 +20,7 @@ simd fn mark(detections: [Detection], answers: [Answer], bars: Bars) -> Marks {
   var best = Picks(detections, answers, bars)
   var tree = Tree(answers.map(answer => answer.rect), lesser(bars.on, bars.near))
   doubtful = positions_where(best.grades, grade => grade == picks.unsure)
-  prove are_below(doubtful, detections.size)
   for at in doubtful {
-    invariant best.is_for(detections, answers) and tree.size == answers.size
-
     fit = best_fit(edit tree, detections[at], answers, bars, _ => true)
     best.grades[at] = if fit.grade == picks.right { picks.right_twice } else { fit.grade }
     best.answers[at] = fit.answer
@@ -55,7 +52,6 @@ simd fn mark(detections: [Detection], answers: [Answer], bars: Bars) -> Marks {
     }
 
     at = contenders[turn]
-    prove every t in 0..turns.size { t == done or contenders[turns[t]] != at }
     var a = best.answers[at]
     if best.grades[at] == picks.right_twice and found_by[a] is not none {
       a = best_fit(edit tree, detections[at], answers, bars, b => is_free(found_by, b)).answer

@@ -46,19 +46,10 @@ pub inline fn positions_where<T>(items: [T], is_wanted: fn(T) -> Bool) -> List<P
   var positions = List.filled(found + 16, u32(0)), end: Size = 0, start: Size = 0
   while start + 16 <= count {
     invariant start <= count and end == items[..start].count(is_wanted)
-    invariant every j in 0..end {
-      every i in 0..j { positions[i] < positions[j] }
-    }
 
     invariant every i in 0..end { positions[i] < start and is_wanted(items[positions[i]]) }
-    invariant every at in 0..start {
-      if is_wanted(items[at]) {
-        any i in 0..end { positions[i] == at }
-      }
-    }
 
     wanted = u64(masks.bitmask_x16(k => is_wanted(items[start + k])))
-    prove every at in start..start + 16 { has_bit(wanted, at - start) == is_wanted(items[at]) }
     prove range_list(0, 16).count(k => has_bit(wanted, k))
       == items[start..start + 16].count(is_wanted)
     end = append_positions(u32(start), wanted, edit positions, end)
@@ -66,11 +57,6 @@ pub inline fn positions_where<T>(items: [T], is_wanted: fn(T) -> Bool) -> List<P
   }
 
   for at in start..count {
-    invariant end == items[..at].count(is_wanted)
-    invariant every j in 0..end {
-      every i in 0..j { positions[i] < positions[j] }
-    }
-
     invariant every i in 0..end { positions[i] < at and is_wanted(items[positions[i]]) }
     invariant every other in 0..at {
       if is_wanted(items[other]) {
@@ -212,14 +198,7 @@ pub simd fn order_of(keys: [u32]) -> List<Position> {
 
   if dropped_bits > 0 { break_ties(edit words, position_mask, keys) }
   prove are_in_order(words, position_mask, keys, words.size)
-  spec settled = words
-  for i, edit word in words {
-    invariant every j in 0..words.size {
-      words[j] == if j < i { settled[j] & position_mask } else { settled[j] }
-    }
-
-    word &= position_mask
-  }
+  for edit word in words { word &= position_mask }
 
   words
 }
@@ -284,7 +263,6 @@ inline fn break_ties(edit words: [u32], position_mask: u32, keys: [u32]) {
     var end = start + 1
     while end < words.size and words[start] ^ words[end] <= position_mask {
       invariant start < end <= words.size
-      invariant every i in start..end { sorted[start] ^ sorted[i] <= position_mask }
 
       end += 1
     }
@@ -300,14 +278,10 @@ inline fn break_ties(edit words: [u32], position_mask: u32, keys: [u32]) {
     prove every i in start..end {
       words[i] & position_mask == words[i]
         and any k in start..end { words[i] == before[k] & position_mask }
-    } by {
-      prove words[i] == words[start..end][i - start]
     }
 
     prove every j in start..end {
       every i in start..j { goes_before(keys, words[i], words[j]) }
-    } by {
-      prove words[i] == words[start..end][i - start] and words[j] == words[start..end][j - start]
     }
 
     start = end
@@ -332,17 +306,9 @@ inline fn sort_run(edit run: [u32], position_mask: u32, keys: [u32]) {
     any word in old run { at == word & position_mask }
   }
 
-  for i, edit word in run {
-    invariant every j in 0..run.size {
-      run[j] == if j < i { (old run)[j] & position_mask } else { (old run)[j] }
-    }
+  for edit word in run { word &= position_mask }
 
-    word &= position_mask
-  }
-
-  spec positions = run
   if run.size > 8 { sort_wide(edit run, keys) } else { sort_few(edit run, keys) }
-  proof permutation_has_same_items(run, positions)
 }
 
 // Words sort by key, and then by position.
@@ -364,22 +330,12 @@ fn sort_wide(edit order: [Position], keys: [u32]) {
     u32.wrap(word) == order[i] and word == weight(order[i], keys)
   }
 
-  if words.is_sorted() {
-    prove every j in 0..words.size {
-      every i in 0..j { words[i] <= words[j] }
-    }
-
-    return
-  }
+  if words.is_sorted() { return }
 
   spec unsorted = words
   numbers.sort_u64s(edit words)
   prove every word in words {
     u32.wrap(word) < keys.size and word == weight(u32.wrap(word), keys)
-  }
-
-  prove every j in 0..words.size {
-    every i in 0..j { words[i] <= words[j] }
   }
 
   proof permutation_distinct(words, unsorted, word => u32.wrap(word))
@@ -400,7 +356,6 @@ inline fn sort_few(edit order: [Position], keys: [u32]) {
   claim is_in_order(order, keys) and is_permutation(order, old order)
 
   for end in reverse 1..order.size {
-    invariant is_permutation(order, old order)
     invariant every j in end..order.size {
       every i in 0..j { weight(order[i], keys) <= weight(order[j], keys) }
     }
@@ -410,7 +365,6 @@ inline fn sort_few(edit order: [Position], keys: [u32]) {
     for i in 0..end {
       invariant last == weight(u32.wrap(last), keys)
       invariant is_permutation(order.with_item_at(i, u32.wrap(last)), old order)
-      invariant every k in i + 1..order.size { order[k] == before[k] }
       invariant every k in 0..i { weight(order[k], keys) <= last }
       invariant every j in end + 1..order.size { last <= weight(before[j], keys) }
 
@@ -421,8 +375,6 @@ inline fn sort_few(edit order: [Position], keys: [u32]) {
 
     order[end] = u32.wrap(last)
   }
-
-  proof permutation_distinct(order, old order, at => at)
 }
 
 proof fn sorted_pair(

@@ -31,11 +31,6 @@ pub simd fn OverlapTable.new(rows: [Rect], columns: [Rect]) -> OverlapTable {
   values.reserve(size + strip_lanes)
   for done, row in rows {
     invariant values.size == done * columns.size
-    invariant every r in 0..done {
-      (r + 1) * columns.size <= values.size and every c, column in columns {
-        identical(values[r * columns.size + c], rows[r].overlap(column))
-      }
-    }
 
     append_row(edit values, row, strips, columns)
   }
@@ -51,8 +46,6 @@ inline fn append_row(edit values: List<F64>, row: Rect, strips: [Strip], columns
 
   start = values.size
   for done, strip in strips {
-    invariant values.size == start + done * strip_lanes
-    invariant every at, value in old values { identical(values[at], value) }
     invariant every c in 0..min(done * strip_lanes, columns.size) {
       identical(values[start + c], row.overlap(columns[c]))
     }
@@ -87,8 +80,6 @@ fn strips_of(rects: [Rect]) -> List<Strip> {
 
   var strips = List.filled(rects.size.ceil_div(strip_lanes), Strip {})
   for at, rect in rects {
-    invariant every i in 0..at { strips[i / strip_lanes].holds(i % strip_lanes, rects[i]) }
-
     edit strip = strips[at / strip_lanes]
     lane = at % strip_lanes
     strip.left[lane] = rect.left

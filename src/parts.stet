@@ -174,13 +174,7 @@ fn all_named(parts: [Part], places: [List<u32>], digits: [Digit]) -> List<Size> 
   survivor_of.parallel_chunks(chunk_size, (start, edit chunk) => {
     invariant every digit, part in parts { part.is_named(survivor_of, 0, start, places[digit]) }
 
-    for digit, part in parts {
-      invariant every d in 0..digit {
-        parts[d].is_named(chunk, start, start + chunk.size, places[d])
-      }
-
-      part.name_survivors(places[digit], start, edit chunk)
-    }
+    for digit, part in parts { part.name_survivors(places[digit], start, edit chunk) }
   })
 
   survivor_of
@@ -205,7 +199,6 @@ simd fn ranked_sources(
 
   proof joined_words(parts, by_part, digits, detections, parts.size)
   spec joined = words
-  prove by_part[..parts.size] == by_part
   numbers.sort_u64s(edit words)
   sources: List<Size> = words.map(word => u32.wrap(word))
   proof sorted_words(sources, words, joined, parts, digits, detections)
@@ -229,18 +222,8 @@ fn Part.name_survivors(self, places: [u32], start: Size, edit chunk: [Size]) {
   claim every k, place in chunk { place == (old chunk)[k] or lists(@members, start + k) }
 
   first = @members.partition_point(at => at < start)
-  prove every i, at in @members { (at < start) == (i < first) }
   own_places = @thinned.survivor_of[first..]
   for i, at in @members[first..] {
-    invariant every j in first..first + i {
-      j < @thinned.survivor_of.size
-        and @thinned.survivor_of[j] < places.size
-        and chunk.get(@members[j] - start) == Int(places[@thinned.survivor_of[j]])
-    }
-
-    invariant every k, place in chunk { place == (old chunk)[k] or lists(@members, start + k) }
-
-    prove at == @members[first + i]
     if at >= start + chunk.size { break }
     chunk[at - start] = places[own_places[i]]
   }

@@ -67,17 +67,11 @@ simd fn pick_among_all(detections: [Detection], answers: [Answer], hurdles: Hurd
   probes = answers.map(answer => (Probe(answer.rect), answer.label))
   var picks = Picks.filled(detections.size + lanes, apart)
   for start in 0..detections.size by lanes {
-    invariant are_below(picks.answers, max(answers.size, 1))
-
     members = row_from(start, detections.size)
     (block, labels) = (Block.gather(detections, members), labels_of(detections, members))
     if block.has_misfit() { return none }
     var race = Race {}
-    for at, (probe, label) in probes {
-      invariant are_below(race.leader, max(answers.size, 1))
-
-      race.enter(block, labels, probe, label, u32(at), hurdles)
-    }
+    for at, (probe, label) in probes { race.enter(block, labels, probe, label, u32(at), hurdles) }
 
     picks.grades[start..start + lanes].copy_from(race.grades(hurdles))
     picks.answers[start..start + lanes].copy_from(race.leader)
@@ -116,16 +110,10 @@ simd fn pick_by_grid(
   for at, answer in answers {
     invariant are_led_by(heats, answers)
 
-    invariant heats.size == detections.size.ceil_div(lanes)
-
     if not Probe.fits(answer.rect) { return none }
     if answer.rect.area() == 0.0 { continue }
     probe = Probe(answer.rect)
     budget -= layout.grid.each_span(layout.grid.window(answer.rect), (first, end) => {
-      invariant are_led_by(heats, answers)
-
-      invariant heats.size == detections.size.ceil_div(lanes)
-
       enter_heats(edit heats, first, end, probe, answer.label, u32(at), hurdles)
     })
 
@@ -138,8 +126,6 @@ simd fn pick_by_grid(
 
     grades = heat.race.grades(hurdles)
     for k, at in layout.positions[number * lanes..detections.size].first_items(lanes) {
-      invariant are_below(picks.answers, max(answers.size, 1))
-
       (picks.grades[at], picks.answers[at]) = (grades[k], heat.race.leader[k])
     }
   }
@@ -164,12 +150,6 @@ inline fn enter_heats(
   }
 
   for edit heat in heats[first..end] {
-    invariant every i, other in heats {
-      every k in 0..lanes {
-        other.race.leader[k] == at or other.race.leader[k] == (old heats)[i].race.leader[k]
-      }
-    }
-
     heat.race.enter(heat.block, heat.labels, probe, label, at, hurdles)
   }
 }
@@ -209,8 +189,6 @@ inline fn Race.enter(
   claim every k in 0..lanes { @leader[k] == at or @leader[k] == (old @leader)[k] }
 
   for k in 0..lanes {
-    invariant every j in 0..lanes { @leader[j] == at or @leader[j] == (old @leader)[j] }
-
     share = block.share(k, probe)
     placed = if share >= hurdles.on.low { share + F32(mislabeled) } else { share }
     is_near = (labels[k] == label) & (share >= hurdles.near.low)

@@ -51,7 +51,6 @@ internal proof fn key_order(a: Confidence, b: Confidence) {
 
   bits_order(a, b)
   bits_order(b, a)
-  prove rank_key(a) == ~(a + 0.0).ordered_bits() and rank_key(b) == ~(b + 0.0).ordered_bits()
 }
 
 // Putting the rank keys in order ranks the detections.

@@ -207,7 +207,6 @@ inline fn Scores.count_by_label(
   }
 
   for at, grade in marks.best.grades {
-    invariant identical(@bars, old @bars) and @total == old @total
     invariant every label: Label {
       every k in 0..6 {
         @counts(label)[k]
@@ -220,7 +219,6 @@ inline fn Scores.count_by_label(
 
   spec graded = self
   for at, finder in marks.found_by {
-    invariant identical(@bars, old @bars) and @total == old @total
     invariant every label: Label {
       every k in 0..6 {
         @counts(label)[k]

@@ -31,10 +31,6 @@ pub simd fn choose(detections: [Detection], max_overlap: Overlap) -> Choice? {
   if count > most_detections { return none }
   var confidences = List.filled(count, F32(0)), labels = List.filled(count, u32(0))
   for at, detection in detections {
-    invariant every i in 0..at {
-      identical(confidences[i], detections[i].confidence) and labels[i] == detections[i].label
-    }
-
     detections.prefetch(at + read_ahead)
     (confidences[at], labels[at]) = (detection.confidence, detection.label)
   }
@@ -76,8 +72,6 @@ simd fn sweep_labels(
     invariant removals.count <= (groups.starts.get(number - 1) else 0)
       and removals.removed.size == positions.size
 
-    invariant removals.is_covered(detections, max_overlap)
-
     var start = Int(groups.starts[number - 1]), kept_count: Size = 0
     end = Int(groups.starts[number])
     spec first = start
@@ -88,7 +82,6 @@ simd fn sweep_labels(
       invariant removals.is_covered(detections, max_overlap)
       invariant are_below(kept[..kept_count], detections.size)
       invariant is_settled(removals, positions, start, detections)
-      invariant are_spared(kept[..kept_count], removals, positions, first, start)
 
       if kept_count * (end - start) > grid_cost * detections.size { return none }
 
@@ -112,7 +105,6 @@ simd fn sweep_labels(
         max_overlap,
       )
       removals.add(row_at(members, 0), owners, size)
-      prove removals.is_covered(detections, max_overlap)
       proof block_is_settled(
         had_removed,
         removals,
@@ -152,15 +144,9 @@ inline fn owners_among(
   Shares { low, high } = shares
   var owners = [nobody; lanes], suspects = [nobody; lanes]
   for keeper in reverse kept {
-    invariant are_covered(members, owners, detections, max_overlap)
-    invariant every owner in owners { owner == nobody or lists(kept, owner) }
-
     probe = Probe(detections[keeper].rect)
     proof passing_is_covering(block, members, probe, keeper, high, detections, max_overlap)
     for k in 0..lanes {
-      invariant are_covered(members, owners, detections, max_overlap)
-      invariant every owner in owners { owner == nobody or lists(kept, owner) }
-
       suspects[k] = if block.shares(k, probe, low) { keeper } else { suspects[k] }
       owners[k] = if block.shares(k, probe, high) { keeper } else { owners[k] }
     }
@@ -207,7 +193,6 @@ inline fn thin_block(
       if has_bit(undecided, k) { from <= k < size and owners[k] == nobody }
     }
 
-    invariant every i in 0..count { kept[i] == (old kept)[i] }
     invariant every i in count..kept_count { survives_in(members, owners, from, kept[i]) }
     invariant every k in 0..lanes {
       owners[k] == (old owners)[k] or survives_in(members, owners, min(k, from), owners[k])
@@ -236,7 +221,6 @@ inline fn thin_block(
       owners[k] = if has_lane(found, k) { keeper } else { owners[k] }
     }
 
-    prove every k in 0..lanes { has_lane(found, k) == has_bit(found, k) }
     undecided &= ~found
   }
 
@@ -258,9 +242,6 @@ fn exact_owners(
 
   var owners = [nobody; lanes]
   for k, at in members {
-    invariant are_covered(members, owners, detections, max_overlap)
-    invariant every owner in owners { owner == nobody or lists(kept, owner) }
-
     rect = detections[at].rect
     owners[k] =
       kept.first_where(keeper => detections[keeper].rect.overlap(rect) > max_overlap) else nobody

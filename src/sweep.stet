@@ -58,11 +58,6 @@ simd fn has_sound_keepers(chosen: Choice, detections: [Detection]) -> Bool {
   }
 
   for i, keeper in keepers {
-    invariant every j in 0..i {
-      lists(kept, keepers[j])
-        and detections[keepers[j]].confidence >= detections[removed[j]].confidence
-    }
-
     if not is_kept[keeper] { return false }
     if detections[keeper].confidence < detections[removed[i]].confidence { return false }
   }
@@ -106,11 +101,6 @@ simd fn lay_out(detections: [Detection], max_overlap: F64) -> Sweep? {
   var patches = List<Patch>()
   patches.reserve_exact(detections.size.ceil_div(lanes))
   for start in 0..detections.size by lanes {
-    invariant patches.size * lanes == start
-      and every patch in patches { patch.is_within(detections.size) }
-
-    invariant are_faithful(patches, detections, max_overlap)
-
     members = row_at(positions, start)
     block = Block.gather_from(detections, positions, start)
     if block.has_misfit() { return none }
@@ -150,14 +140,10 @@ simd fn Sweep.run(
 
     for at in waiting[..count] { detections.prefetch(at) }
     for start in 0..count by lanes {
-      invariant @is_ready(plan, detections, max_overlap)
-
       invariant start % lanes == 0
 
       windows = @grid.windows(Block.gather(detections, row_at(waiting, start)))
       for k in 0..min(count - start, lanes) {
-        invariant @is_ready(plan, detections, max_overlap)
-
         slot = @slots[waiting[start + k]]
         if @is_gone(slot) { continue }
         budget -= @grid.each_span(windows.lane(k), (first, end) => {
@@ -193,10 +179,6 @@ simd fn Sweep.carry_out(edit self, edit plan: Plan, detections: [Detection], max
   simd512.enable()
   shares = Shares(max_overlap)
   for step, slot in plan.slots[..plan.size] {
-    invariant every patch in @patches { patch.is_within(detections.size) }
-
-    invariant are_faithful(@patches, detections, max_overlap)
-
     prefetch_at(@patches, plan.patches, step + 6)
     number = plan.patches[step]
     found = remove_duplicates(edit @patches, slot, number, shares, detections, max_overlap)
@@ -229,10 +211,6 @@ inline fn Plan.add(edit self, slot: u32, first: u32, end: u32) {
   for done in 0..=steps by lanes {
     invariant every step in 0..@size {
       @slots[step] == (old @slots)[step] and @patches[step] == (old @patches)[step]
-    }
-
-    invariant every step in @size..@size + min(done, steps) {
-      @slots[step] == slot and @patches[step] < end
     }
 
     from = first + u32(done)
@@ -281,7 +259,6 @@ inline fn remove_duplicates(
 
   var areas = copy patch.block.area, owners = copy patch.owners
   for k in 0..lanes {
-    invariant every owner in owners { owner < detections.size or owner == nobody }
     invariant are_covered(patch.members, owners, detections, max_overlap)
     invariant every j in 0..lanes {
       areas[j].is_nan() or identical(areas[j], patch.block.area[j])
@@ -307,9 +284,6 @@ simd fn Sweep.removals(
   simd512.enable()
   var removals = Removals(@slots.size)
   for number, patch in @patches {
-    invariant removals.are_below(@slots.size) and removals.is_covered(detections, limit)
-    invariant removals.count <= number * lanes and removals.removed.size == @slots.size + lanes
-
     removals.add(patch.members, patch.owners, @slots.size - number * lanes)
   }
 

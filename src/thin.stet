@@ -168,11 +168,8 @@ simd fn choose_by_tree(detections: [Detection], max_overlap: F64) -> Choice {
 
     is_decided[at] = true
     chosen.kept.push(at)
-    spec kept = chosen.kept
     spec decided = is_decided
     tree.each_near(rects[at], other => {
-      invariant is_under_way(chosen, is_decided, detections) and chosen.kept == kept
-      invariant chosen.is_covered(detections, max_overlap)
       invariant every i, flag in decided {
         if flag { is_decided[i] }
       }
@@ -259,10 +256,6 @@ simd fn thinned_by(chosen: Choice, detections: [Detection], duplicates: Duplicat
     }
 
     survivor_of[at] = survivor_of[keepers[i]]
-  }
-
-  prove every at, place in survivor_of {
-    place < kept.size and stands_for(detections[kept[place]], detections[at])
   }
 
   proof pigeonhole_in_range(kept, at => Int(at), 0, detections.size)

@@ -47,14 +47,11 @@ pub simd fn Tree.new(rects: [Rect], bar: F64) -> Tree {
   tiles.grow_by(leaf_count, Tile.empty(0))
   spec var levels = range_list(0, leaf_count).map(_ => Size(0))
   for slot, at in neighbors_together(rects) {
-    invariant tiles.size == leaf_count and are_linked(tiles, levels, rects.size)
-
     tiles[slot / lanes].put(slot % lanes, screen.probe(rects[at]), at)
   }
 
   var level_start = 0, height: Size = 0
   while tiles.size - level_start > 1 {
-    invariant 0 <= level_start < tiles.size and height <= level_start
     invariant level_start + 2 * (tiles.size - level_start) <= 2 * leaf_count + height
     invariant height + (tiles.size - level_start) <= leaf_count
     invariant are_linked(tiles, levels, rects.size)
@@ -65,8 +62,6 @@ pub simd fn Tree.new(rects: [Rect], bar: F64) -> Tree {
     tiles.grow_by(parents, Tile.empty(u32(level_start)))
     spec levels = levels + range_list(0, parents).map(_ => Size(height + 1))
     for slot in 0..level_end - level_start {
-      invariant tiles.size == level_end + parents and are_linked(tiles, levels, rects.size)
-
       child = level_start + slot
       bounds = tiles[child].bounds()
       tiles[level_end + slot / lanes].put(slot % lanes, bounds, u32(child))
@@ -109,15 +104,9 @@ inline fn Tree.reach_leaves(edit self, probe: Probe) -> Size {
 
     end = @reached.size
     for i in start..end {
-      invariant end <= @reached.size and are_at(@reached, start, end, @levels, @height - depth)
       invariant are_at(@reached, end, @reached.size, @levels, @height - depth - 1)
 
-      @tiles[@reached[i]].each_near(probe, child => {
-        invariant end <= @reached.size and are_at(@reached, start, end, @levels, @height - depth)
-        invariant are_at(@reached, end, @reached.size, @levels, @height - depth - 1)
-
-        @reached.push(child)
-      })
+      @tiles[@reached[i]].each_near(probe, child => { @reached.push(child) })
     }
 
     start = end

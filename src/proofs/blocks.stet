@@ -78,54 +78,31 @@ spec fn is_near(rough: F32, exact: F64) -> Bool {
 proof fn side_is_near(low: F32, high: F32) {
   require -1e9 <= low <= 1e9, -1e9 <= high <= 1e9, high - low >= 1e-31
   claim is_near(high - low, F64(high) - F64(low))
-
-  prove F64(high - low) <= (F64(high) - F64(low)) * 1.000_000_06 by {
-    cases F64(high) - F64(low) >= 0.0
-  }
-
-  prove F64(high - low) >= (F64(high) - F64(low)) * 0.999_999_94 by {
-    cases F64(high) - F64(low) >= 0.0
-  }
 }
 
 proof fn area_is_near(width: F32, height: F32, exact_width: F64, exact_height: F64) {
   require is_near(width, exact_width), is_near(height, exact_height), width * height >= 1e-22
   claim F64(width * height) <= exact_width * exact_height * 1.000_000_19
   claim F64(width * height) >= exact_width * exact_height * 0.999_999_81
-
-  prove 0.0 < width <= 4e9 and 0.0 < height <= 4e9
-  prove F64(width) * F64(height) * 0.999_999_94
-    <= F64(width * height)
-    <= F64(width) * F64(height) * 1.000_000_06
-  prove F64(width) * F64(height) <= exact_width * exact_height * 1.000_000_125
-  prove F64(width) * F64(height) >= exact_width * exact_height * 0.999_999_875
 }
 
+// The quota is the right side of the comparison: the share of the two areas' sum.
 proof fn quota_is_near(a: F32, b: F32, exact_a: F64, exact_b: F64, share: F32) {
   require 1e-13 <= exact_a <= 1e19, 1e-13 <= exact_b <= 1e19, 0.9e-9 <= F64(share) <= 0.6
   require exact_a * 0.999_999_81 <= F64(a) <= 2e19, exact_b * 0.999_999_81 <= F64(b) <= 2e19
   claim F64((a + b) * share) >= (exact_a + exact_b) * F64(share) * 0.999_999_68
   claim (a + b) * share >= 1e-22
-
-  prove F64(a + b) >= (exact_a + exact_b) * 0.999_999_745
-  prove F64((a + b) * share) >= F64(a + b) * F64(share) * 0.999_999_94
 }
 
+// shared >= sum * bar / (1 + bar) is the same as shared / (sum - shared) >= bar, and what's left of
+// the margin covers the rounding in F64.
 proof fn share_is_overlap(shared: F64, sum: F64, share: F64, bar: F64) {
   require 1e-23 <= shared <= 1e19, 1e-13 <= sum <= 2e19, shared <= sum * 0.6
   require 0.0 <= bar <= 1.0, 0.9e-9 <= share <= 0.6, share >= bar / (1.0 + bar) * 1.000_000_85
   require shared >= sum * share * 0.999_999_4
   claim shared / (sum - shared) > bar
 
-  prove 1e-14 <= sum - shared <= 2e19
-
-  if bar >= 1e-43 {
-    prove shared >= sum * (bar / (1.0 + bar)) * 1.000_000_2
-    prove shared * (1.0 + bar) >= sum * bar * 1.000_000_1
-    prove shared >= (sum - shared) * bar * 1.000_000_05 by { cases sum - shared >= 0.0 }
-  } else {
-    prove shared / (sum - shared) >= 4e-43
-  }
+  if bar >= 1e-43 { prove shared >= sum * (bar / (1.0 + bar)) * 1.000_000_2 }
 }
 
 // Both rectangles' sides in one direction, and the part that they have in common.
@@ -148,9 +125,6 @@ proof fn is_narrower(low: F32, high: F32, outer_low: F32, outer_high: F32) {
   require -1e9 <= outer_low <= low <= 1e9, -1e9 <= high <= outer_high <= 1e9, high - low >= 1e-31
   claim F64(high) - F64(low) <= (F64(outer_high) - F64(outer_low)) * 1.01
 
-  prove outer_high - outer_low >= high - low
-
-  side_is_near(low, high)
   side_is_near(outer_low, outer_high)
 }
 
@@ -204,12 +178,14 @@ proof fn passing_is_overlapping(
   share_is_overlap(shared, sum, F64(share), bar)
 }
 
+// The eight roundings of the quota and the common area use up less than 6e-7 between them.
 proof fn chain(common: F32, quota: F32, shared: F64, exact_quota: F64) {
   require 1e-22 <= quota <= common <= 1e19, 1e-23 <= exact_quota <= 2e19, 0.0 <= shared <= 1e19
   require F64(common) <= shared * 1.000_000_19, F64(quota) >= exact_quota * 0.999_999_68
   claim shared >= exact_quota * 0.999_999_4 and shared >= 1e-23
 }
 
+// A common part is no larger than either rectangle, which keeps the overlap's divisor away from 0.
 proof fn is_smaller(width: F64, height: F64, wider: F64, taller: F64) {
   require 1e-32 <= width <= wider * 1.01, 1e-32 <= height <= taller * 1.01
   require 1e-32 <= wider <= 3e9, 1e-32 <= taller <= 3e9
@@ -230,7 +206,6 @@ proof fn rect_is_near(rect: Rect) {
   claim 1e-32 <= rect.width() <= 3e9 and 1e-32 <= rect.height() <= 3e9
 
   prove 1e-6 <= rect.right - rect.left <= 3e9 and 1e-6 <= rect.bottom - rect.top <= 3e9
-  prove 0.99e-12 <= area <= 1e19
   side_is_near(rect.left, rect.right)
   side_is_near(rect.top, rect.bottom)
   area_is_near(rect.right - rect.left, rect.bottom - rect.top, rect.width(), rect.height())

@@ -58,20 +58,6 @@ spec fn Part.is_ranked(self, digit: Int, digits: [Digit], detections: [Detection
   }
 }
 
-proof fn part_is_ranked(part: Part, digit: Int, digits: [Digit], detections: [Detection]) {
-  require part.is_for(digit, digits, detections)
-  claim part.is_ranked(digit, digits, detections)
-
-  spec own_detections = part.detections(detections)
-  prove every own in 0..part.count() {
-    every earlier in 0..own {
-      ranks_before(detections, part.source(earlier), part.source(own))
-    }
-  } by {
-    prove ranks_before(own_detections, part.thinned.sources[earlier], part.thinned.sources[own])
-  }
-}
-
 // The sources are all the parts' survivors, from most to least confident.
 spec fn is_merge(sources: [Size], parts: [Part], digits: [Digit], detections: [Detection]) -> Bool {
   parts.size == most_parts
@@ -117,11 +103,6 @@ proof fn part_has_words(
 ) {
   require part.is_for(digit, digits, detections), part.is_spelled_by(words)
   claim part.has_words(words, digit, digits, detections)
-
-  part_is_ranked(part, digit, digits, detections)
-  prove every own in 0..part.count() {
-    identical(part.thinned.survivors[own].confidence, detections[part.source(own)].confidence)
-  }
 }
 
 // There's one word for each survivor of the first `count` parts.
@@ -163,8 +144,6 @@ proof fn joined_words(
   if count > 0 {
     joined_words(parts, by_part, digits, detections, count - 1)
     spec (done, next) = (by_part[..count - 1].flat_map(list => list), by_part[count - 1])
-    prove by_part[..count][..count - 1] == by_part[..count - 1]
-    prove by_part[..count].flat_map(list => list) == done + next
     more_words(done, next, parts, digits, detections, count - 1)
   }
 }
@@ -180,12 +159,6 @@ proof fn more_words(
   require 0 <= digit < parts.size, are_words(done, parts, digits, detections, digit)
   require parts[digit].has_words(next, digit, digits, detections)
   claim are_words(done + next, parts, digits, detections, digit + 1)
-
-  prove next.all_distinct(word => u32.wrap(word))
-  prove every i, word in done { (done + next)[i] == word }
-  prove every own in 0..parts[digit].count() {
-    u32.wrap((done + next)[done.size + own]) == parts[digit].source(own)
-  }
 }
 
 proof fn sorted_words(
@@ -202,8 +175,6 @@ proof fn sorted_words(
   require sources.size == words.size, every i, word in words { sources[i] == u32.wrap(word) }
   claim is_merge(sources, parts, digits, detections)
 
-  permutation_distinct(words, joined, word => u32.wrap(word))
-  permutation_has_same_items(words, joined)
   prove are_words(words, parts, digits, detections, most_parts)
   prove every j in 0..words.size {
     every i in 0..j { words[i] <= words[j] }
@@ -212,9 +183,6 @@ proof fn sorted_words(
   prove every j in 0..sources.size {
     every i in 0..j { ranks_before(detections, sources[i], sources[j]) }
   } by {
-    prove words[i] == word_for(detections, sources[i])
-      and words[j] == word_for(detections, sources[j])
-    prove sources[i] != sources[j] and sources[i] < 1 << 32 and sources[j] < 1 << 32
     key_order(detections[sources[i]].confidence, detections[sources[j]].confidence)
   }
 }
@@ -243,9 +211,7 @@ proof fn merge_keeps_order(
 
   claim every place, at in sources { place_of(sources, at) == place }
 
-  prove every digit, part in parts { part.is_ranked(digit, digits, detections) } by {
-    part_is_ranked(part, digit, digits, detections)
-  }
+  prove every digit, part in parts { part.is_ranked(digit, digits, detections) }
 }
 
 // The survivor that has this source is a copy of one of its part's.
@@ -351,15 +317,5 @@ proof fn merged_loses_no_object(
     spec (part, own_places) = (parts[digits[at]], places[digits[at]])
     prove part.is_for(digits[at], digits, detections)
       and part.is_named(survivor_of, 0, digits.size, own_places)
-    prove part.has_places(own_places, sources, part.count()) and part.is_placed(sources)
-    prove part.loses_no_object(detections, limit)
-    spec i = part.members.find_where(other => other == at) else 0
-    prove i < part.members.size and part.members[i] == at
-    spec own = part.thinned.survivor_of[i]
-    prove place == place_of(sources, part.source(own)) and sources[place] == part.source(own)
-    spec source = part.thinned.sources[own]
-    prove source == i or covers(part.detections(detections), source, i, limit)
-    prove identical(part.detections(detections)[source], detections[sources[place]])
-    prove identical(part.detections(detections)[i], detections[at])
   }
 }

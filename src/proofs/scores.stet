@@ -125,7 +125,6 @@ proof fn counted_once(
 
   credits_pair_up(marks, detections, answers, bars, label)
   each_has_a_grade(marks.best.grades, detections, label, detections.size)
-  each_is_found_or_missed(marks.found_by, answers, label, answers.size)
 }
 
 proof fn each_has_a_grade(grades: [Grade], detections: [Detection], label: Label?, end: Int) {
@@ -138,13 +137,6 @@ proof fn each_has_a_grade(grades: [Grade], detections: [Detection], label: Label
       + graded_count(grades, detections, label, picks.mislabeled, end)
       + graded_count(grades, detections, label, picks.near, end)
       + graded_count(grades, detections, label, picks.apart, end)
-}
-
-proof fn each_is_found_or_missed(found_by: [Size?], answers: [Answer], label: Label?, end: Int) {
-  require 0 <= end <= answers.size, found_by.size == answers.size
-  claim answers[..end].count(answer => is_under(answer.label, label))
-    == missed_count(found_by, answers, label, end)
-      + range_list(0, end).count(a => is_found(found_by, answers, label, a))
 }
 
 proof fn verdicts_are_grades(

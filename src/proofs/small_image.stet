@@ -85,9 +85,6 @@ proof fn dealt_is_lined_up(
     is_line(positions, starts[number - 1], starts[number], detections)
   } by {
     prove groups.has_dealt(positions, order, number - 1, starts[number], order.size)
-    prove every slot in starts[number - 1]..starts[number] {
-      every earlier in 0..slot { positions[earlier] != positions[slot] }
-    }
 
     prove every slot in starts[number - 1]..starts[number] {
       every earlier in starts[number - 1]..slot {
@@ -141,18 +138,4 @@ proof fn block_is_settled(
 
   claim is_settled(after, positions, start + size, detections)
   claim are_spared(kept, after, positions, first, start + size)
-
-  prove every k in 0..size { slot_of(positions, members[k]) == start + k }
-  prove every keeper in had_kept { after.spares(keeper) }
-  prove every k in 0..size {
-    if owners[k] == nobody { after.spares(members[k]) }
-  }
-
-  prove every k in 0..size {
-    if owners[k] != nobody {
-      first <= slot_of(positions, owners[k]) < start + k
-        and after.spares(owners[k])
-        and can_remove(detections, owners[k], members[k])
-    }
-  }
 }
