@@ -84,26 +84,59 @@ One that's tried in a grid before it goes to the tree, such as two dense clumps 
 both.
 
 ## What's proved, and what's tested
-**Proved,** for every call of `judge` that returns:
+Each proof is about the calls that return. They take Stet's own sorts and vector operations as given.
+
+**Proved, of `thin` and `blend`:**
+- Each removed rectangle names a survivor of the same label and at least equal confidence.
+- Each survivor has the label and the confidence of its source, and in `thin` its edges too. It
+  stands for itself, and the survivors come most confident first, with ties in their input order.
+- A rectangle is only removed for a survivor that overlaps it by more than the limit, before any
+  blending. The proof covers F32's rounding, for pairs whose edges are within 1e9 of 0 and whose
+  sides are 0 or at least 1e-6. That includes whole pixels up to 2^24.
+- `blend` fails just when a confidence is negative.
+
+In a grid, the first of these is checked on every call, since it rests on the grid's search missing
+nothing. If the check ever failed, the tree would thin that label, and the tree needs no check.
+
+Those proofs don't say that enough is removed. That no duplicate survives is only tested.
+
+**Proved, of `judge` and `Scores`:**
 - No marked answer is credited to two detections.
 - A detection that's called correct has its answer's label, and `Rect.overlap` of the two meets the
-  bar. That answer isn't also reported as a miss.
+  bar. `found_by` names just those detections, each for its own answer.
+- `Scores.add` counts every detection and every answer once, in the total and under its label.
+- It counts just the verdicts and the misses that `judge` gives with the same bars, kind by kind.
+  Precision and recall are the correct ones' share of a tally's detections and answers.
 
-That a detection gets the credit it deserves, the sorting of mistakes and `Rect.overlap` itself are
-only tested.
+That a detection gets the credit it deserves, and the right kind of mistake, is only tested.
+
+**Proved, of the rest:**
+- A table has exactly the numbers that `Rect.overlap` gives.
+- `Rect(…)` accepts just the edges that are finite and not inside out, and keeps them.
+- No index is out of range and no number overflows, apart from the checks at run time below.
 
 **Only tested:**
+- `Rect.overlap` is shared area over combined area. The proofs above take it as their measure.
 - With whole-pixel corners up to 2^24, the survivors and the verdicts are exactly those of a plain
-  version that counts areas in integers (tests/plain.stet). With any other corners, the survivors
-  are those that measuring each pair with `Rect.overlap` gives.
-- Each removed rectangle names a survivor of the same label and at least equal confidence, which
-  overlapped it by more than the limit before any blending.
+  version that counts areas in integers (tests/plain.stet). With any other corners, they're those
+  that measuring each pair with `Rect.overlap` gives. So no duplicate survives, and a removed
+  rectangle names the first survivor that overlaps it by too much.
+- The allowances for rounding that keep a search from missing a pair, or judging from picking the
+  wrong answer. Tests put pairs right at a bar, and small rectangles near 2^24.
 - A blend is the plain version's, and stays within the rectangles that went into it.
-- Scores count every detection and every answer once.
-- A table has exactly the numbers that `Rect.overlap` gives.
+- `Scores.labels()` lists the labels that have been seen, in order.
 
 test/at_scale.sh tries the optimized vector code on all cores, against the plain version on some 500
 images of up to 60,000 detections, and against the rules on a million.
 
-**Checked at run time:** a rectangle's edges, a confidence, a limit and a bar, where each is made,
-and any index or sum that the compiler couldn't prove safe.
+**Checked at run time,** with a panic:
+- A rectangle that's written as a record, a confidence, a limit and a bar, where each is made, and a
+  table's row and column.
+- A list has fewer than 2^32 items, and a count or a table's size is at most 2^56.
+- Two facts about rounding that aren't proved: a mean of rectangles is a rectangle, and a later
+  center never has an earlier cell in a grid.
+- The stack has room for two recursions, one over a label's 8 hex digits and one over the tree's
+  curve. Neither is proved to end, and a comment at each says why it does.
+
+A project that adds this package proves its indexes and sums again, which takes a minute or so the
+first time. slow/as_a_user.sh tries that, so run it after changing a proof.
