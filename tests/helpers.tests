@@ -43,3 +43,12 @@ pub fn packed(seed: Int, count: Size, side: Int, end: Int) -> List<Detection> {
 pub fn as_answers(detections: [Detection]) -> List<Answer> {
   detections.map(detection => Answer { rect: detection.rect, label: detection.label })
 }
+
+// Adds unused slots to a detector's output, whose edges were multiplied by 0. That leaves -0 where
+// an edge was negative.
+pub fn with_masked(detections: [Detection], count: Size) -> List<Detection> {
+  detections + List.filled_by(count, i => {
+    edge = F32(count / 2 - i) * 0
+    Detection { rect: Rect(edge, edge, edge, edge), label: 0, confidence: 0 }
+  })
+}

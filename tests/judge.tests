@@ -1,6 +1,6 @@
 import overlap { Answer, Bars, Detection, Rect, judge }
 import random
-import ./helpers { Small, Tenths, as_answers, mark, packed, span }
+import ./helpers { Small, Tenths, as_answers, mark, packed, span, with_masked }
 import ./plain
 import ./scenes { Scene }
 import ./validation_set
@@ -166,4 +166,9 @@ test "drawn rectangles are judged in a grid as if each pair were measured alone"
   copies = marked.map(answer => Detection { rect: answer.rect, label: answer.label, confidence: 0 })
   crowd = packed(1, 130, side: 100, end: 100)
   expect_same_as_pairs(found + copies + crowd, marked + bystanders(), bars)
+}
+
+test "an image that's mostly masked out is judged, though its edges mix 0 and -0" {
+  found = packed(1, 10, side: 10, end: 3)
+  expect_same_as_pairs(with_masked(found, 1000), as_answers(found) + bystanders(), Bars {})
 }

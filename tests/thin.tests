@@ -1,5 +1,5 @@
 import overlap { Confidence, Detection, Label, Overlap, Rect, thin }
-import ./helpers { Percent, Small, packed, span }
+import ./helpers { Percent, Small, packed, span, with_masked }
 import ./plain
 import ./scenes { Scene }
 import ./validation_set
@@ -153,4 +153,14 @@ test "thin's claims hold for an image that's split by label and swept in a grid"
   set_max_claim_steps(20_000_000)
   cats = packed(2, 50, side: 10, end: 100).map(detection => Detection { ..detection, label: 1 })
   expect_same_as_pairs(packed(1, 3100, side: 10, end: 100) + cats, 0.3)
+}
+
+test "an image that's mostly masked out is thinned, though its edges mix 0 and -0" {
+  found = packed(1, 40, side: 10, end: 100)
+  expect_same_as_pairs(with_masked(found, 3000), 0.5)
+}
+
+test "a limit of -0 is a limit of 0, however large the image is" {
+  detections = packed(1, each(100, 3100), side: 100, end: 100)
+  expect thin(detections, -0.0) == plain.thin(detections, 0.0, plain.pixel_overlap)
 }
