@@ -6,7 +6,7 @@
 
 import cpu/simd
 import cpu/simd512
-import ../overlap { Detection, Rect, greater, lesser }
+import ../overlap { Detection, Overlap, Rect, greater, is_span, lesser }
 import ./blocks { Block, Lane, lanes, row_from }
 import ./groups { count_below, never_falls }
 import ./order { Position, are_below }
@@ -23,12 +23,25 @@ pub const most_blocks_per_rect = 16
 
 // Cuts one direction into equal cells.
 type Axis { origin: F32 = 0, scale: F32 = 0, last: u16 = 0 }
+  claim @scale >= 0.0
 
-// A later center never has an earlier cell, however the arithmetic rounds or overflows.
 inline fn Axis.cell(self, center: F32) -> u32 {
   claim result <= @last
 
   min(u32(((center - @origin) * @scale).to_int_clamped(0, 0xffff)), u32(@last))
+}
+
+// A later center never has an earlier cell, however the arithmetic rounds or overflows.
+proof fn cells_keep_order(axis: Axis, earlier: F32, later: F32) {
+  require earlier <= later
+  claim axis.cell(earlier) <= axis.cell(later)
+
+  spec (a, b) = (earlier - axis.origin, later - axis.origin)
+  prove a.is_nan() or b.is_nan() or a <= b
+  spec (p, q) = (a * axis.scale, b * axis.scale)
+  prove p.is_nan() or q.is_nan() or p <= q
+  prove if q.is_nan() { not (p > 0.0) }
+  prove p.to_int_clamped(0, 0xffff) <= q.to_int_clamped(0, 0xffff)
 }
 
 pub type Grid {
@@ -41,6 +54,7 @@ pub type Grid {
   widest: F32,
   tallest: F32,
 }
+  claim @reach > 0.0 and @widest >= 0.0 and @tallest >= 0.0
 
 // There's a start for each cell, and the cells have `count` slots between them.
 pub spec fn Grid.has_slots(self, count: Int) -> Bool {
@@ -49,8 +63,9 @@ pub spec fn Grid.has_slots(self, count: Int) -> Bool {
     and every start in @starts { start <= count }
 }
 
+// The window is in the grid, and isn't inside out.
 pub spec fn Grid.has_window(self, window: Window) -> Bool {
-  max(window.left, window.right) <= @x.last and max(window.top, window.bottom) <= @y.last
+  window.left <= window.right <= @x.last and window.top <= window.bottom <= @y.last
 }
 
 pub data Layout {
@@ -62,7 +77,7 @@ pub data Layout {
 }
 
 // Lays out the detections, to look for overlaps of at least `bar`.
-pub simd fn Layout.new(detections: [Detection], bar: F64) -> Layout {
+pub simd fn Layout.new(detections: [Detection], bar: Overlap) -> Layout {
   require detections.size < 1 << 32
   claim result.grid.has_slots(detections.size)
   claim result.slots.size == detections.size and are_below(result.slots, detections.size)
@@ -80,11 +95,14 @@ pub simd fn Layout.new(detections: [Detection], bar: F64) -> Layout {
   var slots = List.filled(detections.size + lanes, u32(0))
   var widths = [F32(0); lanes], heights = [F32(0); lanes]
   for start in 0..detections.size by lanes {
+    invariant every k in 0..lanes { widths[k] >= 0.0 and heights[k] >= 0.0 }
+
     Block { left, top, right, bottom, .. } =
       Block.gather(detections, row_from(start, detections.size))
     var cells = [u32(0); lanes]
     for k in 0..lanes {
       invariant are_below(cells, cell_count)
+      invariant every j in 0..lanes { widths[j] >= 0.0 and heights[j] >= 0.0 }
 
       (column, row) = (x.cell(middle(left[k], right[k])), y.cell(middle(top[k], bottom[k])))
       cells[k] = row * (u32(x.last) + 1) + column
@@ -178,6 +196,8 @@ fn extent(take centers: List<F32>) -> (F32, F32) {
 fn cut(origin: F32, length: F32, cells: Int) -> Axis {
   require 1 <= cells <= 1 << 16
 
+  prove F32(cells) >= 1.0
+
   Axis { origin, scale: F32(cells) / length, last: u16(cells - 1) }
 }
 
@@ -202,6 +222,10 @@ pub type Windows {
 }
 
 pub inline fn Grid.windows(self, block: Block) -> Windows {
+  proved require every k in 0..lanes {
+    is_span(block.left[k], block.right[k]) and is_span(block.top[k], block.bottom[k])
+  }
+
   claim every k in 0..lanes { @has_window(result.lane(k)) }
 
   var left = [u32(0); lanes], top = left, right = left, bottom = left
@@ -236,7 +260,7 @@ pub inline fn Grid.each_span(self, window: Window, visit: fn(u32, u32)) -> Size 
 
 // Returns the blocks that have the window's slots in one row, apart from those before `from`.
 inline fn Grid.span(self, window: Window, row: u32, from: u32) -> (u32, u32) {
-  proved require @has_slots(@slot_count()), @has_window(window), window.left <= window.right
+  proved require @has_slots(@slot_count()), @has_window(window)
   proved require row <= @y.last, from <= @blocks_before(row)
   claim from <= result.0 <= result.1 <= @blocks_before(row + 1)
   claim result.1 <= @slot_count().ceil_div(lanes)
@@ -253,11 +277,16 @@ spec fn Grid.blocks_before(self, row: Int) -> Int {
 }
 
 inline fn Axis.cells_near(self, low: F32, high: F32, reach: F32, largest: F32) -> (u32, u32) {
+  proved require is_span(low, high), reach > 0.0, largest >= 0.0
+  claim result.0 <= result.1 <= @last
+
   (center, size) = (middle(low, high), high - low)
 
   // The extra covers what rounding can do to the sizes and to the centers.
   exact = lesser(size * reach, middle(size, largest))
   distance = exact * 1.000_01 + center.abs() * 1e-6 + F32.smallest_normal()
+  prove center.is_finite() and distance >= 0.0
+  proof cells_keep_order(self, center - distance, center + distance)
   (@cell(center - distance), @cell(center + distance))
 }
 

@@ -3,7 +3,7 @@
 
 import cpu/simd
 import cpu/simd512
-import ../overlap { Answer, Bars, Detection, Label, greater, lesser }
+import ../overlap { Answer, Bar, Bars, Detection, Label, greater, lesser }
 import ./blocks { Block, Lane, Probe, Shares, lanes, row_at, row_from }
 import ./grid { Layout, most_blocks_per_rect }
 import ./order { Position, are_below }
@@ -87,7 +87,7 @@ simd fn pick_by_grid(
   detections: [Detection],
   answers: [Answer],
   hurdles: Hurdles,
-  bar: F64,
+  bar: Bar,
 ) -> Picks? {
   require detections.size < 1 << 32, answers.size < 1 << 32
   claim if result is some(picks) { picks.is_for(detections, answers) }

@@ -18,7 +18,7 @@ BadRect is Shown {
   }
 }
 
-inline fn is_span(low: F32, high: F32) -> Bool {
+internal inline fn is_span(low: F32, high: F32) -> Bool {
   low.is_finite() and high.is_finite() and low <= high
 }
 

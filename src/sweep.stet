@@ -89,7 +89,7 @@ spec fn Patch.is_within(self, count: Int) -> Bool {
   are_below(@members, count) and every owner in @owners { owner < count or owner == nobody }
 }
 
-simd fn lay_out(detections: [Detection], max_overlap: F64) -> Sweep? {
+simd fn lay_out(detections: [Detection], max_overlap: Overlap) -> Sweep? {
   require detections.size < 1 << 32
   claim if result is some(sweep) {
     sweep.slots.size == detections.size and are_faithful(sweep.patches, detections, max_overlap)
