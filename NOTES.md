@@ -20,7 +20,7 @@
 
 ## Other rules
 - Of two detections with equal confidence, the earlier in the input counts as the more confident.
-  -0 equals 0.
+- -0 equals 0, in an edge, a confidence or a limit.
 - Survivors come most confident first, whatever their labels.
 - A removed rectangle names the most confident survivor that overlaps it by too much, even if
   another overlaps it more.

@@ -133,8 +133,7 @@ images of up to 60,000 detections, and against the rules on a million.
 - A rectangle that's written as a record, a confidence, a limit and a bar, where each is made, and a
   table's row and column.
 - A list has fewer than 2^32 items, and a count or a table's size is at most 2^56.
-- Two facts about rounding that aren't proved: a mean of rectangles is a rectangle, and a later
-  center never has an earlier cell in a grid.
+- One fact about rounding that isn't proved: a mean of rectangles is a rectangle.
 - The stack has room for two recursions, one over a label's 8 hex digits and one over the tree's
   curve. Neither is proved to end, and a comment at each says why it does.
 

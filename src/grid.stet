@@ -86,7 +86,7 @@ pub simd fn Layout.new(detections: [Detection], bar: Overlap) -> Layout {
 
   simd512.enable()
   simd.enable_gathers()
-  reach = F32((1.0 - bar) / (2.0 * bar) + 1e-6)
+  reach = if bar > 0.0 { F32((1.0 - bar) / (2.0 * bar) + 1e-6) } else { F32.infinity() }
   (x, y) = fit_axes(detections, reach)
 
   cell_count = (Int(x.last) + 1) * (Int(y.last) + 1)
@@ -198,6 +198,8 @@ fn cut(origin: F32, length: F32, cells: Int) -> Axis {
 
   prove F32(cells) >= 1.0
 
+  // A length of 0 may be -0, and dividing by that would put the cells in reverse.
+  if not (length > 0.0) { return Axis {} }
   Axis { origin, scale: F32(cells) / length, last: u16(cells - 1) }
 }
 
@@ -246,7 +248,6 @@ pub inline fn Windows.lane(self, k: Lane) -> Window {
 pub inline fn Grid.each_span(self, window: Window, visit: fn(u32, u32)) -> Size {
   proved require @has_slots(@slot_count()), @has_window(window)
 
-  if window.left > window.right { panic("a later center never has an earlier cell") }
   var cost: Size = 0, end: u32 = 0
   for row in window.top..=window.bottom {
     (first, last) = @span(window, row, end)
