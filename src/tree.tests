@@ -68,3 +68,31 @@ test "a search misses nothing among rectangles of very mixed sizes" (seed: u32) 
     }
   }
 }
+
+// Makes 1,600 squares that only touch, in a shuffled order.
+fn lattice(unit: F32) -> List<Rect> {
+  var rects = List.filled_by(1600, i => {
+    (x, y) = (F32(i % 40), F32(i / 40))
+    Rect(x * unit, y * unit, (x + 1) * unit, (y + 1) * unit)
+  })
+
+  var rng = random.new(1)
+  rng.shuffle(edit rects)
+  rects
+}
+
+// The tree has over 100 tiles, and a search for a square should only reach those around it.
+fn expect_short_searches(squares: [Rect], strays: [Rect]) {
+  var tree = Tree(squares + strays, 0.5), reached = 0
+  for square in squares[..100] {
+    tree.each_near(square, _ => {})
+    reached += tree.reached.size
+  }
+
+  expect reached < 100 * 15
+}
+
+test "searches stay short with a stray at each end of F32's range" {
+  strays = [Rect(-3e38, 0, -2e38, 10), Rect(2e38, 0, 3e38, 10)]
+  expect_short_searches(lattice(10), strays[..each(0..=2)])
+}
