@@ -82,17 +82,36 @@ fn lattice(unit: F32) -> List<Rect> {
 }
 
 // The tree has over 100 tiles, and a search for a square should only reach those around it.
-fn expect_short_searches(squares: [Rect], strays: [Rect]) {
+fn expect_short_searches(squares: [Rect], strays: [Rect], most_tiles: Int) {
   var tree = Tree(squares + strays, 0.5), reached = 0
   for square in squares[..100] {
     tree.each_near(square, _ => {})
     reached += tree.reached.size
   }
 
-  expect reached < 100 * 15
+  expect reached < 100 * most_tiles
 }
 
 test "searches stay short with a stray at each end of F32's range" {
   strays = [Rect(-3e38, 0, -2e38, 10), Rect(2e38, 0, 3e38, 10)]
-  expect_short_searches(lattice(10), strays[..each(0..=2)])
+  expect_short_searches(lattice(10), strays[..each(0..=2)], most_tiles: 15)
+}
+
+// F32 holds any whole number up to 63 times each of these powers of two.
+type Exponent = Int where -149 <= it <= 122
+
+fn power_of_two(exponent: Exponent) -> F32 { F32(F64(2).powi(exponent)) }
+
+test "searches stay short at any scale, whatever strays there are" (
+  scale: Exponent,
+  distance: Exponent,
+  drawn: [Rect; 4],
+) {
+  // A drawn rectangle is seldom very far out, so two more are, on opposite sides.
+  far = 63 * power_of_two(distance)
+  strays = drawn[..] + [Rect(-far, -far, -far, -far), Rect(far, far, far, far)]
+
+  // The curve may leave a cell of up to 512 squares in no order. That's 32 leaves, and a few more
+  // tiles lie above and beside them.
+  expect_short_searches(lattice(power_of_two(scale)), strays[..each(0, 4, 6)], most_tiles: 45)
 }
