@@ -56,36 +56,36 @@ inline fn count_below(order: [Position], keys: [u32], limit: Int) -> Size {
 }
 
 // A key has a rectangle's rough size, so that a large one doesn't stretch the bounds of small ones,
-// and then its center's place along a Z curve.
+// and then its center's place along a Z curve. It's worked out in F64, where the distance between
+// two centers can't overflow, and nor can the scale unless they're all the same.
 simd fn curve_keys(rects: [Rect]) -> List<u32> {
   claim result.size == rects.size
 
-  var left = F32.infinity(), top = F32.infinity(), right = -F32.infinity(), bottom = -F32.infinity()
+  var left = F64.infinity(), top = F64.infinity(), right = -F64.infinity(), bottom = -F64.infinity()
   for rect in rects {
     (x, y) = center(rect)
     (left, top) = (lesser(left, x), lesser(top, y))
     (right, bottom) = (greater(right, x), greater(bottom, y))
   }
 
-  // An infinite scale would put all but the first center in the last cell, at every level.
-  scale = lesser(last_cell / greater(right - left, bottom - top), F32.max_value())
+  scale = last_cell / greater(right - left, bottom - top)
 
   // A short list only needs 18 bits of the key, and then gets the faster sort.
   dropped_bits = if rects.size < 1 << 14 { 12 } else { 0 }
   rects.map(rect => {
     (x, y) = center(rect)
     place = (spread_bits(cell((y - top) * scale)) << 1) | spread_bits(cell((x - left) * scale))
-    size = greater(rect.right - rect.left, rect.bottom - rect.top) * scale
+    size = greater(rect.width(), rect.height()) * scale
     size_class = u32(Int(size >= 16) + Int(size >= 128) + Int(size >= 1024))
     ((size_class << (2 * cell_bits)) | place) >> dropped_bits
   })
 }
 
-inline fn center(rect: Rect) -> (F32, F32) {
-  (rect.left * 0.5 + rect.right * 0.5, rect.top * 0.5 + rect.bottom * 0.5)
+inline fn center(rect: Rect) -> (F64, F64) {
+  ((F64(rect.left) + F64(rect.right)) / 2, (F64(rect.top) + F64(rect.bottom)) / 2)
 }
 
-inline fn cell(position: F32) -> u32 { u32(position.to_int_clamped(0, last_cell)) }
+inline fn cell(position: F64) -> u32 { u32(position.to_int_clamped(0, last_cell)) }
 
 // Moves each of the low 16 bits to twice its position.
 inline fn spread_bits(bits: u32) -> u32 {
