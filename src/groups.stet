@@ -169,7 +169,8 @@ pub inline fn Groups.largest(self) -> u32 {
 
   var largest: u32 = 0
   for number in 1..@starts.size {
-    largest = max(largest, @starts[number] - @starts[number - 1])
+    // This never wraps, but Stet can't vectorize a plain `-` here.
+    largest = max(largest, @starts[number] -% @starts[number - 1])
   }
 
   largest
