@@ -136,8 +136,6 @@ pub inline fn Groups.dealt(self, order: [Position], padding: Size) -> List<Posit
     positions[slot] = at
   }
 
-  prove every group in 0..@starts.size - 1 { cursors[group] == @starts[group + 1] }
-
   positions
 }
 

@@ -47,8 +47,6 @@ pub inline fn positions_where<T>(items: [T], is_wanted: fn(T) -> Bool) -> List<P
   while start + 16 <= count {
     invariant start <= count and end == items[..start].count(is_wanted)
 
-    invariant every i in 0..end { positions[i] < start and is_wanted(items[positions[i]]) }
-
     wanted = u64(masks.bitmask_x16(k => is_wanted(items[start + k])))
     prove range_list(0, 16).count(k => has_bit(wanted, k))
       == items[start..start + 16].count(is_wanted)
@@ -250,8 +248,6 @@ inline fn break_ties(edit words: [u32], position_mask: u32, keys: [u32]) {
       prove every i in start..start + untied {
         every j in i + 1..words.size { sorted[i] ^ sorted[j] > position_mask }
       } by {
-        prove words[start..start + 33][i - start] ^ words[start..start + 33][i - start + 1]
-          > position_mask
         gap_widens(sorted[i], sorted[i], sorted[i + 1], sorted[j], position_mask)
       }
 
@@ -326,9 +322,6 @@ fn sort_wide(edit order: [Position], keys: [u32]) {
   claim is_in_order(order, keys) and is_permutation(order, old order)
 
   var words = order.map(at => wide_word(keys[at], at))
-  prove every i, word in words {
-    u32.wrap(word) == order[i] and word == weight(order[i], keys)
-  }
 
   if words.is_sorted() { return }
 
@@ -339,7 +332,6 @@ fn sort_wide(edit order: [Position], keys: [u32]) {
   }
 
   proof permutation_distinct(words, unsorted, word => u32.wrap(word))
-  proof permutation_map(words, unsorted, word => u32.wrap(word))
   prove unsorted.map(word => u32.wrap(word)) == order
   for i, word in words {
     invariant every k in 0..i { order[k] == u32.wrap(words[k]) }

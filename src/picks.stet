@@ -98,8 +98,6 @@ simd fn pick_by_grid(
   var heats = List<Heat>()
   heats.reserve_exact(detections.size.ceil_div(lanes))
   for start in 0..detections.size by lanes {
-    invariant heats.size * lanes == start and are_led_by(heats, answers)
-
     members = row_at(layout.positions, start)
     block = Block.gather_from(detections, layout.positions, start)
     if block.has_misfit() { return none }

@@ -67,8 +67,8 @@ simd fn sweep_labels(
   shares = Shares(max_overlap)
   var removals = Removals(detections.size), kept = List.filled(groups.largest(), u32(0))
   for number in 1..groups.starts.size {
+    // The proof's plan: all slots before this label's are settled, and each block settles more.
     invariant is_settled(removals, positions, groups.starts.get(number - 1) else 0, detections)
-
     invariant removals.count <= (groups.starts.get(number - 1) else 0)
       and removals.removed.size == positions.size
 

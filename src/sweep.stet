@@ -131,9 +131,7 @@ simd fn Sweep.run(
 
     // Most were removed long ago, and this passes over them without a branch.
     var count: Size = 0
-    for i, at in batch {
-      invariant count <= i and are_below(waiting, detections.size)
-
+    for at in batch {
       waiting[count] = at
       count += Int(not @is_gone(@slots[at]))
     }
@@ -209,10 +207,6 @@ inline fn Plan.add(edit self, slot: u32, first: u32, end: u32) {
   steps = Int(end - first)
   if @slots.size < @size + steps + lanes { @grow(2 * (@size + steps + lanes)) }
   for done in 0..=steps by lanes {
-    invariant every step in 0..@size {
-      @slots[step] == (old @slots)[step] and @patches[step] == (old @patches)[step]
-    }
-
     from = first + u32(done)
     var row = [u32(0); lanes]
     for k in 0..lanes { row[k] = from + u32(k) }

@@ -175,7 +175,6 @@ proof fn sorted_words(
   require sources.size == words.size, every i, word in words { sources[i] == u32.wrap(word) }
   claim is_merge(sources, parts, digits, detections)
 
-  prove are_words(words, parts, digits, detections, most_parts)
   prove every j in 0..words.size {
     every i in 0..j { words[i] <= words[j] }
   }
@@ -310,7 +309,6 @@ proof fn merged_loses_no_object(
 
   claim thinned.loses_no_object(detections, limit)
 
-  merge_keeps_order(sources, parts, digits, detections)
   prove every at, place in survivor_of {
     place < sources.size and (sources[place] == at or covers(detections, sources[place], at, limit))
   } by {
