@@ -7,6 +7,10 @@
 - **Is an answer missed if it was only found badly?** Here it is: every answer that isn't credited
   is a miss, so one mislabeled object makes a wrong label and a miss.
 - **Does a blend keep its survivor's confidence?** Here it does, and only the corners move.
+- **Does rule 4 have to hold for a pile of hundreds of millions?** With 2^28 rectangles in one pile
+  and very uneven confidences, the sums' rounding can put a blended edge one F32 step outside. At
+  F32's very largest edge that would be a panic. Here it's allowed, since a clamp would add work to
+  every blend.
 
 ## Rules that must always hold
 1. With whole-pixel corners, I get exactly the survivors that a plain version would give me.

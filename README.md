@@ -81,7 +81,8 @@ results are 51.
 
 bench/main.stet times the package beside the plain version, and bench/unusual.stet times odd inputs.
 One that's tried in a grid before it goes to the tree, such as two dense clumps far apart, pays for
-both.
+both. Judging slows down when thousands of answers all overlap each other, since it then measures
+every pair: 100,000 detections on a heap of 10,000 answers take about 20 s.
 
 ## What's proved, and what's tested
 Each proof is about the calls that return. They take Stet's own sorts and vector operations as given.
@@ -113,7 +114,7 @@ That a detection gets the credit it deserves, and the right kind of mistake, is 
 **Proved, of the rest:**
 - A table has exactly the numbers that `Rect.overlap` gives.
 - `Rect(…)` accepts just the edges that are finite and not inside out, and keeps them.
-- No index is out of range and no number overflows, apart from the checks at run time below.
+- No index is out of range and no integer overflows, apart from the checks at run time below.
 
 **Only tested:**
 - `Rect.overlap` is shared area over combined area. The proofs above take it as their measure.
@@ -123,7 +124,9 @@ That a detection gets the credit it deserves, and the right kind of mistake, is 
   rectangle names the first survivor that overlaps it by too much.
 - The allowances for rounding that keep a search from missing a pair, or judging from picking the
   wrong answer. Tests put pairs right at a bar, and small rectangles near 2^24.
-- A blend is the plain version's, and stays within the rectangles that went into it.
+- A blend is the plain version's, and stays within the rectangles that went into it. NOTES.md has
+  the one known exception, for a pile of hundreds of millions.
+- The tree's searches stay short at any scale, however far away a few strays are.
 - `Scores.labels()` lists the labels that have been seen, in order.
 
 test/at_scale.sh tries the optimized vector code on all cores, against the plain version on some 500
