@@ -1,0 +1,32 @@
+// Remembers what became of each detection, so that it can be counted at any cutoff.
+//
+// Judging goes from most to least confident, so no verdict depends on a less confident detection.
+// Dropping those leaves the other verdicts as they were, and one judging serves for every cutoff.
+
+part of overlap
+
+type Outcome { confidence: Confidence, grade: Grade } where grade <= credited
+
+// The detections are in no set order. The misses are the answers that aren't found at any cutoff.
+type Outcomes { detections: List<Outcome> = [], misses: Size = 0 }
+
+fn Outcomes.include(edit self, other: Outcomes) {
+  @detections.extend(other.detections)
+  @misses = as_count(@misses + other.misses)
+}
+
+fn Outcomes.tally(self, cutoff: Confidence) -> Tally {
+  lost = @detections.count(outcome => outcome.confidence < cutoff and outcome.grade == credited)
+  Tally {
+    correct: @kept(cutoff, credited),
+    duplicates: @kept(cutoff, picks.right),
+    wrong_labels: @kept(cutoff, picks.mislabeled),
+    poor_placements: @kept(cutoff, picks.near),
+    spurious: @kept(cutoff, picks.apart),
+    misses: as_count(@misses + lost),
+  }
+}
+
+fn Outcomes.kept(self, cutoff: Confidence, grade: Grade) -> Size {
+  @detections.count(outcome => outcome.confidence >= cutoff and outcome.grade == grade)
+}

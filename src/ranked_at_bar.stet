@@ -1,0 +1,35 @@
+// Ranked scores at one "on" bar. Where a label is optional, none stands for all labels together.
+
+part of overlap
+
+pub type RankedAtBar { bars: Bars, by_label: Map<Label, Outcomes> }
+
+fn RankedAtBar.add(edit self, detections: [Detection], answers: [Answer]) {
+  marks = mark(detections, answers, @bars)
+  for at, detection in detections {
+    outcome = Outcome { confidence: detection.confidence, grade: marks.best.grades[at] }
+    @by_label.get_or_insert(detection.label, Outcomes {}).detections.push(outcome)
+  }
+
+  for at, answer in answers {
+    if marks.found_by[at] is none {
+      @by_label.get_or_insert(answer.label, Outcomes {}).misses += 1
+    }
+  }
+}
+
+fn RankedAtBar.labels(self) -> List<Label> { @by_label.keys().sorted() }
+
+fn RankedAtBar.outcomes(self, label: Label?) -> Outcomes {
+  if label is some(wanted) { return @by_label.get(wanted) else Outcomes {} }
+
+  var all = Outcomes {}
+  for _, outcomes in @by_label { all.include(outcomes) }
+  all
+}
+
+// Counts just the detections that are at least as confident as the cutoff. An answer whose finder
+// is cut off is a miss.
+pub fn RankedAtBar.tally(self, cutoff: Confidence, label: Label? = none) -> Tally {
+  @outcomes(label).tally(cutoff)
+}

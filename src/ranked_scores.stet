@@ -1,0 +1,42 @@
+// Takes each image once, and answers for every cutoff at each of several "on" bars.
+
+part of overlap
+
+// These are written out, since adding up steps of 0.05 gives slightly different numbers.
+pub const default_on_bars: List<Bar> = [0.5, 0.55, 0.6, 0.65, 0.7, 0.75, 0.8, 0.85, 0.9, 0.95]
+
+pub type BadBars = empty | not_rising | not_listed(F64)
+
+BadBars is Shown {
+  fn text(self) -> Text {
+    match self {
+      :empty => "ranked scores need at least one \"on\" bar"
+      :not_rising => "each \"on\" bar has to be higher than the one before"
+      :not_listed(bar) => "{bar} isn't one of these ranked scores' \"on\" bars"
+    }
+  }
+}
+
+pub type RankedScores { by_bar: List<RankedAtBar> } where by_bar.size > 0
+
+pub fn RankedScores.new(on: [Bar] = default_on_bars, near: Bar = 0.1) -> RankedScores
+    fails BadBars {
+  if on.is_empty() { fail :empty }
+  if any i in 1..on.size { on[i - 1] >= on[i] } { fail :not_rising }
+  RankedScores {
+    by_bar: on.map(bar => RankedAtBar { bars: Bars { on: bar, near }, by_label: Map() }),
+  }
+}
+
+// Judges one image afresh at each bar.
+pub fn RankedScores.add(edit self, detections: [Detection], answers: [Answer]) {
+  for edit ranked in @by_bar { ranked.add(detections, answers) }
+}
+
+// Returns each label that a detection or an answer has had, in rising order.
+pub fn RankedScores.labels(self) -> List<Label> { @by_bar[0].labels() }
+
+// Returns the results at one of the "on" bars, without copying them.
+pub fn RankedScores.at(self, bar: F64) -> read RankedAtBar fails BadBars {
+  @by_bar.first_where(ranked => ranked.bars.on == bar) else fail :not_listed(bar)
+}

@@ -1,0 +1,97 @@
+// Worked examples of ranked scores.
+
+import overlap { Answer, Bar, Confidence, Detection, Label, RankedScores, Rect, Tally }
+
+const a = Rect { left: 0, top: 0, right: 10, bottom: 10 }
+const b = Rect { left: 20, top: 0, right: 30, bottom: 10 }
+const c = Rect { left: 40, top: 0, right: 50, bottom: 10 }
+const x = Rect { left: 100, top: 100, right: 110, bottom: 110 }
+const large_label: Label = 4_000_000_000
+
+fn found(rect: Rect, confidence: Confidence, label: Label = 1) -> Detection {
+  Detection { rect, label, confidence }
+}
+
+fn marked(rect: Rect, label: Label = 1) -> Answer { Answer { rect, label } }
+
+fn one_image(detections: [Detection], answers: [Answer], on: [Bar] = [0.5]) -> RankedScores {
+  var ranked = RankedScores(on)
+  ranked.add(detections, answers)
+  ranked
+}
+
+fn two_of_three_found() -> RankedScores {
+  one_image(
+    [found(a, 0.9), found(x, 0.8), found(b, 0.7), found(a, 0.6)],
+    [marked(a), marked(b), marked(c)],
+  )
+}
+
+test "two of three answers are found, among mistakes" {
+  ranked = two_of_three_found()
+  (half, label) = (ranked.at(0.5), each(some(Label(1)), none))
+  expect half.tally(0.95, label) == Tally { misses: 3 }
+  expect half.tally(0.75, label) == Tally { correct: 1, spurious: 1, misses: 2 }
+  expect half.tally(0.6, label) == Tally { correct: 2, duplicates: 1, spurious: 1, misses: 1 }
+}
+
+test "an overlap of exactly 0.85 meets the default bars up to that one" {
+  ranked = one_image(
+    [found(Rect(0, 0, 17, 10), 0.9)],
+    [marked(Rect(0, 0, 20, 10))],
+    overlap.default_on_bars,
+  )
+
+  expect ranked.at(0.85).tally(0.9) == Tally { correct: 1 }
+  expect ranked.at(0.9).tally(0.9) == Tally { poor_placements: 1, misses: 1 }
+}
+
+test "the credit goes to another detection at a higher bar" {
+  var ranked = RankedScores()
+  ranked.add([found(Rect(0, 0, 6, 10), 0.9), found(Rect(0, 0, 9, 10), 0.8)], [marked(a)])
+  for bar in [0.5, 0.55, 0.6] {
+    expect ranked.at(bar).tally(0.9) == Tally { correct: 1 }
+    expect ranked.at(bar).tally(0.8) == Tally { correct: 1, duplicates: 1 }
+  }
+
+  for bar in [0.65, 0.7, 0.75, 0.8, 0.85, 0.9] {
+    expect ranked.at(bar).tally(0.9) == Tally { poor_placements: 1, misses: 1 }
+    expect ranked.at(bar).tally(0.8) == Tally { correct: 1, poor_placements: 1 }
+  }
+}
+
+test "a label may have only answers, or only detections" {
+  var ranked = RankedScores([0.5])
+  expect ranked.labels() == []
+
+  ranked.add([found(a, 0.9), found(b, 0.8, large_label)], [marked(a), marked(b, 2)])
+  half = ranked.at(0.5)
+  expect ranked.labels() == [1, 2, large_label]
+  expect half.tally(0.8, large_label) == Tally { wrong_labels: 1 }
+}
+
+test "a label that hasn't been seen has no detections and no answers" {
+  ranked = two_of_three_found()
+  half = ranked.at(0.5)
+  expect half.tally(0, 7) == Tally {}
+}
+
+test "the near bar is 0.1 unless it's given" {
+  var usual = RankedScores(), strict = RankedScores(near: 0.2)
+  detections = [found(Rect(0, 0, 1, 10), 0.9), found(Rect(0, 0, 1, 9), 0.9)]
+  usual.add(detections, [marked(a)])
+  strict.add(detections, [marked(a)])
+  expect usual.at(0.5).tally(0) == Tally { poor_placements: 1, spurious: 1, misses: 1 }
+  expect strict.at(0.5).tally(0) == Tally { spurious: 2, misses: 1 }
+}
+
+test "bars that are missing, out of order or not listed are refused" {
+  expect RankedScores([]) fails :empty
+  expect RankedScores([0.75, 0.5]) fails :not_rising
+  expect RankedScores([0.5, 0.5]) fails :not_rising
+  expect RankedScores([0.5, 0.75, 0.6]) fails :not_rising
+
+  ranked = two_of_three_found()
+  expect ranked.at(0.6) fails :not_listed(_)
+  expect ranked.at(each(0.0, 0.1, F64(0.5).nextafter(1), 2.0, F64.nan())) fails :not_listed(_)
+}

@@ -1,0 +1,79 @@
+// The rules of ranked scores, on drawn images.
+
+import overlap { Answer, Bar, Bars, Confidence, Detection, Label, RankedScores, Scores }
+import ./helpers { Small, Tenths }
+import ./validation_set { Image }
+
+type Drawn { found: List<Small>, objects: List<Small> }
+
+// Half of the objects are detected exactly. The confidences go from -2 to 3, and a cat's 0 is -0.
+fn Drawn.image(self) -> Image {
+  detections = (@found + @objects[..@objects.size / 2]).map(small => {
+    confidence = if small.is_cat { -F32(2 - small.confidence) } else { F32(small.confidence - 2) }
+    Detection { ..small.detection(0, 1), confidence }
+  })
+
+  Image { detections, answers: @objects.map(small => small.answer()) }
+}
+
+const on_bars: List<Bar> = [0.2, 0.5, 1]
+
+// The last of these is never drawn.
+const labels: List<Label> = [0, 1, 2]
+
+fn ranked_scores(images: [Image], near: Bar = 0.1) -> RankedScores {
+  var ranked = RankedScores(on_bars, near)
+  for image in images { ranked.add(image.detections, image.answers) }
+  ranked
+}
+
+fn expect_same_as_dropping(images: [Image], near: Bar, cutoffs: [Confidence]) {
+  ranked = ranked_scores(images, near)
+  for on in on_bars {
+    for cutoff in cutoffs {
+      var scores = Scores(Bars { on, near })
+      for image in images {
+        kept = image.detections.filter(detection => detection.confidence >= cutoff)
+        scores.add(kept, image.answers)
+      }
+
+      expect ranked.at(on).tally(cutoff) == scores.total
+      for label in ranked.labels() + labels {
+        expect ranked.at(on).tally(cutoff, label) == scores.tally(label)
+      }
+    }
+  }
+}
+
+test "a tally is what dropping the less confident detections would give" (
+  drawn: List<Drawn>,
+  near: Tenths,
+) {
+  expect_same_as_dropping(drawn.map(Drawn.image), F64(near) / 10, [-2, -0.0, 0.5, 2, 4])
+}
+
+test "so it is for rectangles, labels and confidences of any size" (image: Image, near: Bar) {
+  copies = image.detections.map(found => Answer { rect: found.rect, label: found.label })
+  expect_same_as_dropping(
+    [Image { ..image, answers: image.answers + copies }],
+    near,
+    image.detections.first_items(4).map(detection => detection.confidence),
+  )
+}
+
+test "so it is for photos and crowds" {
+  images = [validation_set.photo(0), validation_set.crowd_frame(1, people: 70)]
+  expect_same_as_dropping(
+    images.map(image => Image { ..image, detections: image.detections.first_items(300) }),
+    0.1,
+    [0.01, 0.3, 0.6],
+  )
+}
+
+test "the labels are those of the detections and the answers, in order" (images: List<Image>) {
+  seen = images.flat_map(image => {
+    image.detections.map(detection => detection.label) + image.answers.map(answer => answer.label)
+  })
+
+  expect ranked_scores(images).labels() == Set.of(seen).keys().sorted()
+}
