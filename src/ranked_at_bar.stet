@@ -33,3 +33,8 @@ fn RankedAtBar.outcomes(self, label: Label?) -> Outcomes {
 pub fn RankedAtBar.tally(self, cutoff: Confidence, label: Label? = none) -> Tally {
   @outcomes(label).tally(cutoff)
 }
+
+// Returns a point for each distinct confidence among the detections, with the highest first.
+pub fn RankedAtBar.curve(self, label: Label? = none) -> List<Point> {
+  Curve(@outcomes(label)).points()
+}

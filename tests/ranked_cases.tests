@@ -1,6 +1,7 @@
 // Worked examples of ranked scores.
 
-import overlap { Answer, Bar, Confidence, Detection, Label, RankedScores, Rect, Tally }
+import overlap { Answer, Bar, Confidence, Detection, Label, Point, RankedScores, Rect, Tally }
+import ./validation_set { Image }
 
 const a = Rect { left: 0, top: 0, right: 10, bottom: 10 }
 const b = Rect { left: 20, top: 0, right: 30, bottom: 10 }
@@ -13,6 +14,10 @@ fn found(rect: Rect, confidence: Confidence, label: Label = 1) -> Detection {
 }
 
 fn marked(rect: Rect, label: Label = 1) -> Answer { Answer { rect, label } }
+
+fn point(cutoff: Confidence, precision: F64, recall: F64?) -> Point {
+  Point { cutoff, precision, recall }
+}
 
 fn one_image(detections: [Detection], answers: [Answer], on: [Bar] = [0.5]) -> RankedScores {
   var ranked = RankedScores(on)
@@ -33,6 +38,12 @@ test "two of three answers are found, among mistakes" {
   expect half.tally(0.95, label) == Tally { misses: 3 }
   expect half.tally(0.75, label) == Tally { correct: 1, spurious: 1, misses: 2 }
   expect half.tally(0.6, label) == Tally { correct: 2, duplicates: 1, spurious: 1, misses: 1 }
+  expect half.curve(label) == [
+    point(0.9, 1, 1.0 / 3),
+    point(0.8, 0.5, 1.0 / 3),
+    point(0.7, 2.0 / 3, 2.0 / 3),
+    point(0.6, 0.5, 2.0 / 3),
+  ]
 }
 
 test "an overlap of exactly 0.85 meets the default bars up to that one" {
@@ -60,6 +71,17 @@ test "the credit goes to another detection at a higher bar" {
   }
 }
 
+test "confidences of 0 and -0 enter together, as 0" {
+  hit = Image { detections: [found(a, 0)], answers: [marked(a)] }
+  stray = Image { detections: [found(x, -0.0)], answers: [] }
+  (first, second) = each((hit, stray), (stray, hit))
+  var ranked = one_image(first.detections, first.answers)
+  ranked.add(second.detections, second.answers)
+
+  curve = ranked.at(0.5).curve(1)
+  expect curve == [point(0, 0.5, 1.0)] and curve[0].cutoff.bits() == 0
+}
+
 test "a label may have only answers, or only detections" {
   var ranked = RankedScores([0.5])
   expect ranked.labels() == []
@@ -68,12 +90,16 @@ test "a label may have only answers, or only detections" {
   half = ranked.at(0.5)
   expect ranked.labels() == [1, 2, large_label]
   expect half.tally(0.8, large_label) == Tally { wrong_labels: 1 }
+  expect half.curve(2) == []
+  expect half.curve(large_label) == [point(0.8, 0, none)]
+  expect half.curve() == [point(0.9, 1, 0.5), point(0.8, 0.5, 0.5)]
 }
 
 test "a label that hasn't been seen has no detections and no answers" {
   ranked = two_of_three_found()
   half = ranked.at(0.5)
   expect half.tally(0, 7) == Tally {}
+  expect half.curve(7) == []
 }
 
 test "the near bar is 0.1 unless it's given" {

@@ -2,6 +2,7 @@
 
 import overlap { Answer, Bar, Bars, Confidence, Detection, Label, RankedScores, Scores }
 import ./helpers { Small, Tenths }
+import ./plain_ranked
 import ./validation_set { Image }
 
 type Drawn { found: List<Small>, objects: List<Small> }
@@ -76,4 +77,24 @@ test "the labels are those of the detections and the answers, in order" (images:
   })
 
   expect ranked_scores(images).labels() == Set.of(seen).keys().sorted()
+}
+
+fn expect_plain_results(images: [Image]) {
+  ranked = ranked_scores(images)
+  for on in on_bars {
+    for label in [none] + labels.map(label => some(label)) {
+      cuts = plain_ranked.cuts(images, Bars { on }, label)
+      expect ranked.at(on).curve(label) == plain_ranked.curve(cuts)
+    }
+  }
+}
+
+test "the results are the plain version's" (drawn: List<Drawn>) {
+  expect_plain_results(drawn.map(Drawn.image))
+}
+
+test "so they are for confidences of any size" (found: List<(Small, Confidence)>) {
+  detections = found.map(((small, confidence)) => Detection { ..small.detection(0, 1), confidence })
+  answers = found[..found.size / 2].map(((small, _)) => small.answer())
+  expect_plain_results([Image { detections, answers }])
 }

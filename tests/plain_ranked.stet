@@ -1,0 +1,47 @@
+// A slow and obvious version of ranked scores, which judges every image again for each cutoff. It
+// shares none of the package's code.
+
+import overlap { Bars, Confidence, Label, Point, Rect, Tally }
+import ./plain
+import ./validation_set { Image }
+
+pub data Cut { cutoff: Confidence, tally: Tally }
+
+fn tally_at(images: [Image], bars: Bars, cutoff: Confidence, label: Label?) -> Tally {
+  var tallies = plain.Tallies {}
+  for image in images {
+    kept = image.detections.filter(detection => detection.confidence >= cutoff)
+    tallies.add(kept, image.answers, plain.judge(kept, image.answers, bars, Rect.overlap))
+  }
+
+  if label is some(wanted) { tallies.by_label.get(wanted) else Tally {} } else { tallies.total }
+}
+
+// Returns the tally at each distinct confidence, with the highest first.
+pub fn cuts(images: [Image], bars: Bars, label: Label?) -> List<Cut> {
+  var cutoffs = List<Confidence>()
+  for image in images {
+    for detection in image.detections {
+      if label is none or label == detection.label { cutoffs.push_unique(detection.confidence) }
+    }
+  }
+
+  cutoffs.sort_with((a, b) => a > b)
+  cutoffs.map(cutoff => Cut { cutoff, tally: tally_at(images, bars, cutoff, label) })
+}
+
+fn Cut.kept(self) -> Int {
+  Tally { correct, duplicates, wrong_labels, poor_placements, spurious, .. } = @tally
+  correct + duplicates + wrong_labels + poor_placements + spurious
+}
+
+fn Cut.answers(self) -> Int { @tally.correct + @tally.misses }
+fn Cut.precision(self) -> F64 { F64(@tally.correct) / F64(@kept()) }
+
+pub fn curve(cuts: [Cut]) -> List<Point> {
+  cuts.map(cut => Point {
+    cutoff: cut.cutoff,
+    precision: cut.precision(),
+    recall: if cut.answers() == 0 { none } else { F64(cut.tally.correct) / F64(cut.answers()) },
+  })
+}
