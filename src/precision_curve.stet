@@ -2,6 +2,8 @@
 
 part of overlap
 
+pub type Precision = F64 where 0.0 <= it <= 1.0
+
 // The recall is none if there are no answers.
 pub data Point { cutoff: Confidence, precision: F64, recall: F64? }
 
@@ -36,4 +38,33 @@ fn Curve.points(self) -> List<Point> {
     precision: step.precision(),
     recall: share(step.correct, @answers),
   })
+}
+
+fn Curve.best_cutoff(self) -> Confidence? {
+  @choose(_ => true, (a, b) => has_higher_f1(a, b, @answers))
+}
+
+// F1 is 2 * correct / (kept + answers). Cross-multiplying compares two of them without rounding.
+fn has_higher_f1(a: Step, b: Step, answers: Size) -> Bool {
+  i128(a.correct) * (b.kept + answers) > i128(b.correct) * (a.kept + answers)
+}
+
+fn Curve.cutoff_for_precision(self, precision: Precision) -> Confidence? {
+  @choose(step => step.precision() >= precision, (a, b) => a.correct > b.correct)
+}
+
+// Returns the cutoff of the best wanted step that has something correct, and the highest on a tie.
+inline fn Curve.choose(
+  self,
+  is_wanted: fn(Step) -> Bool,
+  is_better: fn(Step, Step) -> Bool,
+) -> Confidence? {
+  var best: Step? = none
+  for step in @steps {
+    if step.correct == 0 or not is_wanted(step) { continue }
+    if best is some(so_far) and not is_better(step, so_far) { continue }
+    best = step
+  }
+
+  best?.cutoff
 }

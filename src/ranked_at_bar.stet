@@ -38,3 +38,19 @@ pub fn RankedAtBar.tally(self, cutoff: Confidence, label: Label? = none) -> Tall
 pub fn RankedAtBar.curve(self, label: Label? = none) -> List<Point> {
   Curve(@outcomes(label)).points()
 }
+
+// Returns the cutoff with the highest F1, and the highest of those that tie. It's none if nothing
+// is correct.
+pub fn RankedAtBar.best_cutoff(self, label: Label? = none) -> Confidence? {
+  Curve(@outcomes(label)).best_cutoff()
+}
+
+// Returns the cutoff with the most recall among those that have at least this precision, and the
+// highest of those that tie. It's none if no such cutoff keeps anything correct.
+pub fn RankedAtBar.cutoff_for_precision(
+  self,
+  precision: Precision,
+  label: Label? = none,
+) -> Confidence? {
+  Curve(@outcomes(label)).cutoff_for_precision(precision)
+}

@@ -45,3 +45,19 @@ pub fn curve(cuts: [Cut]) -> List<Point> {
     recall: if cut.answers() == 0 { none } else { F64(cut.tally.correct) / F64(cut.answers()) },
   })
 }
+
+fn highest_with_most(cuts: [Cut], merit: fn(Cut) -> F64) -> Confidence? {
+  useful = cuts.filter(cut => cut.tally.correct > 0)
+  most = try useful.map(merit).max()
+  useful.filter(cut => merit(cut) == most).map(cut => cut.cutoff).max()
+}
+
+// With the counts that tests have, rounding can't make two different F1s equal.
+pub fn best_cutoff(cuts: [Cut]) -> Confidence? {
+  highest_with_most(cuts, cut => F64(2 * cut.tally.correct) / F64(cut.kept() + cut.answers()))
+}
+
+pub fn cutoff_for_precision(cuts: [Cut], precision: F64) -> Confidence? {
+  precise = cuts.filter(cut => cut.precision() >= precision)
+  highest_with_most(precise, cut => F64(cut.tally.correct) / F64(cut.answers()))
+}

@@ -44,6 +44,10 @@ test "two of three answers are found, among mistakes" {
     point(0.7, 2.0 / 3, 2.0 / 3),
     point(0.6, 0.5, 2.0 / 3),
   ]
+
+  expect half.best_cutoff(label) == 0.7
+  expect half.cutoff_for_precision(0.9, label) == 0.9
+  expect half.cutoff_for_precision(0.5, label) == 0.7
 }
 
 test "an overlap of exactly 0.85 meets the default bars up to that one" {
@@ -55,6 +59,8 @@ test "an overlap of exactly 0.85 meets the default bars up to that one" {
 
   expect ranked.at(0.85).tally(0.9) == Tally { correct: 1 }
   expect ranked.at(0.9).tally(0.9) == Tally { poor_placements: 1, misses: 1 }
+  expect ranked.at(0.9).best_cutoff(1) is none
+  expect ranked.at(0.9).cutoff_for_precision(0, 1) is none
 }
 
 test "the credit goes to another detection at a higher bar" {
@@ -90,16 +96,32 @@ test "a label may have only answers, or only detections" {
   half = ranked.at(0.5)
   expect ranked.labels() == [1, 2, large_label]
   expect half.tally(0.8, large_label) == Tally { wrong_labels: 1 }
-  expect half.curve(2) == []
+  expect half.curve(2) == [] and half.best_cutoff(2) is none
   expect half.curve(large_label) == [point(0.8, 0, none)]
   expect half.curve() == [point(0.9, 1, 0.5), point(0.8, 0.5, 0.5)]
+  expect half.best_cutoff() == 0.9
+}
+
+test "a tie in F1 goes to the higher cutoff" {
+  ranked =
+    one_image([found(a, -1), found(x, -2), found(x, -3), found(b, -4)], [marked(a), marked(b)])
+  half = ranked.at(0.5)
+  expect half.best_cutoff(1) == -1.0
+  expect half.cutoff_for_precision(0.5, 1) == -4.0
+}
+
+// Exactly, 1/10 is a little less than the F64 that's nearest to it.
+test "a precision is met as it's reported" {
+  ranked = one_image(List.filled(9, found(x, 0.9)) + [found(a, 0.8)], [marked(a)])
+  expect ranked.at(0.5).cutoff_for_precision(0.1) == 0.8
+  expect ranked.at(0.5).cutoff_for_precision(F64(0.1).nextafter(1)) is none
 }
 
 test "a label that hasn't been seen has no detections and no answers" {
   ranked = two_of_three_found()
   half = ranked.at(0.5)
   expect half.tally(0, 7) == Tally {}
-  expect half.curve(7) == []
+  expect half.curve(7) == [] and half.best_cutoff(7) is none
 }
 
 test "the near bar is 0.1 unless it's given" {

@@ -85,6 +85,11 @@ fn expect_plain_results(images: [Image]) {
     for label in [none] + labels.map(label => some(label)) {
       cuts = plain_ranked.cuts(images, Bars { on }, label)
       expect ranked.at(on).curve(label) == plain_ranked.curve(cuts)
+      expect ranked.at(on).best_cutoff(label) == plain_ranked.best_cutoff(cuts)
+      for precision in [0.0, 0.1, 1.0 / 3, 0.5, 1.0] {
+        expect ranked.at(on).cutoff_for_precision(precision, label)
+          == plain_ranked.cutoff_for_precision(cuts, precision)
+      }
     }
   }
 }
