@@ -68,3 +68,30 @@ inline fn Curve.choose(
 
   best?.cutoff
 }
+
+// Averages the highest precision that reaches each recall from 0% to 100%.
+fn Curve.average_precision(self) -> F64? {
+  if @answers == 0 { return none }
+
+  // Recall never falls, so the steps that reach a level are the last ones, from `start` on.
+  var precisions = List<F64>(), highest = 0.0, start = @steps.size
+  for percent in reverse 0..=100 {
+    while start > 0 and @steps[start - 1].correct * 100 >= percent * @answers {
+      start -= 1
+      highest = greater(highest, @steps[start].precision())
+    }
+
+    precisions.push(highest)
+  }
+
+  mean(precisions)
+}
+
+// The last digit depends on the order of the precisions, so callers have to keep that fixed.
+fn mean(precisions: [F64]) -> F64? {
+  if precisions.is_empty() { return none }
+
+  var sum = 0.0
+  for precision in precisions { sum += precision }
+  sum / F64(precisions.size)
+}

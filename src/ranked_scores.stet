@@ -40,3 +40,15 @@ pub fn RankedScores.labels(self) -> List<Label> { @by_bar[0].labels() }
 pub fn RankedScores.at(self, bar: F64) -> read RankedAtBar fails BadBars {
   @by_bar.first_where(ranked => ranked.bars.on == bar) else fail :not_listed(bar)
 }
+
+// Returns a label's mean over the bars, or with no label, the mean over both bars and labels.
+// Labels that have no answers are left out, and it's none if nothing is left.
+pub fn RankedScores.mean_average_precision(self, label: Label? = none) -> F64? {
+  mean(@by_bar.filter_map(ranked => {
+    if label is some(wanted) {
+      ranked.average_precision(wanted)
+    } else {
+      ranked.mean_average_precision()
+    }
+  }))
+}

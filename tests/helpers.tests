@@ -52,3 +52,11 @@ pub fn with_masked(detections: [Detection], count: Size) -> List<Detection> {
     Detection { rect: Rect(edge, edge, edge, edge), label: 0, confidence: 0 }
   })
 }
+
+pub fn is_close(average: F64?, expected: F64?) -> Bool {
+  if average is some(a) and expected is some(b) {
+    (a - b).abs() <= 1e-12
+  } else {
+    average == expected
+  }
+}

@@ -61,3 +61,20 @@ pub fn cutoff_for_precision(cuts: [Cut], precision: F64) -> Confidence? {
   precise = cuts.filter(cut => cut.precision() >= precision)
   highest_with_most(precise, cut => F64(cut.tally.correct) / F64(cut.answers()))
 }
+
+// Each recall and each level is rounded just once, so with the counts that tests have, they compare
+// as the exact fractions do.
+pub fn average_precision(cuts: [Cut], answers: Size) -> F64? {
+  if answers == 0 { return none }
+  points = curve(cuts)
+  mean(List.filled_by(101, level => {
+    reaching = points.filter(point => point.recall is some(recall) and recall >= F64(level) / 100)
+    some(reaching.map(point => point.precision).max() else 0.0)
+  }))
+}
+
+// Leaves out the values that are none.
+pub fn mean(values: [F64?]) -> F64? {
+  known = values.filter_map(value => value)
+  if known.is_empty() { none } else { known.sum() / F64(known.size) }
+}

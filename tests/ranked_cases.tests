@@ -1,6 +1,7 @@
 // Worked examples of ranked scores.
 
 import overlap { Answer, Bar, Confidence, Detection, Label, Point, RankedScores, Rect, Tally }
+import ./helpers { is_close }
 import ./validation_set { Image }
 
 const a = Rect { left: 0, top: 0, right: 10, bottom: 10 }
@@ -48,6 +49,7 @@ test "two of three answers are found, among mistakes" {
   expect half.best_cutoff(label) == 0.7
   expect half.cutoff_for_precision(0.9, label) == 0.9
   expect half.cutoff_for_precision(0.5, label) == 0.7
+  expect is_close(half.average_precision(1), 56.0 / 101)
 }
 
 test "an overlap of exactly 0.85 meets the default bars up to that one" {
@@ -61,6 +63,12 @@ test "an overlap of exactly 0.85 meets the default bars up to that one" {
   expect ranked.at(0.9).tally(0.9) == Tally { poor_placements: 1, misses: 1 }
   expect ranked.at(0.9).best_cutoff(1) is none
   expect ranked.at(0.9).cutoff_for_precision(0, 1) is none
+  for bar in [0.5, 0.55, 0.6, 0.65, 0.7, 0.75, 0.8, 0.85] {
+    expect ranked.at(bar).average_precision(1) == 1.0
+  }
+
+  for bar in [0.9, 0.95] { expect ranked.at(bar).average_precision(1) == 0.0 }
+  expect is_close(ranked.mean_average_precision(1), 0.8)
 }
 
 test "the credit goes to another detection at a higher bar" {
@@ -69,12 +77,17 @@ test "the credit goes to another detection at a higher bar" {
   for bar in [0.5, 0.55, 0.6] {
     expect ranked.at(bar).tally(0.9) == Tally { correct: 1 }
     expect ranked.at(bar).tally(0.8) == Tally { correct: 1, duplicates: 1 }
+    expect ranked.at(bar).average_precision(1) == 1.0
   }
 
   for bar in [0.65, 0.7, 0.75, 0.8, 0.85, 0.9] {
     expect ranked.at(bar).tally(0.9) == Tally { poor_placements: 1, misses: 1 }
     expect ranked.at(bar).tally(0.8) == Tally { correct: 1, poor_placements: 1 }
+    expect ranked.at(bar).average_precision(1) == 0.5
   }
+
+  expect ranked.at(0.95).average_precision(1) == 0.0
+  expect is_close(ranked.mean_average_precision(each(some(Label(1)), none)), 0.6)
 }
 
 test "confidences of 0 and -0 enter together, as 0" {
@@ -86,11 +99,13 @@ test "confidences of 0 and -0 enter together, as 0" {
 
   curve = ranked.at(0.5).curve(1)
   expect curve == [point(0, 0.5, 1.0)] and curve[0].cutoff.bits() == 0
+  expect ranked.at(0.5).average_precision(1) == 0.5
 }
 
 test "a label may have only answers, or only detections" {
   var ranked = RankedScores([0.5])
   expect ranked.labels() == []
+  expect ranked.mean_average_precision() is none and ranked.at(0.5).mean_average_precision() is none
 
   ranked.add([found(a, 0.9), found(b, 0.8, large_label)], [marked(a), marked(b, 2)])
   half = ranked.at(0.5)
@@ -100,6 +115,25 @@ test "a label may have only answers, or only detections" {
   expect half.curve(large_label) == [point(0.8, 0, none)]
   expect half.curve() == [point(0.9, 1, 0.5), point(0.8, 0.5, 0.5)]
   expect half.best_cutoff() == 0.9
+  expect ranked.labels().map(label => half.average_precision(label)) == [some(1.0), some(0.0), none]
+  expect half.mean_average_precision() == 0.5 and ranked.mean_average_precision() == 0.5
+  expect ranked.mean_average_precision(large_label) is none
+}
+
+test "results can be read between additions, and 7 of 20 reaches a recall of 0.35" {
+  var ranked = RankedScores([0.5])
+  for _ in 0..7 { ranked.add([found(a, 0.9)], [marked(a)]) }
+  expect ranked.at(0.5).average_precision(1) == 1.0
+
+  for _ in 7..20 { ranked.add([], [marked(a)]) }
+  expect is_close(ranked.at(0.5).average_precision(1), 36.0 / 101)
+}
+
+test "each recall level is met exactly" {
+  hits = each(1..=100)
+  var ranked = one_image([], List.filled(100 - hits, marked(a)))
+  for _ in 0..hits { ranked.add([found(a, 0.9)], [marked(a)]) }
+  expect is_close(ranked.at(0.5).average_precision(1), F64(hits + 1) / 101)
 }
 
 test "a tie in F1 goes to the higher cutoff" {
@@ -108,6 +142,7 @@ test "a tie in F1 goes to the higher cutoff" {
   half = ranked.at(0.5)
   expect half.best_cutoff(1) == -1.0
   expect half.cutoff_for_precision(0.5, 1) == -4.0
+  expect is_close(half.average_precision(1), 76.0 / 101)
 }
 
 // Exactly, 1/10 is a little less than the F64 that's nearest to it.
@@ -122,6 +157,7 @@ test "a label that hasn't been seen has no detections and no answers" {
   half = ranked.at(0.5)
   expect half.tally(0, 7) == Tally {}
   expect half.curve(7) == [] and half.best_cutoff(7) is none
+  expect half.average_precision(7) is none and ranked.mean_average_precision(7) is none
 }
 
 test "the near bar is 0.1 unless it's given" {

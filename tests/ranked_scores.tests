@@ -1,7 +1,7 @@
 // The rules of ranked scores, on drawn images.
 
 import overlap { Answer, Bar, Bars, Confidence, Detection, Label, RankedScores, Scores }
-import ./helpers { Small, Tenths }
+import ./helpers { Small, Tenths, is_close }
 import ./plain_ranked
 import ./validation_set { Image }
 
@@ -79,8 +79,31 @@ test "the labels are those of the detections and the answers, in order" (images:
   expect ranked_scores(images).labels() == Set.of(seen).keys().sorted()
 }
 
+fn expect_plain_averages(ranked: RankedScores, images: [Image]) {
+  by_bar = on_bars.map(on => labels.map(label => {
+    answers = images.sum(image => image.answers.count(answer => answer.label == label))
+    plain_ranked.average_precision(plain_ranked.cuts(images, Bars { on }, label), answers)
+  }))
+
+  expect is_close(ranked.mean_average_precision(), plain_ranked.mean(by_bar.flat_map(row => row)))
+  for i, on in on_bars {
+    expect is_close(ranked.at(on).mean_average_precision(), plain_ranked.mean(by_bar[i]))
+    for k, label in labels {
+      expect is_close(ranked.at(on).average_precision(label), by_bar[i][k])
+    }
+  }
+
+  for k, label in labels {
+    expect is_close(
+      ranked.mean_average_precision(label),
+      plain_ranked.mean(by_bar.map(row => row[k])),
+    )
+  }
+}
+
 fn expect_plain_results(images: [Image]) {
   ranked = ranked_scores(images)
+  expect_plain_averages(ranked, images)
   for on in on_bars {
     for label in [none] + labels.map(label => some(label)) {
       cuts = plain_ranked.cuts(images, Bars { on }, label)
