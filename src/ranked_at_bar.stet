@@ -18,6 +18,12 @@ fn RankedAtBar.add(edit self, detections: [Detection], answers: [Answer]) {
   }
 }
 
+fn RankedAtBar.combine(edit self, other: RankedAtBar) {
+  for label, outcomes in other.by_label {
+    @by_label.get_or_insert(label, Outcomes {}).include(outcomes)
+  }
+}
+
 fn RankedAtBar.labels(self) -> List<Label> { @by_label.keys().sorted() }
 
 fn RankedAtBar.outcomes(self, label: Label?) -> Outcomes {

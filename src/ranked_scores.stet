@@ -5,7 +5,7 @@ part of overlap
 // These are written out, since adding up steps of 0.05 gives slightly different numbers.
 pub const default_on_bars: List<Bar> = [0.5, 0.55, 0.6, 0.65, 0.7, 0.75, 0.8, 0.85, 0.9, 0.95]
 
-pub type BadBars = empty | not_rising | not_listed(F64)
+pub type BadBars = empty | not_rising | not_listed(F64) | different
 
 BadBars is Shown {
   fn text(self) -> Text {
@@ -13,6 +13,7 @@ BadBars is Shown {
       :empty => "ranked scores need at least one \"on\" bar"
       :not_rising => "each \"on\" bar has to be higher than the one before"
       :not_listed(bar) => "{bar} isn't one of these ranked scores' \"on\" bars"
+      :different => "ranked scores with different bars can't be combined"
     }
   }
 }
@@ -32,6 +33,14 @@ pub fn RankedScores.new(on: [Bar] = default_on_bars, near: Bar = 0.1) -> RankedS
 pub fn RankedScores.add(edit self, detections: [Detection], answers: [Answer]) {
   for edit ranked in @by_bar { ranked.add(detections, answers) }
 }
+
+// Takes in the images that were added to `other`. It's refused if any bar differs, even `near`.
+pub fn RankedScores.combine(edit self, other: RankedScores) fails BadBars {
+  if @bars() != other.bars() { fail :different }
+  for i, edit ranked in @by_bar { ranked.combine(other.by_bar[i]) }
+}
+
+fn RankedScores.bars(self) -> List<Bars> { @by_bar.map(ranked => ranked.bars) }
 
 // Returns each label that a detection or an answer has had, in rising order.
 pub fn RankedScores.labels(self) -> List<Label> { @by_bar[0].labels() }

@@ -33,8 +33,7 @@ fn two_of_three_found() -> RankedScores {
   )
 }
 
-test "two of three answers are found, among mistakes" {
-  ranked = two_of_three_found()
+fn expect_two_of_three(ranked: RankedScores) {
   (half, label) = (ranked.at(0.5), each(some(Label(1)), none))
   expect half.tally(0.95, label) == Tally { misses: 3 }
   expect half.tally(0.75, label) == Tally { correct: 1, spurious: 1, misses: 2 }
@@ -51,6 +50,8 @@ test "two of three answers are found, among mistakes" {
   expect half.cutoff_for_precision(0.5, label) == 0.7
   expect is_close(half.average_precision(1), 56.0 / 101)
 }
+
+test "two of three answers are found, among mistakes" { expect_two_of_three(two_of_three_found()) }
 
 test "an overlap of exactly 0.85 meets the default bars up to that one" {
   ranked = one_image(
@@ -95,7 +96,11 @@ test "confidences of 0 and -0 enter together, as 0" {
   stray = Image { detections: [found(x, -0.0)], answers: [] }
   (first, second) = each((hit, stray), (stray, hit))
   var ranked = one_image(first.detections, first.answers)
-  ranked.add(second.detections, second.answers)
+  if each(true, false) {
+    ranked.add(second.detections, second.answers)
+  } else {
+    ranked.combine(one_image(second.detections, second.answers))
+  }
 
   curve = ranked.at(0.5).curve(1)
   expect curve == [point(0, 0.5, 1.0)] and curve[0].cutoff.bits() == 0
@@ -178,4 +183,27 @@ test "bars that are missing, out of order or not listed are refused" {
   ranked = two_of_three_found()
   expect ranked.at(0.6) fails :not_listed(_)
   expect ranked.at(each(0.0, 0.1, F64(0.5).nextafter(1), 2.0, F64.nan())) fails :not_listed(_)
+}
+
+test "combining is refused if any bar differs, and changes nothing" {
+  var ranked = two_of_three_found()
+  var other = each(RankedScores([0.75]), RankedScores([0.5], near: 0.2), RankedScores([0.5, 0.75]))
+  other.add([found(c, 1, 2)], [marked(c, 2)])
+
+  expect ranked.combine(other) fails :different
+  expect other.combine(ranked) fails :different
+  expect ranked.labels() == [1] and other.labels() == [2]
+  expect_two_of_three(ranked)
+}
+
+test "bars that only differ after the first are refused before anything changes" {
+  var ranked = RankedScores([0.5, 0.6])
+  expect ranked.combine(one_image([found(a, 1)], [], [0.5, 0.7])) fails :different
+  expect ranked.at(0.5).tally(0) == Tally {}
+}
+
+test "combining ranked scores with themselves counts each image twice" {
+  var ranked = two_of_three_found()
+  ranked.combine(ranked)
+  expect ranked.at(0.5).tally(0.75) == Tally { correct: 2, spurious: 2, misses: 4 }
 }

@@ -1,8 +1,10 @@
 // The rules of ranked scores, on drawn images.
 
 import overlap { Answer, Bar, Bars, Confidence, Detection, Label, RankedScores, Scores }
+import random
 import ./helpers { Small, Tenths, is_close }
 import ./plain_ranked
+import ./scenes { Scene }
 import ./validation_set { Image }
 
 type Drawn { found: List<Small>, objects: List<Small> }
@@ -125,4 +127,55 @@ test "so they are for confidences of any size" (found: List<(Small, Confidence)>
   detections = found.map(((small, confidence)) => Detection { ..small.detection(0, 1), confidence })
   answers = found[..found.size / 2].map(((small, _)) => small.answer())
   expect_plain_results([Image { detections, answers }])
+}
+
+// A float is printed with all of its digits, but -0 is printed as 0, so cutoffs are shown as bits.
+fn every_result(ranked: RankedScores) -> List<Text> {
+  var results: List<Text> = ["{ranked.labels()} {[ranked.mean_average_precision()]}"]
+  for label in ranked.labels() { results.push("{[ranked.mean_average_precision(label)]}") }
+  for on in on_bars {
+    at_bar = ranked.at(on)
+    results.push("{[at_bar.mean_average_precision()]}")
+    results.push("{ranked.labels().map(label => at_bar.average_precision(label))}")
+    for label in [none] + ranked.labels().map(label => some(label)) {
+      results.push("{at_bar.curve(label)} {at_bar.tally(0, label)}")
+      results.push("{at_bar.curve(label).map(point => point.cutoff.bits())}")
+      results.push("{[at_bar.best_cutoff(label), at_bar.cutoff_for_precision(0.3, label)]}")
+    }
+  }
+
+  results
+}
+
+// Deals the images to four workers, some of whom may get none, and combines those in a random tree.
+fn shuffled_and_combined(take images: List<Image>, seed: Int) -> RankedScores {
+  var rng = random.new(seed), workers = List.filled(4, ranked_scores([]))
+  rng.shuffle(edit images)
+  for image in images { workers[rng.below(4)].add(image.detections, image.answers) }
+  while workers.size > 1 {
+    finished = workers.swap_remove(rng.below(workers.size))
+    workers[rng.below(workers.size)].combine(finished)
+  }
+
+  workers[0]
+}
+
+test "no digit depends on how the images are ordered, split or combined" (
+  drawn: List<Drawn>,
+  seed: Int,
+) {
+  images = drawn.map(Drawn.image)
+  expect every_result(shuffled_and_combined(images, seed)) == every_result(ranked_scores(images))
+}
+
+// A sum of two is the same in either order, so this has many more labels.
+test "nor does a mean over many labels" {
+  scene = Scene { objects: 8, detections_each: 3, labels: 20, side: 100, object_size: 40 }
+  images = List.filled_by(10, seed => Image {
+    detections: scene.detect(seed),
+    answers: scene.answers(seed),
+  })
+
+  expect every_result(shuffled_and_combined(images, each(0..5)))
+    == every_result(ranked_scores(images))
 }
