@@ -1,8 +1,9 @@
 // Checks optimized code on large inputs. The other tests run vector code a lane at a time, and on
 // one core.
 
-import overlap { Bars, Detection, OverlapTable, Rect, Scores }
+import overlap { Bars, Detection, OverlapTable, RankedScores, Rect, Scores }
 import ./plain
+import ./plain_ranked
 import ./scenes { aerial, crowd }
 import ./validation_set { Image }
 
@@ -107,8 +108,70 @@ fn check_validation_set() {
   check_image(validation_set.crowd_frame(3, people: 1200))
 }
 
+fn ranked_scores(images: [Image]) -> RankedScores {
+  var ranked = RankedScores()
+  for image in images { ranked.add(image.detections, image.answers) }
+  ranked
+}
+
+// The plain version would take too long to make these curves, so they're checked against tallies.
+fn check_ranked(images: [Image]) {
+  ranked = ranked_scores(images)
+  for on in [0.5, 0.75, 0.95] {
+    curve = ranked.at(on).curve()
+    for point in [curve[0], curve[curve.size / 10], curve[curve.size - 1]] {
+      var scores = Scores(Bars { on })
+      for image in images {
+        scores.add(
+          image.detections.filter(found => found.confidence >= point.cutoff),
+          image.answers,
+        )
+      }
+
+      ensure(
+        ranked.at(on).tally(point.cutoff) == scores.total
+          and ranked.labels()
+            .all(label => ranked.at(on).tally(point.cutoff, label) == scores.tally(label)),
+        "a cutoff's tallies are what dropping detections gives",
+      )
+
+      ensure(
+        scores.total.precision() == point.precision and scores.total.recall() == point.recall,
+        "a point has its tally's precision and recall",
+      )
+    }
+  }
+
+  var combined = ranked_scores(images[images.size / 3..].reversed())
+  combined.combine(ranked_scores(images[..images.size / 3]))
+  ensure(
+    combined.mean_average_precision() == ranked.mean_average_precision()
+      and combined.at(0.5).curve() == ranked.at(0.5).curve(),
+    "order and combining change nothing",
+  )
+}
+
+fn check_ranked_against_plain(images: [Image]) {
+  ranked = ranked_scores(images)
+  for label in ranked.labels() {
+    cuts = plain_ranked.cuts(images, Bars { on: 0.75 }, label)
+    ensure(
+      ranked.at(0.75).curve(label) == plain_ranked.curve(cuts),
+      "a curve is the plain version's",
+    )
+
+    answers = images.sum(image => image.answers.count(answer => answer.label == label))
+    expected = plain_ranked.average_precision(cuts, answers) else -1.0
+    average = ranked.at(0.75).average_precision(label) else -1.0
+    ensure((average - expected).abs() <= 1e-12, "an average precision is the plain version's")
+  }
+}
+
 fn main() {
   check_validation_set()
   check_crowd()
   check_aerial()
+  check_ranked_against_plain(validation_set.thinned_photos(20))
+  check_ranked(validation_set.thinned_photos(5000))
+  check_ranked([validation_set.aerial_survey(0), validation_set.crowd_frame(1)])
 }

@@ -23,6 +23,19 @@ pub fn photo(seed: Int) -> Image {
   painter.finish()
 }
 
+// Each has just its 125 most confident survivors. Photos that have fewer are passed over.
+pub fn thinned_photos(count: Size) -> List<Image> {
+  var photos = List<Image>(), seed = 0
+  while photos.size < count {
+    image = photo(seed)
+    survivors = overlap.thin(image.detections).survivors
+    if survivors.size >= 125 { photos.push(Image { ..image, detections: survivors[..125] }) }
+    seed += 1
+  }
+
+  photos
+}
+
 // Has 50 detections around each person. Most people have the first of 2 labels.
 pub fn crowd_frame(seed: Int, people: Size = 500) -> Image {
   var painter = Painter(seed, width: 1920, height: 1080, labels: 2)
