@@ -7,7 +7,7 @@ must only panic explicitly
 
 part src/rect, src/overlap_table, src/ranks, src/thin, src/blend, src/marks, src/judge, src/scores
 part src/outcomes, src/precision_curve, src/ranked_at_bar, src/ranked_scores
-part src/proofs/scores
+part src/proofs/scores, src/proofs/ranked
 
 // The detector's number for a kind of object.
 pub type Label = u32

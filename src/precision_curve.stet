@@ -9,8 +9,13 @@ pub data Point { cutoff: Confidence, precision: F64, recall: F64? }
 
 // Counts the detections that a cutoff keeps, and those of them that are correct.
 type Step { cutoff: Confidence, kept: Size, correct: Size }
+  claim 0 < @kept and @correct <= @kept
 
-fn Step.precision(self) -> F64 { F64(@correct) / F64(@kept) }
+fn Step.precision(self) -> F64 {
+  claim 0.0 <= result <= 1.0
+
+  F64(@correct) / F64(@kept)
+}
 
 // Has a step for each distinct confidence, with the highest first. It's made of whole counts, so
 // the order of the outcomes can't change it.
@@ -24,12 +29,16 @@ fn Curve.new(take outcomes: Outcomes) -> Curve {
   for at, outcome in ranked {
     correct += Int(outcome.grade == credited)
     if at + 1 == ranked.size or ranked[at + 1].confidence != outcome.confidence {
-      // Adding 0 turns -0 into 0, so that it doesn't matter which of the two came last.
-      steps.push(Step { cutoff: outcome.confidence + 0.0, kept: at + 1, correct })
+      steps.push(Step { cutoff: without_negative_zero(outcome.confidence), kept: at + 1, correct })
     }
   }
 
   Curve { steps, answers: as_count(correct + outcomes.misses) }
+}
+
+// 0 and -0 share a step, whose cutoff mustn't depend on which of them came last.
+fn without_negative_zero(confidence: Confidence) -> Confidence {
+  if confidence == 0.0 { 0.0 } else { confidence }
 }
 
 fn Curve.points(self) -> List<Point> {
@@ -71,11 +80,15 @@ inline fn Curve.choose(
 
 // Averages the highest precision that reaches each recall from 0% to 100%.
 fn Curve.average_precision(self) -> F64? {
+  claim (result is none) == (@answers == 0) and is_none_or_share(result)
+
   if @answers == 0 { return none }
 
   // Recall never falls, so the steps that reach a level are the last ones, from `start` on.
   var precisions = List<F64>(), highest = 0.0, start = @steps.size
   for percent in reverse 0..=100 {
+    invariant 0.0 <= highest <= 1.0 and every precision in precisions { 0.0 <= precision <= 1.0 }
+
     while start > 0 and @steps[start - 1].correct * 100 >= percent * @answers {
       start -= 1
       highest = greater(highest, @steps[start].precision())
@@ -89,9 +102,22 @@ fn Curve.average_precision(self) -> F64? {
 
 // The last digit depends on the order of the precisions, so callers have to keep that fixed.
 fn mean(precisions: [F64]) -> F64? {
+  proved require every precision in precisions { 0.0 <= precision <= 1.0 }
+  claim (result is none) == precisions.is_empty() and is_none_or_share(result)
+
   if precisions.is_empty() { return none }
 
   var sum = 0.0
-  for precision in precisions { sum += precision }
+  for at, precision in precisions {
+    invariant 0.0 <= sum <= F64(at)
+
+    proof sum_stays_below(sum, precision, at)
+    sum += precision
+  }
+
   sum / F64(precisions.size)
+}
+
+spec fn is_none_or_share(average: F64?) -> Bool {
+  if average is some(number) { 0.0 <= number <= 1.0 }
 }

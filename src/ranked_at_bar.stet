@@ -64,10 +64,14 @@ pub fn RankedAtBar.cutoff_for_precision(
 // Takes the highest precision that reaches each of the recalls 0, 0.01, … 1, or 0 if none does, and
 // averages those. It's none if the label has no answers.
 pub fn RankedAtBar.average_precision(self, label: Label) -> F64? {
+  claim is_none_or_share(result)
+
   Curve(@outcomes(label)).average_precision()
 }
 
 // Returns the mean over the labels that have answers, or none if no label does.
 pub fn RankedAtBar.mean_average_precision(self) -> F64? {
+  claim is_none_or_share(result)
+
   mean(@labels().filter_map(label => @average_precision(label)))
 }

@@ -53,6 +53,8 @@ pub fn RankedScores.at(self, bar: F64) -> read RankedAtBar fails BadBars {
 // Returns a label's mean over the bars, or with no label, the mean over both bars and labels.
 // Labels that have no answers are left out, and it's none if nothing is left.
 pub fn RankedScores.mean_average_precision(self, label: Label? = none) -> F64? {
+  claim is_none_or_share(result)
+
   mean(@by_bar.filter_map(ranked => {
     if label is some(wanted) {
       ranked.average_precision(wanted)
