@@ -16,6 +16,10 @@ fn Outcomes.include(edit self, other: Outcomes) {
 }
 
 fn Outcomes.tally(self, cutoff: Confidence) -> Tally {
+  claim result.correct == @correct_at(cutoff)
+  claim result.detected() == @kept_at(cutoff) and result.marked() == @answers()
+
+  proof kinds_add_up(@detections, cutoff)
   lost = @detections.count(outcome => outcome.confidence < cutoff and outcome.grade == credited)
   Tally {
     correct: @kept(cutoff, credited),
@@ -29,4 +33,16 @@ fn Outcomes.tally(self, cutoff: Confidence) -> Tally {
 
 fn Outcomes.kept(self, cutoff: Confidence, grade: Grade) -> Size {
   @detections.count(outcome => outcome.confidence >= cutoff and outcome.grade == grade)
+}
+
+spec fn Outcomes.kept_at(self, cutoff: Confidence) -> Int {
+  @detections.count(outcome => outcome.confidence >= cutoff)
+}
+
+spec fn Outcomes.correct_at(self, cutoff: Confidence) -> Int {
+  @detections.count(outcome => outcome.confidence >= cutoff and outcome.grade == credited)
+}
+
+spec fn Outcomes.answers(self) -> Int {
+  @misses + @detections.count(outcome => outcome.grade == credited)
 }

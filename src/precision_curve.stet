@@ -22,18 +22,61 @@ fn Step.precision(self) -> F64 {
 type Curve { steps: List<Step>, answers: Size }
 
 fn Curve.new(take outcomes: Outcomes) -> Curve {
+  claim result.is_of(old outcomes)
+
+  spec all = outcomes
   var ranked = take outcomes.detections
   ranked.sort_by_int(outcome => Int(rank_key(outcome.confidence)))
+  prove every j in 0..ranked.size {
+    every i in 0..j { ranked[i].confidence >= ranked[j].confidence }
+  } by {
+    key_order(ranked[j].confidence, ranked[i].confidence)
+  }
 
   var steps = List<Step>(), correct: Size = 0
   for at, outcome in ranked {
+    invariant correct == ranked[..at].count(each => each.grade == credited)
+    invariant every step in steps { step.is_of(all) }
+    invariant are_falling(steps)
+    invariant every step in steps { at == ranked.size or step.cutoff > ranked[at].confidence }
+    invariant every i in 0..at {
+      (at < ranked.size and ranked[i].confidence == ranked[at].confidence)
+        or has_cutoff(steps, ranked[i].confidence)
+    }
+
     correct += Int(outcome.grade == credited)
     if at + 1 == ranked.size or ranked[at + 1].confidence != outcome.confidence {
-      steps.push(Step { cutoff: without_negative_zero(outcome.confidence), kept: at + 1, correct })
+      step = Step { cutoff: without_negative_zero(outcome.confidence), kept: at + 1, correct }
+      proof cutoff_keeps_first(ranked, at + 1, step.cutoff)
+      prove step.is_of(all)
+      steps.push(step)
     }
   }
 
   Curve { steps, answers: as_count(correct + outcomes.misses) }
+}
+
+spec fn Curve.is_of(self, outcomes: Outcomes) -> Bool {
+  @answers == outcomes.answers()
+    and are_falling(@steps)
+    and (every step in @steps { step.is_of(outcomes) })
+    and every outcome in outcomes.detections { has_cutoff(@steps, outcome.confidence) }
+}
+
+spec fn Step.is_of(self, outcomes: Outcomes) -> Bool {
+  @kept == outcomes.kept_at(@cutoff)
+    and @correct == outcomes.correct_at(@cutoff)
+    and any outcome in outcomes.detections { outcome.confidence == @cutoff }
+}
+
+spec fn are_falling(steps: [Step]) -> Bool {
+  every j in 0..steps.size {
+    every i in 0..j { steps[i].cutoff > steps[j].cutoff }
+  }
+}
+
+spec fn has_cutoff(steps: [Step], cutoff: Confidence) -> Bool {
+  any step in steps { step.cutoff == cutoff }
 }
 
 // 0 and -0 share a step, whose cutoff mustn't depend on which of them came last.

@@ -42,6 +42,22 @@ pub fn RankedAtBar.tally(self, cutoff: Confidence, label: Label? = none) -> Tall
 
 // Returns a point for each distinct confidence among the detections, with the highest first.
 pub fn RankedAtBar.curve(self, label: Label? = none) -> List<Point> {
+  // Each point has the precision and the recall of the tally at its cutoff.
+  claim every point in result {
+    tally = @tally(point.cutoff, label)
+    identical(tally.precision(), some(point.precision)) and identical(tally.recall(), point.recall)
+  }
+
+  // The cutoffs fall, and are just the detections' confidences.
+  claim every j in 0..result.size {
+    every i in 0..j { result[i].cutoff > result[j].cutoff }
+  }
+
+  claim every confidence: Confidence {
+    (any point in result { point.cutoff == confidence })
+      == any outcome in @outcomes(label).detections { outcome.confidence == confidence }
+  }
+
   Curve(@outcomes(label)).points()
 }
 

@@ -10,3 +10,33 @@ proof fn sum_stays_below(sum: F64, precision: F64, count: Size) {
   prove F64(count) + 1.0 == F64(count + 1)
   prove sum + precision <= F64(count) + 1.0
 }
+
+proof fn kinds_add_up(outcomes: [Outcome], cutoff: Confidence) {
+  claim outcomes.count(outcome => outcome.confidence >= cutoff)
+    == outcomes.count(outcome => outcome.confidence >= cutoff and outcome.grade == credited)
+      + outcomes.count(outcome => outcome.confidence >= cutoff and outcome.grade == picks.right)
+      + outcomes.count(
+        outcome => outcome.confidence >= cutoff and outcome.grade == picks.mislabeled
+      )
+      + outcomes.count(outcome => outcome.confidence >= cutoff and outcome.grade == picks.near)
+      + outcomes.count(outcome => outcome.confidence >= cutoff and outcome.grade == picks.apart)
+  claim outcomes.count(outcome => outcome.grade == credited)
+    == outcomes.count(outcome => outcome.confidence >= cutoff and outcome.grade == credited)
+      + outcomes.count(outcome => outcome.confidence < cutoff and outcome.grade == credited)
+}
+
+// A cutoff that falls between two neighbors keeps just the outcomes up to there.
+proof fn cutoff_keeps_first(ranked: [Outcome], end: Int, cutoff: Confidence) {
+  require 0 <= end <= ranked.size
+  require every i, outcome in ranked { (outcome.confidence >= cutoff) == (i < end) }
+  claim ranked.count(outcome => outcome.confidence >= cutoff) == end
+  claim ranked.count(outcome => outcome.confidence >= cutoff and outcome.grade == credited)
+    == ranked[..end].count(outcome => outcome.grade == credited)
+
+  count_join(ranked[..end], ranked[end..], outcome => outcome.confidence >= cutoff)
+  count_join(
+    ranked[..end],
+    ranked[end..],
+    outcome => outcome.confidence >= cutoff and outcome.grade == credited,
+  )
+}
