@@ -46,3 +46,17 @@ spec fn Outcomes.correct_at(self, cutoff: Confidence) -> Int {
 spec fn Outcomes.answers(self) -> Int {
   @misses + @detections.count(outcome => outcome.grade == credited)
 }
+
+spec fn Outcomes.has_confidence(self, confidence: Confidence) -> Bool {
+  any outcome in @detections { outcome.confidence == confidence }
+}
+
+// It's positive if the cutoff `a` has a higher F1 than `b`, and 0 if they tie.
+spec fn Outcomes.f1_lead(self, a: Confidence, b: Confidence) -> Int {
+  @correct_at(a) * (@kept_at(b) + @answers()) - @correct_at(b) * (@kept_at(a) + @answers())
+}
+
+// The cutoff keeps something correct, and has at least this precision.
+spec fn Outcomes.meets(self, cutoff: Confidence, precision: Precision) -> Bool {
+  @correct_at(cutoff) > 0 and F64(@correct_at(cutoff)) / F64(@kept_at(cutoff)) >= precision
+}

@@ -20,6 +20,7 @@ fn Step.precision(self) -> F64 {
 // Has a step for each distinct confidence, with the highest first. It's made of whole counts, so
 // the order of the outcomes can't change it.
 type Curve { steps: List<Step>, answers: Size }
+  claim are_falling(@steps)
 
 fn Curve.new(take outcomes: Outcomes) -> Curve {
   claim result.is_of(old outcomes)
@@ -58,7 +59,6 @@ fn Curve.new(take outcomes: Outcomes) -> Curve {
 
 spec fn Curve.is_of(self, outcomes: Outcomes) -> Bool {
   @answers == outcomes.answers()
-    and are_falling(@steps)
     and (every step in @steps { step.is_of(outcomes) })
     and every outcome in outcomes.detections { has_cutoff(@steps, outcome.confidence) }
 }
@@ -66,7 +66,7 @@ spec fn Curve.is_of(self, outcomes: Outcomes) -> Bool {
 spec fn Step.is_of(self, outcomes: Outcomes) -> Bool {
   @kept == outcomes.kept_at(@cutoff)
     and @correct == outcomes.correct_at(@cutoff)
-    and any outcome in outcomes.detections { outcome.confidence == @cutoff }
+    and outcomes.has_confidence(@cutoff)
 }
 
 spec fn are_falling(steps: [Step]) -> Bool {
@@ -92,7 +92,19 @@ fn Curve.points(self) -> List<Point> {
   })
 }
 
-fn Curve.best_cutoff(self) -> Confidence? {
+fn Curve.with_best_f1(self) -> Step? {
+  claim if result is some(best) { best.correct > 0 and lists_step(@steps, best) }
+  claim every step in @steps {
+    if step.correct > 0 {
+      result is some(best)
+        and wins(
+          best.correct * (step.kept + @answers) - step.correct * (best.kept + @answers),
+          best.cutoff,
+          step.cutoff,
+        )
+    }
+  }
+
   @choose(_ => true, (a, b) => has_higher_f1(a, b, @answers))
 }
 
@@ -101,24 +113,55 @@ fn has_higher_f1(a: Step, b: Step, answers: Size) -> Bool {
   i128(a.correct) * (b.kept + answers) > i128(b.correct) * (a.kept + answers)
 }
 
-fn Curve.cutoff_for_precision(self, precision: Precision) -> Confidence? {
+fn Curve.with_most_recall(self, precision: Precision) -> Step? {
+  claim if result is some(best) {
+    best.correct > 0 and best.precision() >= precision and lists_step(@steps, best)
+  }
+
+  claim every step in @steps {
+    if step.correct > 0 and step.precision() >= precision {
+      result is some(best) and wins(best.correct - step.correct, best.cutoff, step.cutoff)
+    }
+  }
+
   @choose(step => step.precision() >= precision, (a, b) => a.correct > b.correct)
 }
 
-// Returns the cutoff of the best wanted step that has something correct, and the highest on a tie.
+// Returns the best wanted step that has something correct, and the first of those that tie.
 inline fn Curve.choose(
   self,
   is_wanted: fn(Step) -> Bool,
   is_better: fn(Step, Step) -> Bool,
-) -> Confidence? {
+) -> Step? {
   var best: Step? = none
-  for step in @steps {
+  for at, step in @steps {
+    invariant if best is some(so_far) {
+      so_far.correct > 0 and is_wanted(so_far) and any i in 0..at { identical(@steps[i], so_far) }
+    }
+
+    invariant every i in 0..at {
+      if @steps[i].correct > 0 and is_wanted(@steps[i]) {
+        best is some(so_far)
+          and not is_better(@steps[i], so_far)
+          and (is_better(so_far, @steps[i]) or so_far.cutoff >= @steps[i].cutoff)
+      }
+    }
+
     if step.correct == 0 or not is_wanted(step) { continue }
     if best is some(so_far) and not is_better(step, so_far) { continue }
     best = step
   }
 
-  best?.cutoff
+  best
+}
+
+spec fn lists_step(steps: [Step], step: Step) -> Bool {
+  any other in steps { identical(other, step) }
+}
+
+// One cutoff wins over another if it has a lead, or if they tie and it's no lower.
+spec fn wins(lead: Int, cutoff: Confidence, other: Confidence) -> Bool {
+  lead > 0 or (lead == 0 and cutoff >= other)
 }
 
 // Averages the highest precision that reaches each recall from 0% to 100%.

@@ -55,7 +55,7 @@ pub fn RankedAtBar.curve(self, label: Label? = none) -> List<Point> {
 
   claim every confidence: Confidence {
     (any point in result { point.cutoff == confidence })
-      == any outcome in @outcomes(label).detections { outcome.confidence == confidence }
+      == @outcomes(label).has_confidence(confidence)
   }
 
   Curve(@outcomes(label)).points()
@@ -64,7 +64,20 @@ pub fn RankedAtBar.curve(self, label: Label? = none) -> List<Point> {
 // Returns the cutoff with the highest F1, and the highest of those that tie. It's none if nothing
 // is correct.
 pub fn RankedAtBar.best_cutoff(self, label: Label? = none) -> Confidence? {
-  Curve(@outcomes(label)).best_cutoff()
+  spec outcomes = @outcomes(label)
+  claim if result is some(best) {
+    outcomes.has_confidence(best) and outcomes.correct_at(best) > 0
+  }
+
+  claim every other: Confidence {
+    if outcomes.has_confidence(other) and outcomes.correct_at(other) > 0 {
+      result is some(best) and wins(outcomes.f1_lead(best, other), best, other)
+    }
+  }
+
+  precision_curve = Curve(@outcomes(label))
+  proof has_each_cutoff(precision_curve, outcomes)
+  precision_curve.with_best_f1()?.cutoff
 }
 
 // Returns the cutoff with the most recall among those that have at least this precision, and the
@@ -74,7 +87,21 @@ pub fn RankedAtBar.cutoff_for_precision(
   precision: Precision,
   label: Label? = none,
 ) -> Confidence? {
-  Curve(@outcomes(label)).cutoff_for_precision(precision)
+  spec outcomes = @outcomes(label)
+  claim if result is some(best) {
+    outcomes.has_confidence(best) and outcomes.meets(best, precision)
+  }
+
+  claim every other: Confidence {
+    if outcomes.has_confidence(other) and outcomes.meets(other, precision) {
+      result is some(best)
+        and wins(outcomes.correct_at(best) - outcomes.correct_at(other), best, other)
+    }
+  }
+
+  precision_curve = Curve(@outcomes(label))
+  proof has_each_cutoff(precision_curve, outcomes)
+  precision_curve.with_most_recall(precision)?.cutoff
 }
 
 // Takes the highest precision that reaches each of the recalls 0, 0.01, … 1, or 0 if none does, and

@@ -40,3 +40,33 @@ proof fn cutoff_keeps_first(ranked: [Outcome], end: Int, cutoff: Confidence) {
     outcome => outcome.confidence >= cutoff and outcome.grade == credited,
   )
 }
+
+// Cutoffs that are equal keep the same outcomes, even if one is 0 and the other -0.
+proof fn has_each_cutoff(curve: Curve, outcomes: Outcomes) {
+  require curve.is_of(outcomes)
+  claim every cutoff: Confidence {
+    if outcomes.has_confidence(cutoff) {
+      any step in curve.steps {
+        step.cutoff == cutoff
+          and step.kept == outcomes.kept_at(cutoff)
+          and step.correct == outcomes.correct_at(cutoff)
+      }
+    }
+  }
+
+  prove every cutoff: Confidence {
+    every step in curve.steps {
+      if step.cutoff == cutoff {
+        step.kept == outcomes.kept_at(cutoff) and step.correct == outcomes.correct_at(cutoff)
+      }
+    }
+  } by {
+    keep_the_same(outcomes, step.cutoff, cutoff)
+  }
+}
+
+proof fn keep_the_same(outcomes: Outcomes, a: Confidence, b: Confidence) {
+  require a == b
+  claim outcomes.kept_at(a) == outcomes.kept_at(b)
+    and outcomes.correct_at(a) == outcomes.correct_at(b)
+}
