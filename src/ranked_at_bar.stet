@@ -5,13 +5,34 @@ part of overlap
 pub type RankedAtBar { bars: Bars, by_label: Map<Label, Outcomes> }
 
 fn RankedAtBar.add(edit self, detections: [Detection], answers: [Answer]) {
+  claim identical(@bars, old @bars)
+  claim if mark(detections, answers, @bars) returns marks {
+    @has_added(old self, marks, detections, answers)
+  }
+
   marks = mark(detections, answers, @bars)
   for at, detection in detections {
+    invariant every label: Label {
+      @misses_of(label) == (old self).misses_of(label)
+        and identical(
+          @detections_of(label),
+          (old self).detections_of(label)
+            + outcomes_under(label, detections, marks.best.grades, at),
+        )
+    }
+
     outcome = Outcome { confidence: detection.confidence, grade: marks.best.grades[at] }
     @by_label.get_or_insert(detection.label, Outcomes {}).detections.push(outcome)
   }
 
+  spec graded = self
   for at, answer in answers {
+    invariant every label: Label {
+      identical(@detections_of(label), graded.detections_of(label))
+        and @misses_of(label)
+          == graded.misses_of(label) + missed_count(marks.found_by, answers, label, at)
+    }
+
     if marks.found_by[at] is none {
       @by_label.get_or_insert(answer.label, Outcomes {}).misses += 1
     }
@@ -19,7 +40,19 @@ fn RankedAtBar.add(edit self, detections: [Detection], answers: [Answer]) {
 }
 
 fn RankedAtBar.combine(edit self, other: RankedAtBar) {
+  claim identical(@bars, old @bars) and @is_sum_of(old self, other)
+
   for label, outcomes in other.by_label {
+    invariant every each: Label {
+      if _rest.has(each) {
+        identical(@detections_of(each), (old self).detections_of(each))
+          and @misses_of(each) == (old self).misses_of(each)
+      } else {
+        identical(@detections_of(each), (old self).detections_of(each) + other.detections_of(each))
+          and @misses_of(each) == (old self).misses_of(each) + other.misses_of(each)
+      }
+    }
+
     @by_label.get_or_insert(label, Outcomes {}).include(outcomes)
   }
 }
@@ -117,4 +150,58 @@ pub fn RankedAtBar.mean_average_precision(self) -> F64? {
   claim is_none_or_share(result)
 
   mean(@labels().filter_map(label => @average_precision(label)))
+}
+
+spec fn RankedAtBar.detections_of(self, label: Label) -> [Outcome] {
+  if @by_label.get(label) is some(outcomes) { outcomes.detections } else { [] }
+}
+
+spec fn RankedAtBar.misses_of(self, label: Label) -> Int {
+  if @by_label.get(label) is some(outcomes) { outcomes.misses } else { 0 }
+}
+
+// Each label has what it had in `a`, and what it has in `b`.
+spec fn RankedAtBar.is_sum_of(self, a: RankedAtBar, b: RankedAtBar) -> Bool {
+  every label: Label {
+    identical(@detections_of(label), a.detections_of(label) + b.detections_of(label))
+      and @misses_of(label) == a.misses_of(label) + b.misses_of(label)
+  }
+}
+
+// Each label has what it had before, and its own share of one image's marks.
+spec fn RankedAtBar.has_added(
+  self,
+  before: RankedAtBar,
+  marks: Marks,
+  detections: [Detection],
+  answers: [Answer],
+) -> Bool {
+  every label: Label {
+    identical(
+      @detections_of(label),
+      before.detections_of(label)
+        + outcomes_under(label, detections, marks.best.grades, detections.size),
+    )
+      and @misses_of(label)
+        == before.misses_of(label) + missed_count(marks.found_by, answers, label, answers.size)
+  }
+}
+
+// Lists the outcomes of those of the first detections that have the label.
+spec fn outcomes_under(
+  label: Label,
+  detections: [Detection],
+  grades: [Grade],
+  end: Int,
+) -> [Outcome] {
+  if end <= 0 { return [] }
+  earlier = outcomes_under(label, detections, grades, end - 1)
+  if detections.get(end - 1) is some(detection)
+      and detection.label == label
+      and grades.get(end - 1) is some(grade)
+      and grade <= credited {
+    earlier + [Outcome { confidence: detection.confidence, grade }]
+  } else {
+    earlier
+  }
 }

@@ -22,6 +22,13 @@ pub type RankedScores { by_bar: List<RankedAtBar> } where by_bar.size > 0
 
 pub fn RankedScores.new(on: [Bar] = default_on_bars, near: Bar = 0.1) -> RankedScores
     fails BadBars {
+  claim succeeds == (on.size > 0 and every i in 1..on.size { on[i - 1] < on[i] })
+  claim if succeeds {
+    result.by_bar.size == on.size and every i, ranked in result.by_bar {
+      ranked.bars == Bars { on: on[i], near } and ranked.by_label.is_empty()
+    }
+  }
+
   if on.is_empty() { fail :empty }
   if any i in 1..on.size { on[i - 1] >= on[i] } { fail :not_rising }
   RankedScores {
@@ -31,11 +38,29 @@ pub fn RankedScores.new(on: [Bar] = default_on_bars, near: Bar = 0.1) -> RankedS
 
 // Judges one image afresh at each bar.
 pub fn RankedScores.add(edit self, detections: [Detection], answers: [Answer]) {
+  // At each bar, it keeps the marks that `judge` reads its verdicts from.
+  claim @by_bar.size == old @by_bar.size and every i, before in old @by_bar {
+    identical(@by_bar[i].bars, before.bars)
+      and if mark(detections, answers, before.bars) returns marks {
+        @by_bar[i].has_added(before, marks, detections, answers)
+      }
+  }
+
   for edit ranked in @by_bar { ranked.add(detections, answers) }
 }
 
 // Takes in the images that were added to `other`. It's refused if any bar differs, even `near`.
 pub fn RankedScores.combine(edit self, other: RankedScores) fails BadBars {
+  claim succeeds
+    == (@by_bar.size == other.by_bar.size
+      and every i, before in old @by_bar { before.bars == other.by_bar[i].bars })
+  claim if fails { identical(self, old self) }
+  claim if succeeds {
+    @by_bar.size == old @by_bar.size and every i, before in old @by_bar {
+      identical(@by_bar[i].bars, before.bars) and @by_bar[i].is_sum_of(before, other.by_bar[i])
+    }
+  }
+
   if @bars() != other.bars() { fail :different }
   for i, edit ranked in @by_bar { ranked.combine(other.by_bar[i]) }
 }
@@ -47,6 +72,9 @@ pub fn RankedScores.labels(self) -> List<Label> { @by_bar[0].labels() }
 
 // Returns the results at one of the "on" bars, without copying them.
 pub fn RankedScores.at(self, bar: F64) -> read RankedAtBar fails BadBars {
+  claim succeeds == any ranked in @by_bar { ranked.bars.on == bar }
+  claim if succeeds { result.bars.on == bar }
+
   @by_bar.first_where(ranked => ranked.bars.on == bar) else fail :not_listed(bar)
 }
 
