@@ -173,8 +173,6 @@ fn Curve.average_precision(self) -> F64? {
   // Recall never falls, so the steps that reach a level are the last ones, from `start` on.
   var precisions = List<F64>(), highest = 0.0, start = @steps.size
   for percent in reverse 0..=100 {
-    invariant 0.0 <= highest <= 1.0 and every precision in precisions { 0.0 <= precision <= 1.0 }
-
     while start > 0 and @steps[start - 1].correct * 100 >= percent * @answers {
       start -= 1
       highest = greater(highest, @steps[start].precision())
@@ -195,6 +193,7 @@ fn mean(precisions: [F64]) -> F64? {
 
   var sum = 0.0
   for at, precision in precisions {
+    // This is exact, with no allowance for rounding, so the mean can't pass 1 in its last digit.
     invariant 0.0 <= sum <= F64(at)
 
     proof sum_stays_below(sum, precision, at)

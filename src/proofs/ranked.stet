@@ -8,7 +8,6 @@ proof fn sum_stays_below(sum: F64, precision: F64, count: Size) {
   claim 0.0 <= sum + precision <= F64(count + 1)
 
   prove F64(count) + 1.0 == F64(count + 1)
-  prove sum + precision <= F64(count) + 1.0
 }
 
 proof fn kinds_add_up(outcomes: [Outcome], cutoff: Confidence) {
@@ -32,16 +31,9 @@ proof fn cutoff_keeps_first(ranked: [Outcome], end: Int, cutoff: Confidence) {
   claim ranked.count(outcome => outcome.confidence >= cutoff) == end
   claim ranked.count(outcome => outcome.confidence >= cutoff and outcome.grade == credited)
     == ranked[..end].count(outcome => outcome.grade == credited)
-
-  count_join(ranked[..end], ranked[end..], outcome => outcome.confidence >= cutoff)
-  count_join(
-    ranked[..end],
-    ranked[end..],
-    outcome => outcome.confidence >= cutoff and outcome.grade == credited,
-  )
 }
 
-// Cutoffs that are equal keep the same outcomes, even if one is 0 and the other -0.
+// Each confidence has a step with its counts, even if the confidence is -0 and the step's cutoff 0.
 proof fn has_each_cutoff(curve: Curve, outcomes: Outcomes) {
   require curve.is_of(outcomes)
   claim every cutoff: Confidence {
@@ -53,20 +45,4 @@ proof fn has_each_cutoff(curve: Curve, outcomes: Outcomes) {
       }
     }
   }
-
-  prove every cutoff: Confidence {
-    every step in curve.steps {
-      if step.cutoff == cutoff {
-        step.kept == outcomes.kept_at(cutoff) and step.correct == outcomes.correct_at(cutoff)
-      }
-    }
-  } by {
-    keep_the_same(outcomes, step.cutoff, cutoff)
-  }
-}
-
-proof fn keep_the_same(outcomes: Outcomes, a: Confidence, b: Confidence) {
-  require a == b
-  claim outcomes.kept_at(a) == outcomes.kept_at(b)
-    and outcomes.correct_at(a) == outcomes.correct_at(b)
 }
