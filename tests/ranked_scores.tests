@@ -168,11 +168,12 @@ test "no digit depends on how the images are ordered, split or combined" (
   expect every_result(shuffled_and_combined(images, seed)) == every_result(ranked_scores(images))
 }
 
-// A sum of two is the same in either order, so this has many more labels.
+// A sum of two is the same in either order, so this has many more labels. Another scene's
+// detections are mixed in, so that the average precisions aren't round numbers.
 test "nor does a mean over many labels" {
   scene = Scene { objects: 8, detections_each: 3, labels: 20, side: 100, object_size: 40 }
   images = List.filled_by(10, seed => Image {
-    detections: scene.detect(seed),
+    detections: scene.detect(seed) + scene.detect(seed + 100),
     answers: scene.answers(seed),
   })
 
