@@ -1,7 +1,8 @@
 # Notes
 
 ## Open questions
-None.
+- **Are the workers that split the images all in one program?** Here they are: ranked scores can be
+  passed between tasks and combined, but have no format in which to save or send them.
 
 ## Rules that must always hold
 1. With whole-pixel corners, I get exactly the survivors that a plain version would give me.

@@ -37,6 +37,7 @@ demo/main.stet is a longer program, which blends a photo's detections and report
 | `blend(detections, max_overlap)` | Thins, and then moves each survivor's edges to the mean of those that it stands for, weighted by confidence. It fails on a negative confidence. |
 | `judge(detections, answers, bars)` | Gives a verdict on each of one image's detections, and says which found each answer. |
 | `Scores(bars)` | Judges each image that you `add`. Its `labels()`, `tally(label)` and `total` give precision, recall and a count of each kind of mistake. |
+| `RankedScores(on, near)` | Takes each image once, and answers for every cutoff at several bars. See below. |
 
 A label is a u32. A confidence is a finite F32 on any scale, and making a Detection with any other
 panics, so pass raw output through `Confidence.of(x)`. One list can hold up to 2^32 - 1 items.
@@ -53,6 +54,63 @@ The two bars are the defaults of `Bars { on: 0.5, near: 0.1 }`.
 | spurious | none of those |
 
 An answer that isn't credited is a miss. NOTES.md has the rules for ties and other odd cases.
+
+## Ranked scores
+`Scores` ignores confidence. To compare two detectors, or to choose a cutoff to ship, use
+`RankedScores`. A cutoff keeps the detections that are at least that confident.
+
+```stet
+import vision/overlap { Answer, Detection, RankedScores, Rect }
+
+fn main() {
+  dog: overlap.Label = 16
+  detections = [
+    Detection { rect: Rect(0, 0, 10, 10), label: dog, confidence: 0.9 },
+    Detection { rect: Rect(100, 100, 110, 110), label: dog, confidence: 0.8 },
+    Detection { rect: Rect(20, 0, 27, 10), label: dog, confidence: 0.7 },
+  ]
+
+  answers = [
+    Answer { rect: Rect(0, 0, 10, 10), label: dog },
+    Answer { rect: Rect(20, 0, 30, 10), label: dog },
+  ]
+
+  var ranked = RankedScores()
+  ranked.add(detections, answers)  // Call this once for each image.
+  if ranked.mean_average_precision() is some(mean) { Console.print(mean.to_fixed(3)) }  // 0.670
+
+  at_half = ranked.at(0.5)
+  if at_half.best_cutoff(dog) is some(cutoff) {
+    Console.print("{cutoff} {at_half.tally(cutoff, dog).spurious}")  // 0.7 1
+  }
+}
+```
+
+| Call | What it does |
+|-|-|
+| `RankedScores(on, near)` | Takes a list of "on" bars, and fails if it's empty or not strictly rising. The defaults are `default_on_bars`, which is 0.5, 0.55, … 0.95, and 0.1. |
+| `add(detections, answers)` | Judges one image afresh at each bar. You can read results between additions. |
+| `combine(other)` | Takes in another worker's images. If any bar differs, `near` included, it fails and changes nothing. |
+| `labels()` | Lists the labels that have been seen, in rising order. |
+| `mean_average_precision(label)` | Returns a label's mean over the bars. With no label, it's the mean over both bars and labels. |
+| `at(bar)` | Returns the results at one bar, which have the calls below. It fails if the bar isn't in the list. |
+
+Leave the label out of the first four to get all labels together.
+
+| Call on `at(bar)` | What it returns |
+|-|-|
+| `tally(cutoff, label)` | What `Scores` would count if you dropped the less confident detections first. |
+| `curve(label)` | A `Point { cutoff, precision, recall }` for each distinct confidence, highest first. |
+| `best_cutoff(label)` | The cutoff of the point with the highest F1. |
+| `cutoff_for_precision(precision, label)` | The cutoff of the point with the most recall, among those with at least that precision. |
+| `average_precision(label)` | The mean, over the recalls 0, 0.01, … 1, of the highest precision that reaches each. It's none for a label with no answers. |
+| `mean_average_precision()` | Its mean over the labels that have answers. |
+
+Both choices of a cutoff skip points with nothing correct, take the highest cutoff on a tie, and are
+none if no point is left.
+
+Published figures, such as COCO's, may differ from these, since this package has no crowd regions
+and no cap on the detections per image.
 
 ## Speed
 A rectangle is compared with a block of 16 others at once, in F32 (src/blocks.stet). A pair that's
@@ -79,13 +137,19 @@ with AVX-512. They vary by a tenth or more from run to run.
 A program that runs just the survey peaks at about 105 MB, of which its detections and its two
 results are 51.
 
+bench/ranked.stet adds 5,000 photos to ranked scores, with 125 survivors each among 80 labels, and
+reads every label's average precision at the ten bars. Each half takes about 0.2 s, on one core.
+Ranked scores keep 8 bytes for each detection at each bar, which is 50 MB there. Each result is
+worked out afresh from all of its label's detections, so reading after every image gets slow.
+
 bench/main.stet times the package beside the plain version, and bench/unusual.stet times odd inputs.
 One that's tried in a grid before it goes to the tree, such as two dense clumps far apart, pays for
 both. Judging slows down when thousands of answers all overlap each other, since it then measures
 every pair: 100,000 detections on a heap of 10,000 answers take about 20 s.
 
 ## What's proved, and what's tested
-Each proof is about the calls that return. They take Stet's own sorts and vector operations as given.
+Each proof is about the calls that return. They take Stet's own sorts and vector operations as
+given.
 
 **Proved, of `thin` and `blend`:**
 - Each removed rectangle names a survivor of the same label and at least equal confidence.
@@ -111,6 +175,21 @@ Those proofs don't say that enough is removed. That no duplicate survives is onl
 
 That a detection gets the credit it deserves, and the right kind of mistake, is only tested.
 
+**Proved, of `RankedScores`:**
+- An average precision is never below 0 or above 1, and nor is any mean of them.
+- It refuses just the lists that are empty or not strictly rising, the bars that aren't listed, and
+  the combinings whose bars differ. A refused combining changes nothing.
+- At each bar, `add` keeps every detection once under its label, with its confidence and the kind of
+  verdict that `judge` gives, and counts every miss. `combine` keeps just what both sides had.
+- A curve has one point for each distinct confidence, highest first, with the precision and the
+  recall of the tally at that cutoff.
+- No point has a higher F1 than the best cutoff's, and no point with your precision has more recall
+  than the one chosen for it. Each choice is a point that qualifies and has something correct, is
+  the highest on a tie, and is none only if there's no such point.
+
+The last two start from the detections that were gathered for a label, or for all labels. Gathering
+them is only tested.
+
 **Proved, of the rest:**
 - A table has exactly the numbers that `Rect.overlap` gives.
 - `Rect(…)` accepts just the edges that are finite and not inside out, and keeps them.
@@ -124,17 +203,24 @@ That a detection gets the credit it deserves, and the right kind of mistake, is 
   rectangle names the first survivor that overlaps it by too much.
 - The allowances for rounding that keep a search from missing a pair, or judging from picking the
   wrong answer. Tests put pairs right at a bar, and small rectangles near 2^24.
-- A blend is the plain version's, and stays within the rectangles that went into it. NOTES.md has
-  the one known exception, for a pile of hundreds of millions.
+- A blend is the plain version's, and stays within the rectangles that went into it. That's promised
+  only for piles under fifty million.
 - The tree's searches stay short at any scale, however far away a few strays are.
-- `Scores.labels()` lists the labels that have been seen, in order.
+- `labels()` lists the labels that have been seen, in order.
+- The tally at a cutoff is exactly what `Scores` gives once the less confident detections are
+  dropped.
+- No ranked result depends, even in its last digit, on the order of the images or on how they're
+  split and combined.
+- Average precisions and their means are within 1e-12 of a plain version's, which judges every image
+  again for each cutoff (tests/plain_ranked.stet).
 
 test/at_scale.sh tries the optimized vector code on all cores, against the plain version on some 500
-images of up to 60,000 detections, and against the rules on a million.
+images of up to 60,000 detections, and against the rules on a million. It checks ranked scores
+against `Scores` on 5,000 photos, and on a million detections.
 
 **Checked at run time,** with a panic:
-- A rectangle that's written as a record, a confidence, a limit and a bar, where each is made, and a
-  table's row and column.
+- A rectangle that's written as a record, a confidence, a limit, a bar and a precision that you
+  name, where each is made, and a table's row and column.
 - A list has fewer than 2^32 items, and a count or a table's size is at most 2^56.
 - One fact about rounding that isn't proved: a mean of rectangles is a rectangle.
 - The stack has room for two recursions, one over a label's 8 hex digits and one over the tree's
