@@ -1,8 +1,13 @@
 # Notes
 
 ## Open questions
-- **Are the workers that split the images all in one program?** Here they are: ranked scores can be
-  passed between tasks and combined, but have no format in which to save or send them.
+- **What should whole pixels do with a sliver?** That's a pile that lies wholly between two
+  neighboring whole numbers, such as a lone rectangle from 3.25 to 3.75. Any whole edge would reach
+  outside it, so rules 4 and 11 can't both hold. Here rule 4 wins: those two edges stay as they were
+  blended, **and aren't whole**. The other ways are to let rule 4 give, or to refuse the image.
+- **May a whole-pixel blend reach outside its pile by up to half a pixel?** Here it may not, by rule
+  4. So a lone rectangle from 0.25 to 10.75 becomes 1 to 10, though 0 and 11 are nearer, and one
+  from 0.25 to 1.75 is left with no width.
 
 ## Rules that must always hold
 1. With whole-pixel corners, I get exactly the survivors that a plain version would give me.
@@ -19,6 +24,9 @@
 9. No ranked result depends, even in its last digit, on the order in which I add images, or on how I
    split and combine them.
 10. An average precision is never below 0 or above 1.
+11. With whole pixels on, every edge that I get back is a whole number, less than one pixel from
+    where the blend puts it with them off. Only a sliver's two edges are excepted, by rule 4.
+12. Whole pixels change nothing about a survivor but its edges.
 
 ## Other rules
 - Of two detections with equal confidence, the earlier in the input counts as the more confident.
@@ -32,6 +40,10 @@
 - Blending doesn't change who survives, so two blended survivors may overlap by more than the
   limit. If all of a pile's confidences are 0, its survivor doesn't move.
 - A blend keeps its survivor's confidence, and only the corners move.
+- Whole pixels are off by default, and come last. Each edge of every survivor goes to the nearer
+  whole number, or to the greater from halfway. If that's outside the smallest rectangle around its
+  pile, it goes to the one on its other side. The pile includes detections with a confidence of 0.
+- With whole pixels on, an edge that's already whole stays, however large, and none is -0.
 - Spurious is a fifth kind of mistake. It covers a detection on empty background, and one that has
   both the wrong label and a poor place.
 - Every answer that isn't credited is a miss, so one mislabeled object makes a wrong label and a
@@ -44,6 +56,7 @@
   a bar that isn't exactly one of the list's. The default bars are the numbers that I'd type.
 - Ranked scores are only combined if all of their bars are the same, "near" included. A refusal
   changes neither.
+- Ranked scores are combined within one program, and have no format in which to save or send them.
 - A cutoff keeps the detections that are at least that confident. An answer whose finder is cut off
   is a miss.
 - A curve has one point for each distinct confidence, highest first. Equal confidences enter
