@@ -15,8 +15,15 @@ NegativeConfidence is Shown {
 
 // Thins the detections, and then moves each survivor's edges to the mean of those that it stands
 // for, weighted by confidence. A survivor keeps its label and its confidence.
-pub fn blend(detections: [Detection], max_overlap: Overlap = 0.5) -> Thinned
-    fails NegativeConfidence {
+//
+// With `whole_pixels`, each edge then moves to the nearer whole number, or to the greater from
+// halfway. It takes the one on its other side rather than reach outside its pile. If a pile spans
+// no whole number across or down, those two edges stay as they were blended.
+pub fn blend(
+  detections: [Detection],
+  max_overlap: Overlap = 0.5,
+  whole_pixels: Bool = false,
+) -> Thinned fails NegativeConfidence {
   claim fails == detections.any(detection => detection.confidence < 0.0)
   claim if succeeds { result.accounts_for(detections) }
   claim if succeeds { result.loses_no_object(detections, max_overlap) }
@@ -32,7 +39,9 @@ pub fn blend(detections: [Detection], max_overlap: Overlap = 0.5) -> Thinned
   }
 
   if first_negative(detections) is some(at) { fail NegativeConfidence { at } }
-  thin_with(detections, max_overlap, :blended)
+  var blended = thin_with(detections, max_overlap, :blended)
+  if whole_pixels { blended.round_edges(detections) }
+  blended
 }
 
 spec fn is_within(rect: Rect, pile: [Rect]) -> Bool {

@@ -1,0 +1,111 @@
+import overlap { Confidence, Detection, NegativeConfidence, Rect, Thinned, blend }
+
+fn found(rect: Rect, confidence: Confidence) -> Detection {
+  Detection { rect, label: 1, confidence }
+}
+
+fn expect_rects(detections: [Detection], expected: [Rect]) {
+  rects = blend(detections, whole_pixels: true).survivors.map(survivor => survivor.rect)
+  expect rects == expected
+  expect rects.map(edge_bits) == expected.map(edge_bits)  // This tells -0 from 0.
+}
+
+fn edge_bits(rect: Rect) -> List<u32> {
+  [rect.left, rect.top, rect.right, rect.bottom].map(edge => edge.bits())
+}
+
+test "each edge moves to the nearer whole number, but only if that's chosen" {
+  detections = [
+    found(Rect(100, 200, 300, 360), 0.9),
+    found(Rect(108, 196, 310, 364), 0.8),
+    found(Rect(400, 80, 500, 160), 0.7),
+  ]
+
+  expect blend(detections, whole_pixels: true) == Thinned {
+    survivors: [found(Rect(104, 198, 305, 362), 0.9), found(Rect(400, 80, 500, 160), 0.7)],
+    sources: [0, 2],
+    survivor_of: [0, 0, 1],
+  }
+
+  expect blend(detections).survivors[0].rect.left.to_fixed(2) == "103.76"
+}
+
+test "an edge that's halfway takes the greater, on either side of 0" {
+  at: F32 = each(0, -20)
+  (first, second) = (Rect(at, at, at + 10, at + 10), Rect(at + 1, at + 1, at + 11, at + 11))
+  expect blend([found(first, 0.5), found(second, 0.5)], whole_pixels: true)
+    == Thinned { survivors: [found(second, 0.5)], sources: [0], survivor_of: [0, 0] }
+}
+
+test "an edge that's just short of halfway takes the lesser" {
+  (rect, weightless) = (Rect(0.49999997, -0.50000006, 10, 10), Rect(-1, -1, 10, 10))
+  expect_rects([found(rect, 1), found(weightless, 0)], [Rect(0, -1, 10, 10)])
+}
+
+test "an edge is never -0" {
+  expect_rects(
+    [found(Rect(0, 0, 10, 10), 0.75), found(Rect(-1, -1, 9, 9), 0.25)],
+    [Rect(0, 0, 10, 10)],
+  )
+  expect_rects([found(Rect(-0.0, -0.75, -0.0, 0.25), 1)], [Rect(0, 0, 0, 0)])
+}
+
+test "the detections needn't have whole corners" {
+  expect_rects(
+    [found(Rect(9.25, 19.5, 40.25, 60.5), 0.75), found(Rect(11.25, 21.5, 42.25, 58.5), 0.25)],
+    [Rect(10, 20, 41, 60)],
+  )
+}
+
+test "rounding has no say in who survives" {
+  expect_rects(
+    [found(Rect(0, 0, 10, 10), 0.9), found(Rect(0, 0, 5.25, 10), 0.8)],
+    [Rect(0, 0, 8, 10)],
+  )
+}
+
+test "an edge that's whole stays, however large" {
+  (odd, wide) = (Rect(8388609, 0, 8388621, 10), Rect(-1e30, 20, 1e30, 30))
+  expect_rects([found(odd, 0.9), found(wide, 0.8)], [odd, wide])
+
+  widest = Rect(-F32.max_value(), -8388609, F32.max_value(), 16777215)
+  expect_rects([found(widest, 1)], [widest])
+}
+
+test "no confidence, a negative one and no detections are as without whole pixels" {
+  (first, second) = (Rect(0, 0, 10, 10), Rect(1, 0, 11, 10))
+  expect_rects([found(first, 0), found(second, 0)], [first])
+  expect blend([found(first, 0), found(second, -1)], whole_pixels: true) fails NegativeConfidence {
+    at: 1,
+  }
+
+  expect_rects([], [])
+}
+
+test "a survivor that blending doesn't move is rounded too" {
+  (rect, confidence) = (Rect(0.75, 1.5, 10.25, 11.25), each(0.0, 0.5))
+  expect_rects([found(rect, F32(confidence))], [Rect(1, 2, 10, 11)])
+  expect blend([found(rect, 1)], 1.0, whole_pixels: true).survivors
+    == [found(Rect(1, 2, 10, 11), 1)]
+}
+
+test "an edge takes the farther whole number rather than reach outside its pile" {
+  rect = Rect(0.25, -10.75, 10.75, -0.5)
+  expect_rects([found(rect, 1)], [Rect(1, -10, 10, -1)])
+  expect_rects([found(Rect(0.25, 0, 1.75, 10), 1)], [Rect(1, 0, 1, 10)])
+
+  // Any detection in the pile makes room, even one with no weight.
+  expect_rects([found(rect, 1), found(Rect(0, -10.75, 10.75, 0), 0)], [Rect(0, -10, 10, 0)])
+}
+
+test "a pile that spans no whole number keeps just those two edges" {
+  expect_rects([found(Rect(3.25, 0.75, 3.75, 10.25), 1)], [Rect(3.25, 1, 3.75, 10)])
+  expect_rects([found(Rect(0.75, -2.5, 10.25, -2.5), 1)], [Rect(1, -2.5, 10, -2.5)])
+}
+
+test "a thin blend is rounded if its pile spans a whole number" {
+  expect_rects(
+    [found(Rect(3.5, 0, 3.875, 10), 1), found(Rect(3.5, 0, 4, 10), 0.5)],
+    [Rect(4, 0, 4, 10)],
+  )
+}
