@@ -74,6 +74,14 @@ fn check_aerial() {
   ensure(scores.total.answers() == answers.size, "each answer is counted once")
 }
 
+fn check_whole_pixels(detections: [Detection]) {
+  expected = plain.to_whole_pixels(overlap.blend(detections), detections)
+  ensure(
+    overlap.blend(detections, whole_pixels: true) == expected,
+    "it rounds as the plain version does",
+  )
+}
+
 // Half of these have fractional corners, so the plain version measures with `Rect.overlap`.
 fn check_image(image: Image) {
   Image { detections, answers } = image
@@ -86,6 +94,7 @@ fn check_image(image: Image) {
     "it blends as the plain version does",
   )
 
+  check_whole_pixels(detections)
   for survivors in [thinned.survivors, blended.survivors] {
     expected = plain.judge(survivors, answers, Bars {}, Rect.overlap)
     ensure(overlap.judge(survivors, answers) == expected, "it judges as the plain version does")
@@ -171,6 +180,7 @@ fn main() {
   check_validation_set()
   check_crowd()
   check_aerial()
+  check_whole_pixels(validation_set.aerial_survey(1).detections)
   check_ranked_against_plain(validation_set.thinned_photos(20))
   check_ranked(validation_set.thinned_photos(5000))
   check_ranked([validation_set.aerial_survey(0), validation_set.crowd_frame(1)])

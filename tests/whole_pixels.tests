@@ -1,4 +1,7 @@
-import overlap { Confidence, Detection, NegativeConfidence, Rect, Thinned, blend }
+import overlap { Confidence, Detection, NegativeConfidence, Overlap, Rect, Thinned, blend }
+import ./helpers { Small }
+import ./plain
+import ./validation_set
 
 fn found(rect: Rect, confidence: Confidence) -> Detection {
   Detection { rect, label: 1, confidence }
@@ -108,4 +111,42 @@ test "a thin blend is rounded if its pile spans a whole number" {
     [found(Rect(3.5, 0, 3.875, 10), 1), found(Rect(3.5, 0, 4, 10), 0.5)],
     [Rect(4, 0, 4, 10)],
   )
+}
+
+fn expect_as_plain(detections: [Detection], limit: Overlap) {
+  rounded = blend(detections, limit, whole_pixels: true)
+  expect rounded == plain.to_whole_pixels(plain.blend(detections, limit, Rect.overlap), detections)
+  for survivor in rounded.survivors { expect not edge_bits(survivor.rect).has(F32(-0.0).bits()) }
+}
+
+// Quarters of a pixel make many halves, slivers and edges near their pile's.
+fn in_quarters(small: Small, origin: Int) -> Detection {
+  detection = small.detection(4 * origin, 1)
+  Rect { left, top, right, bottom } = detection.rect
+  Detection { ..detection, rect: Rect(left / 4, top / 4, right / 4, bottom / 4) }
+}
+
+test "tiny rectangles round as the plain version's do" (smalls: List<Small>, limit: Overlap) {
+  origin = each(0, -1, -3, 4_000_000)
+  expect_as_plain(smalls.map(small => in_quarters(small, origin)), limit)
+}
+
+test "rectangles of any size and weight round as the plain version's do" (
+  rects: List<(Rect, Confidence)>,
+  limit: Overlap,
+) {
+  expect_as_plain(rects.map(((rect, weight)) => found(rect, weight.abs())), limit)
+}
+
+test "photos and crowds round as the plain version's do" {
+  seed = each(0, 1)
+  image = each(validation_set.photo(seed), validation_set.crowd_frame(seed, people: 110))
+  expect_as_plain(image.detections, 0.5)
+}
+
+test "a lone rectangle rounds the same way wherever it is" (small: Small, origin: i16) {
+  here = blend([in_quarters(small, 0)], whole_pixels: true).survivors[0].rect
+  shift = F32(origin)
+  there = Rect(here.left + shift, here.top + shift, here.right + shift, here.bottom + shift)
+  expect_rects([in_quarters(small, origin)], [there])
 }
