@@ -27,20 +27,21 @@ inline fn Rect.around(self, other: Rect) -> Rect {
   }
 }
 
+// The four edges are rounded side by side, in one vector.
 inline fn Rect.rounded_within(self, bound: Rect) -> Rect {
-  Rect {
-    left: rounded_edge(@left, bound.left, bound.right),
-    top: rounded_edge(@top, bound.top, bound.bottom),
-    right: rounded_edge(@right, bound.left, bound.right),
-    bottom: rounded_edge(@bottom, bound.top, bound.bottom),
-  }
+  var edges = [@left, @top, @right, @bottom]
+  lows = [bound.left, bound.top, bound.left, bound.top]
+  highs = [bound.right, bound.bottom, bound.right, bound.bottom]
+  for k in 0..4 { edges[k] = rounded_edge(edges[k], lows[k], highs[k]) }
+  Rect { left: edges[0], top: edges[1], right: edges[2], bottom: edges[3] }
 }
 
 // Returns the nearest whole number from `low` to `high`, or the edge itself if there's none.
 inline fn rounded_edge(edge: F32, low: F32, high: F32) -> F32 {
-  (first, last) = (low.ceil(), high.floor())
-  if first > last { return edge }
+  (below, above) = (edge.floor(), edge.ceil())
+  nearer = if edge - below < 0.5 { below } else { above }
+  whole = if below < low { above } else if above > high { below } else { nearer }
 
   // Adding 0 turns -0 into 0.
-  lesser(greater(edge.round_half_ceiling(), first), last) + 0.0
+  if whole <= high { whole + 0.0 } else { edge }
 }
