@@ -8,7 +8,7 @@ must only panic explicitly
 part src/rect, src/overlap_table, src/ranks, src/thin, src/blend, src/whole_pixels
 part src/marks, src/judge, src/scores
 part src/outcomes, src/precision_curve, src/ranked_at_bar, src/ranked_scores
-part src/proofs/scores, src/proofs/ranked
+part src/proofs/scores, src/proofs/ranked, src/proofs/whole_pixels
 
 // The detector's number for a kind of object.
 pub type Label = u32
