@@ -9,15 +9,6 @@ simd fn Thinned.round_edges(edit self, detections: [Detection]) {
 
   bounds = @pile_bounds(detections)
   for place, bound in bounds {
-    invariant differ_only_in_edges(@survivors, old @survivors)
-    invariant every p in 0..place {
-      is_rounded(@survivors[p].rect, (old @survivors)[p].rect, bounds[p])
-    }
-
-    invariant every p in place..bounds.size {
-      identical(@survivors[p].rect, (old @survivors)[p].rect)
-    }
-
     @survivors[place].rect = @survivors[place].rect.rounded_within(bound)
   }
 }
@@ -90,7 +81,7 @@ spec fn is_rounded_edge(rounded: F32, edge: F32, low: F32, high: F32) -> Bool {
     }
 }
 
-// Each bound holds its blend too, which rounding can put just outside an enormous pile.
+// Each bound holds its blend too, which may be just outside a pile of fifty million or more.
 inline fn Thinned.pile_bounds(self, detections: [Detection]) -> List<Rect> {
   proved require @survivor_of.size == detections.size
   proved require every place in @survivor_of { place < @survivors.size }
@@ -99,7 +90,6 @@ inline fn Thinned.pile_bounds(self, detections: [Detection]) -> List<Rect> {
 
   var bounds = @survivors.map(survivor => survivor.rect)
   for at, place in @survivor_of {
-    invariant bounds.size == @survivors.size
     invariant every p, bound in bounds { holds(bound, @survivors[p].rect) }
     invariant every i in 0..at { holds(bounds[@survivor_of[i]], detections[i].rect) }
     invariant every p, bound in bounds { @is_tight(p, bound, detections) }

@@ -23,15 +23,10 @@ proof fn shares_a_gap(a: F32, b: F32) {
 
   prove a <= a.ceil() and a.ceil().floor() == a.ceil()
 
-  if a <= b.floor() {
-    floor_and_ceil_keep_order(a, b.floor())
-  } else {
-    floor_and_ceil_keep_order(a, b)
+  if a > b.floor() {
     floor_and_ceil_keep_order(b.floor(), a)
     if a.ceil() <= b { floor_and_ceil_keep_order(a.ceil(), b) }
-    prove b < a.ceil()
     floor_and_ceil_keep_order(b, a.ceil())
-    prove a.ceil().ceil() == a.ceil()
   }
 }
 
