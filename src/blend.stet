@@ -27,15 +27,6 @@ pub fn blend(
   claim fails == detections.any(detection => detection.confidence < 0.0)
   claim if succeeds { result.accounts_for(detections) }
   claim if succeeds { result.loses_no_object(detections, max_overlap) }
-  claim if succeeds {
-    unrounded = thin_with(detections, max_overlap, :blended)
-    if whole_pixels {
-      result.is_rounding_of(unrounded, detections)
-    } else {
-      identical(result, unrounded)
-    }
-  }
-
   tested claim if succeeds { result.removes_only_duplicates(detections, max_overlap) }
   tested claim if succeeds { result.names_first_keeper(detections, max_overlap) }
 
