@@ -40,10 +40,8 @@
 - Blending doesn't change who survives, so two blended survivors may overlap by more than the
   limit. If all of a pile's confidences are 0, its survivor doesn't move.
 - A blend keeps its survivor's confidence, and only the corners move.
-- Whole pixels are off by default, and come last. Each edge of every survivor goes to the nearer
-  whole number, or to the greater from halfway. If that's outside the smallest rectangle around its
-  pile, it goes to the one on its other side. The pile includes detections with a confidence of 0.
-- With whole pixels on, an edge that's already whole stays, however large, and none is -0.
+- For rule 4 and whole pixels, outside a pile means outside the smallest rectangle around it. A pile
+  includes the detections whose confidence is 0.
 - Spurious is a fifth kind of mistake. It covers a detection on empty background, and one that has
   both the wrong label and a poor place.
 - Every answer that isn't credited is a miss, so one mislabeled object makes a wrong label and a

@@ -34,7 +34,7 @@ demo/main.stet is a longer program, which blends a photo's detections and report
 | `a.overlap(b)` | Returns shared area divided by combined area (IoU). |
 | `OverlapTable(rows, columns)` | Measures every pair from two lists. Read it with `at(row, column)` or `row(row)`. |
 | `thin(detections, max_overlap)` | Goes from most to least confident, and removes each detection that a survivor of its label overlaps by *more than* the limit, which is 0.5 by default. Returns the `survivors`, their `sources` in the input, and which survivor stands for each detection (`survivor_of`). |
-| `blend(detections, max_overlap)` | Thins, and then moves each survivor's edges to the mean of those that it stands for, weighted by confidence. It fails on a negative confidence. |
+| `blend(detections, max_overlap, whole_pixels)` | Thins, and then moves each survivor's edges to the mean of those that it stands for, weighted by confidence. It fails on a negative confidence. `whole_pixels` is off by default, and is described below. |
 | `judge(detections, answers, bars)` | Gives a verdict on each of one image's detections, and says which found each answer. |
 | `Scores(bars)` | Judges each image that you `add`. Its `labels()`, `tally(label)` and `total` give precision, recall and a count of each kind of mistake. |
 | `RankedScores(on, near)` | Takes each image once, and answers for every cutoff at several bars. See below. |
@@ -54,6 +54,36 @@ The two bars are the defaults of `Bars { on: 0.5, near: 0.1 }`.
 | spurious | none of those |
 
 An answer that isn't credited is a miss. NOTES.md has the rules for ties and other odd cases.
+
+## Whole pixels
+With `whole_pixels: true`, `blend` ends by moving each survivor's edges to whole numbers. Nothing
+else about the survivors changes, and the detections needn't have whole corners.
+
+```stet
+import vision/overlap { Detection, Rect }
+
+fn main() {
+  dog: overlap.Label = 16
+  detections = [
+    Detection { rect: Rect(100, 200, 300, 360), label: dog, confidence: 0.9 },
+    Detection { rect: Rect(108, 196, 310, 364), label: dog, confidence: 0.8 },
+  ]
+
+  blended = overlap.blend(detections, whole_pixels: true)
+  Rect { left, top, right, bottom } = blended.survivors[0].rect
+  Console.print("{left} {top} {right} {bottom}")  // 104 198 305 362
+}
+```
+
+An edge goes to the nearer whole number, or to the greater from halfway, and is never -0. But a
+blend never reaches outside its *pile*, the rectangles that went into it. That makes two exceptions:
+
+- If the nearer number is outside the pile, the edge takes the one on its other side. So a lone
+  rectangle from 0.25 to 10.75 becomes 1 to 10, and one from 0.25 to 1.75 is left with no width.
+- If a pile lies wholly between two neighboring whole numbers, such as from 3.25 to 3.75, those two
+  edges stay as they were blended, and **aren't whole**. Such a sliver is under a pixel wide or
+  high, so there's nothing to crop. To leave slivers out, skip survivors whose `width()` or
+  `height()` is under 1.
 
 ## Ranked scores
 `Scores` ignores confidence. To compare two detectors, or to choose a cutoff to ship, use
@@ -137,6 +167,9 @@ with AVX-512. They vary by a tenth or more from run to run.
 A program that runs just the survey peaks at about 105 MB, of which its detections and its two
 results are 51.
 
+Whole pixels add about 15% to blending a crowd frame, 30% to the survey and 45% to a photo, which is
+about 10 microseconds (bench/whole_pixels.stet).
+
 bench/ranked.stet adds 5,000 photos to ranked scores, with 125 survivors each among 80 labels, and
 reads every label's average precision at the ten bars. Each half takes about 0.2 s, on one core.
 Ranked scores keep 8 bytes for each detection at each bar, which is 50 MB there. Each result is
@@ -164,6 +197,16 @@ In a grid, the first of these is checked on every call, since it rests on the gr
 nothing. If the check ever failed, the tree would thin that label, and the tree needs no check.
 
 Those proofs don't say that enough is removed. That no duplicate survives is only tested.
+
+**Proved, of the step that rounds a blend to whole pixels:**
+- It changes nothing but the survivors' edges.
+- Each edge goes to one of the two whole numbers on either side of it, so it moves by less than a
+  pixel, and stays if it's whole. Only a sliver's two edges aren't rounded, and they don't move. No
+  edge is -0.
+- It never takes a survivor outside the smallest rectangle around its blend and its pile.
+
+That `blend` takes this step just when you ask is only tested. So is which of the two numbers an
+edge prefers: the nearer, or the greater from halfway.
 
 **Proved, of `judge` and `Scores`:**
 - No marked answer is credited to two detections.
