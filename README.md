@@ -181,32 +181,33 @@ both. Judging slows down when thousands of answers all overlap each other, since
 every pair: 100,000 detections on a heap of 10,000 answers take about 20 s.
 
 ## What's proved, and what's tested
-Each proof is about the calls that return. They take Stet's own sorts and vector operations as
-given.
+The proofs say what's true when a call returns, and not that it will return. They take Stet's own
+sorts and vector operations as given. Where they speak of overlap, they mean the number that
+`Rect.overlap` gives. That this is shared area over combined area is only tested.
 
 **Proved, of `thin` and `blend`:**
-- Each removed rectangle names a survivor of the same label and at least equal confidence.
+- Each removed rectangle names a survivor of the same label and at least equal confidence. For large
+  or crowded images, this holds because the fast search's answer is checked on every call. If the
+  check ever failed, a slower search that's proved would take over.
 - Each survivor has the label and the confidence of its source, and in `thin` its edges too. It
   stands for itself, and the survivors come most confident first, with ties in their input order.
 - A rectangle is only removed for a survivor that overlaps it by more than the limit, before any
-  blending. The proof covers F32's rounding, for pairs whose edges are within 1e9 of 0 and whose
-  sides are 0 or at least 1e-6. That includes whole pixels up to 2^24.
+  blending. This is proved, rounding and all, where both have edges within 1e9 of 0 and sides that
+  are 0 or at least 1e-6. That includes whole pixels up to 2^24. Other sizes are only tested.
 - `blend` fails just when a confidence is negative.
 
-In a grid, the first of these is checked on every call, since it rests on the grid's search missing
-nothing. If the check ever failed, the tree would thin that label, and the tree needs no check.
-
-Those proofs don't say that enough is removed. That no duplicate survives is only tested.
+Those proofs don't say that every duplicate is removed, or where blending puts an edge. Both are
+only tested.
 
 **Proved, of the step that rounds a blend to whole pixels:**
 - It changes nothing but the survivors' edges.
 - Each edge goes to one of the two whole numbers on either side of it, so it moves by less than a
   pixel, and stays if it's whole. Only a sliver's two edges aren't rounded, and they don't move. No
   edge is -0.
-- It never takes a survivor outside the smallest rectangle around its blend and its pile.
+- A blend that's within its pile is still within it once it's rounded.
 
-That `blend` takes this step just when you ask is only tested. So is which of the two numbers an
-edge prefers: the nearer, or the greater from halfway.
+It's only tested that the blend was within its pile to begin with, that `blend` takes this step just
+when you ask, and that an edge prefers the nearer number, or the greater from halfway.
 
 **Proved, of `judge` and `Scores`:**
 - No marked answer is credited to two detections.
@@ -220,26 +221,25 @@ That a detection gets the credit it deserves, and the right kind of mistake, is 
 
 **Proved, of `RankedScores`:**
 - An average precision is never below 0 or above 1, and nor is any mean of them.
-- It refuses just the lists that are empty or not strictly rising, the bars that aren't listed, and
-  the combinings whose bars differ. A refused combining changes nothing.
+- A list of bars is refused just when it's empty or not strictly rising. `at` fails just when its
+  bar isn't listed. `combine` fails just when the bars differ, and then changes nothing.
 - At each bar, `add` keeps every detection once under its label, with its confidence and the kind of
   verdict that `judge` gives, and counts every miss. `combine` keeps just what both sides had.
 - A curve has one point for each distinct confidence, highest first, with the precision and the
   recall of the tally at that cutoff.
-- No point has a higher F1 than the best cutoff's, and no point with your precision has more recall
-  than the one chosen for it. Each choice is a point that qualifies and has something correct, is
-  the highest on a tie, and is none only if there's no such point.
+- Of the points that have something correct, `best_cutoff` picks the one with the highest F1.
+  `cutoff_for_precision` picks the one with the most recall, among those that reach your precision.
+  Both take the highest cutoff on a tie, and are none only if there's no point to pick.
 
-The last two start from the detections that were gathered for a label, or for all labels. Gathering
-them is only tested.
+It's only tested that a result is worked out from the right detections, those of your label or of
+all labels, and that a tally reports each mistake under the right kind.
 
 **Proved, of the rest:**
 - A table has exactly the numbers that `Rect.overlap` gives.
 - `Rect(…)` accepts just the edges that are finite and not inside out, and keeps them.
 - No index is out of range and no integer overflows, apart from the checks at run time below.
 
-**Only tested:**
-- `Rect.overlap` is shared area over combined area. The proofs above take it as their measure.
+**Also only tested:**
 - With whole-pixel corners up to 2^24, the survivors and the verdicts are exactly those of a plain
   version that counts areas in integers (tests/plain.stet). With any other corners, they're those
   that measuring each pair with `Rect.overlap` gives. So no duplicate survives, and a removed
