@@ -113,6 +113,38 @@ test "a thin blend is rounded if its pile spans a whole number" {
   )
 }
 
+fn expect_lone(rect: Rect, expected: Rect) {
+  expect_rects([found(rect, 0.9)], [expected])
+  expect blend([found(rect, 0.9)], whole_pixels: true).survivors == [found(expected, 0.9)]
+  expect blend([found(rect, 0.9)]).survivors == [found(rect, 0.9)]
+}
+
+test "a lone rectangle takes the nearer whole numbers, even where they're outside it" {
+  expect_lone(Rect(0.4, 0.4, 10.6, 10.6), Rect(0, 0, 11, 11))
+  expect_lone(Rect(0.25, 0, 1.75, 10), Rect(0, 0, 2, 10))
+}
+
+test "a rectangle that spans no whole number gets whole edges too" {
+  expect_lone(Rect(0.2, 0.2, 0.8, 0.8), Rect(0, 0, 1, 1))
+  expect_lone(Rect(3.25, 0, 3.75, 10), Rect(3, 0, 4, 10))
+}
+
+test "a survivor whose two edges land on one number stays, with no area" {
+  expect_lone(Rect(3.25, 5, 3.25, 40), Rect(3, 5, 3, 40))
+  expect_lone(Rect(3.5, 5, 3.75, 40), Rect(4, 5, 4, 40))
+}
+
+test "a lone rectangle rounds to 0 and not -0, and stays in its photo" {
+  expect_lone(Rect(-10.5, -0.5, -0.25, 0.49999997), Rect(-10, 0, 0, 0))
+  expect_lone(Rect(629.75, 470.25, 639.75, 479.5), Rect(630, 470, 640, 480))
+}
+
+test "a pile's blend takes the nearer whole number, even where that's outside the pile" {
+  pile = [found(Rect(0.25, 0, 10.25, 10), 0.75), found(Rect(0.75, 0, 10.75, 10), 0.25)]
+  expect_rects(pile, [Rect(0, 0, 10, 10)])
+  expect blend(pile).survivors == [found(Rect(0.375, 0, 10.375, 10), 0.75)]
+}
+
 fn expect_as_plain(detections: [Detection], limit: Overlap) {
   rounded = blend(detections, limit, whole_pixels: true)
   expect rounded == plain.to_whole_pixels(plain.blend(detections, limit, Rect.overlap), detections)
