@@ -27,6 +27,10 @@ pub fn blend(
   claim fails == detections.any(detection => detection.confidence < 0.0)
   claim if succeeds { result.accounts_for(detections) }
   claim if succeeds { result.loses_no_object(detections, max_overlap) }
+  claim if succeeds and whole_pixels {
+    every survivor in result.survivors { has_whole_edges(survivor.rect) }
+  }
+
   tested claim if succeeds { result.removes_only_duplicates(detections, max_overlap) }
   tested claim if succeeds { result.names_first_keeper(detections, max_overlap) }
 

@@ -13,6 +13,13 @@ simd fn Thinned.round_edges(edit self, detections: [Detection]) {
   }
 }
 
+spec fn has_whole_edges(rect: Rect) -> Bool {
+  is_whole(rect.left) and is_whole(rect.top) and is_whole(rect.right) and is_whole(rect.bottom)
+}
+
+// -0 doesn't count.
+spec fn is_whole(edge: F32) -> Bool { edge == edge.floor() and not identical(edge, -0.0) }
+
 // Only the edges differ, and each is rounded within its pile's bounds.
 spec fn Thinned.is_rounding_of(self, blended: Thinned, detections: [Detection]) -> Bool {
   @sources == blended.sources

@@ -13,9 +13,9 @@ fn expect_rects(detections: [Detection], expected: [Rect]) {
   expect rects.map(edge_bits) == expected.map(edge_bits)  // This tells -0 from 0.
 }
 
-fn edge_bits(rect: Rect) -> List<u32> {
-  [rect.left, rect.top, rect.right, rect.bottom].map(edge => edge.bits())
-}
+fn edges(rect: Rect) -> [F32; 4] { [rect.left, rect.top, rect.right, rect.bottom] }
+
+fn edge_bits(rect: Rect) -> List<u32> { edges(rect).map(edge => edge.bits()) }
 
 test "each edge moves to the nearer whole number, but only if that's chosen" {
   detections = [
@@ -156,6 +156,35 @@ fn in_quarters(small: Small, origin: Int) -> Detection {
   detection = small.detection(4 * origin, 1)
   Rect { left, top, right, bottom } = detection.rect
   Detection { ..detection, rect: Rect(left / 4, top / 4, right / 4, bottom / 4) }
+}
+
+// The owner's rules, checked on what `blend` returns, with no plain version between.
+fn expect_whole_and_close(detections: [Detection], limit: Overlap) {
+  (rounded, blended) = (blend(detections, limit, whole_pixels: true), blend(detections, limit))
+  expect rounded.sources == blended.sources and rounded.survivor_of == blended.survivor_of
+  var piles = List.filled(blended.survivors.size, List<Rect>())
+  for at, place in blended.survivor_of { piles[place].push(detections[at].rect) }
+  for place, pile in piles {
+    (rect, exact) = (rounded.survivors[place].rect, blended.survivors[place].rect)
+    for k, edge in edges(rect) {
+      expect edge == edge.trunc() and (F64(edge) - F64(edges(exact)[k])).abs() <= 0.5
+    }
+
+    expect pile.any(other => other.left.floor() <= rect.left)
+    expect pile.any(other => other.top.floor() <= rect.top)
+    expect pile.any(other => other.right.ceil() >= rect.right)
+    expect pile.any(other => other.bottom.ceil() >= rect.bottom)
+  }
+}
+
+test "every edge is whole, moves at most half a pixel, and stays in its pile's pixels" (
+  smalls: List<Small>,
+  rects: List<(Rect, Confidence)>,
+  limit: Overlap,
+) {
+  origin = each(0, -3, 4_000_000)
+  expect_whole_and_close(smalls.map(small => in_quarters(small, origin)), limit)
+  expect_whole_and_close(rects.map(((rect, weight)) => found(rect, weight.abs())), limit)
 }
 
 test "tiny rectangles round as the plain version's do" (smalls: List<Small>, limit: Overlap) {
