@@ -1,13 +1,7 @@
 # Notes
 
 ## Open questions
-- **What should whole pixels do with a sliver?** That's a pile that lies wholly between two
-  neighboring whole numbers, such as a lone rectangle from 3.25 to 3.75. Any whole edge would reach
-  outside it, so rules 4 and 11 can't both hold. Here rule 4 wins: those two edges stay as they were
-  blended, **and aren't whole**. The other ways are to let rule 4 give, or to refuse the image.
-- **May a whole-pixel blend reach outside its pile by up to half a pixel?** Here it may not, by rule
-  4. So a lone rectangle from 0.25 to 10.75 becomes 1 to 10, though 0 and 11 are nearer, and one
-  from 0.25 to 1.75 is left with no width.
+None.
 
 ## Rules that must always hold
 1. With whole-pixel corners, I get exactly the survivors that a plain version would give me.
@@ -15,7 +9,8 @@
 3. No object vanishes: a rectangle is only removed for a survivor that overlaps it by more than my
    limit.
 4. A blended rectangle never reaches outside the rectangles that went into it, if there are under
-   fifty million of them.
+   fifty million of them. With whole pixels on, it never reaches outside the smallest whole-pixel
+   rectangle around them, so a crop can't leave a photo that its pile was in.
 5. No marked answer is credited to two detections.
 6. Every detection and every answer is counted once: as correct, or as one kind of mistake.
 7. A pair's overlap is the same number whether I measure it alone or in a table.
@@ -24,8 +19,8 @@
 9. No ranked result depends, even in its last digit, on the order in which I add images, or on how I
    split and combine them.
 10. An average precision is never below 0 or above 1.
-11. With whole pixels on, every edge that I get back is a whole number, less than one pixel from
-    where the blend puts it with them off. Only a sliver's two edges are excepted, by rule 4.
+11. With whole pixels on, every edge that I get back is a whole number, at most half a pixel from
+    where the blend puts it with them off.
 12. Whole pixels change nothing about a survivor but its edges.
 
 ## Other rules
@@ -40,8 +35,8 @@
 - Blending doesn't change who survives, so two blended survivors may overlap by more than the
   limit. If all of a pile's confidences are 0, its survivor doesn't move.
 - A blend keeps its survivor's confidence, and only the corners move.
-- For rule 4 and whole pixels, outside a pile means outside the smallest rectangle around it. A pile
-  includes the detections whose confidence is 0.
+- For rule 4, outside a pile means outside the smallest rectangle around it. A pile includes the
+  detections whose confidence is 0.
 - Spurious is a fifth kind of mistake. It covers a detection on empty background, and one that has
   both the wrong label and a poor place.
 - Every answer that isn't credited is a miss, so one mislabeled object makes a wrong label and a

@@ -75,15 +75,13 @@ fn main() {
 }
 ```
 
-An edge goes to the nearer whole number, or to the greater from halfway, and is never -0. But a
-blend never reaches outside its *pile*, the rectangles that went into it. That makes two exceptions:
+Every edge goes to the nearer whole number, or to the greater from halfway, and is never -0. So a
+lone rectangle from 0.25 to 10.75 becomes 0 to 11. A blend may then reach up to half a pixel outside
+its *pile*, the rectangles that went into it. But it stays in the smallest whole-pixel rectangle
+around them, so a crop can't leave a photo that its pile was in.
 
-- If the nearer number is outside the pile, the edge takes the one on its other side. So a lone
-  rectangle from 0.25 to 10.75 becomes 1 to 10, and one from 0.25 to 1.75 is left with no width.
-- If a pile lies wholly between two neighboring whole numbers, such as from 3.25 to 3.75, those two
-  edges stay as they were blended, and **aren't whole**. Such a sliver is under a pixel wide or
-  high, so there's nothing to crop. To leave slivers out, skip survivors whose `width()` or
-  `height()` is under 1.
+A survivor whose two edges land on the same number, such as one from 3.5 to 3.75, stays a survivor.
+It has nothing to crop, so to leave those out, skip survivors whose `area()` is 0.
 
 ## Ranked scores
 `Scores` ignores confidence. To compare two detectors, or to choose a cutoff to ship, use
@@ -199,15 +197,16 @@ sorts and vector operations as given. Where they speak of overlap, they mean the
 Those proofs don't say that every duplicate is removed, or where blending puts an edge. Both are
 only tested.
 
-**Proved, of the step that rounds a blend to whole pixels:**
-- It changes nothing but the survivors' edges.
-- Each edge goes to one of the two whole numbers on either side of it, so it moves by less than a
-  pixel, and stays if it's whole. Only a sliver's two edges aren't rounded, and they don't move. No
-  edge is -0.
-- A blend that's within its pile is still within it once it's rounded.
+**Proved, of whole pixels:**
+- With them on, every edge that `blend` returns is a whole number, and isn't -0.
+- The step that rounds a blend changes nothing but the survivors' edges. Each goes to one of the
+  two whole numbers on either side of it, and stays if it's whole.
+- A blend that's within its pile is rounded to within the smallest whole-pixel rectangle around it.
 
-It's only tested that the blend was within its pile to begin with, that `blend` takes this step just
-when you ask, and that an edge prefers the nearer number, or the greater from halfway.
+It's only tested that an edge takes the nearer number, or the greater from halfway, and so moves by
+at most half a pixel. test/every_edge.sh tries that on every finite F32. It's also only tested that
+the blend was within its pile to begin with, that this step starts from the blend that you'd get
+with whole pixels off, and that `blend` leaves the step out unless you ask.
 
 **Proved, of `judge` and `Scores`:**
 - No marked answer is credited to two detections.

@@ -17,8 +17,7 @@ NegativeConfidence is Shown {
 // for, weighted by confidence. A survivor keeps its label and its confidence.
 //
 // With `whole_pixels`, each edge then moves to the nearer whole number, or to the greater from
-// halfway. It takes the one on its other side rather than reach outside its pile. If a pile spans
-// no whole number across or down, those two edges stay as they were blended.
+// halfway. That may leave a survivor with no area.
 pub fn blend(
   detections: [Detection],
   max_overlap: Overlap = 0.5,
@@ -34,17 +33,23 @@ pub fn blend(
   tested claim if succeeds { result.removes_only_duplicates(detections, max_overlap) }
   tested claim if succeeds { result.names_first_keeper(detections, max_overlap) }
 
-  // A blended rectangle never reaches outside the rectangles that went into it.
+  // A blended rectangle never reaches outside the rectangles that went into it, or with
+  // `whole_pixels`, outside the pixels that they touch.
   tested claim if succeeds {
     every place, survivor in result.survivors {
       pile = range_list(0, detections.size).filter(at => result.survivor_of[at] == place)
-      is_within(survivor.rect, pile.map(at => detections[at].rect))
+      rects = pile.map(at => detections[at].rect)
+      if whole_pixels {
+        is_within_pixels(survivor.rect, rects)
+      } else {
+        is_within(survivor.rect, rects)
+      }
     }
   }
 
   if first_negative(detections) is some(at) { fail NegativeConfidence { at } }
   var blended = thin_with(detections, max_overlap, :blended)
-  if whole_pixels { blended.round_edges(detections) }
+  if whole_pixels { blended.round_edges() }
   blended
 }
 
@@ -53,6 +58,13 @@ spec fn is_within(rect: Rect, pile: [Rect]) -> Bool {
     and pile.any(other => other.top <= rect.top)
     and pile.any(other => other.right >= rect.right)
     and pile.any(other => other.bottom >= rect.bottom)
+}
+
+spec fn is_within_pixels(rect: Rect, pile: [Rect]) -> Bool {
+  pile.any(other => other.left.floor() <= rect.left)
+    and pile.any(other => other.top.floor() <= rect.top)
+    and pile.any(other => other.right.ceil() >= rect.right)
+    and pile.any(other => other.bottom.ceil() >= rect.bottom)
 }
 
 // A list that's longer than this is worth searching on several cores.

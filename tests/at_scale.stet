@@ -75,7 +75,7 @@ fn check_aerial() {
 }
 
 fn check_whole_pixels(detections: [Detection]) {
-  expected = plain.to_whole_pixels(overlap.blend(detections), detections)
+  expected = plain.to_whole_pixels(overlap.blend(detections))
   ensure(
     overlap.blend(detections, whole_pixels: true) == expected,
     "it rounds as the plain version does",

@@ -79,34 +79,25 @@ fn mean_edge(pile: [Detection], edge: fn(Rect) -> F32) -> F32 {
   F32(sum / weight)
 }
 
-// Rounds the result of blending these detections.
-pub fn to_whole_pixels(blended: Thinned, detections: [Detection]) -> Thinned {
-  var rounded = copy blended, piles = List.filled(blended.survivors.size, List<Rect>())
-  for at, place in blended.survivor_of { piles[place].push(detections[at].rect) }
-  for place, pile in piles {
-    across = pile.flat_map(rect => [rect.left, rect.right])
-    down = pile.flat_map(rect => [rect.top, rect.bottom])
-    Rect { left, top, right, bottom } = blended.survivors[place].rect
-    rounded.survivors[place].rect = Rect {
-      left: whole_edge(left, across),
-      top: whole_edge(top, down),
-      right: whole_edge(right, across),
-      bottom: whole_edge(bottom, down),
+// Rounds the result of blending.
+pub fn to_whole_pixels(blended: Thinned) -> Thinned {
+  var rounded = copy blended
+  for edit survivor in rounded.survivors {
+    Rect { left, top, right, bottom } = survivor.rect
+    survivor.rect = Rect {
+      left: whole_edge(left),
+      top: whole_edge(top),
+      right: whole_edge(right),
+      bottom: whole_edge(bottom),
     }
   }
 
   rounded
 }
 
-// Tries the whole numbers on either side, the preferred one first, for one among the pile's edges.
-fn whole_edge(edge: F32, pile: [F32]) -> F32 {
+fn whole_edge(edge: F32) -> F32 {
   (below, above) = (edge.floor(), edge.ceil())
-  is_below_nearer = F64(edge) < (F64(below) + F64(above)) / 2.0
-  for whole in if is_below_nearer { [below, above] } else { [above, below] } {
-    if pile.any(other => other <= whole) and pile.any(other => other >= whole) { return whole }
-  }
-
-  edge
+  if F64(edge) < (F64(below) + F64(above)) / 2.0 { below } else { above }
 }
 
 // Returns the position of the first of the highest overlaps that `is_wanted` accepts.

@@ -50,7 +50,8 @@ test "an edge is never -0" {
     [found(Rect(0, 0, 10, 10), 0.75), found(Rect(-1, -1, 9, 9), 0.25)],
     [Rect(0, 0, 10, 10)],
   )
-  expect_rects([found(Rect(-0.0, -0.75, -0.0, 0.25), 1)], [Rect(0, 0, 0, 0)])
+  expect_rects([found(Rect(-0.0, -0.75, -0.0, 0.25), 1)], [Rect(0, -1, 0, 0)])
+  expect_rects([found(Rect(-0.0, -0.25, -0.0, 0.25), 1)], [Rect(0, 0, 0, 0)])
 }
 
 test "the detections needn't have whole corners" {
@@ -92,21 +93,18 @@ test "a survivor that blending doesn't move is rounded too" {
     == [found(Rect(1, 2, 10, 11), 1)]
 }
 
-test "an edge takes the farther whole number rather than reach outside its pile" {
+test "the rest of a pile has no say in which way an edge goes" {
   rect = Rect(0.25, -10.75, 10.75, -0.5)
-  expect_rects([found(rect, 1)], [Rect(1, -10, 10, -1)])
-  expect_rects([found(Rect(0.25, 0, 1.75, 10), 1)], [Rect(1, 0, 1, 10)])
-
-  // Any detection in the pile makes room, even one with no weight.
-  expect_rects([found(rect, 1), found(Rect(0, -10.75, 10.75, 0), 0)], [Rect(0, -10, 10, 0)])
+  expect_rects([found(rect, 1)], [Rect(0, -11, 11, 0)])
+  expect_rects([found(rect, 1), found(Rect(0, -10.75, 10.75, 0), 0)], [Rect(0, -11, 11, 0)])
 }
 
-test "a pile that spans no whole number keeps just those two edges" {
-  expect_rects([found(Rect(3.25, 0.75, 3.75, 10.25), 1)], [Rect(3.25, 1, 3.75, 10)])
-  expect_rects([found(Rect(0.75, -2.5, 10.25, -2.5), 1)], [Rect(1, -2.5, 10, -2.5)])
+test "a sliver is rounded, whether it's narrow or flat" {
+  expect_rects([found(Rect(3.25, 0.75, 3.75, 10.25), 1)], [Rect(3, 1, 4, 10)])
+  expect_rects([found(Rect(0.75, -2.5, 10.25, -2.5), 1)], [Rect(1, -2, 10, -2)])
 }
 
-test "a thin blend is rounded if its pile spans a whole number" {
+test "a thin blend may be left with no area" {
   expect_rects(
     [found(Rect(3.5, 0, 3.875, 10), 1), found(Rect(3.5, 0, 4, 10), 0.5)],
     [Rect(4, 0, 4, 10)],
@@ -147,7 +145,7 @@ test "a pile's blend takes the nearer whole number, even where that's outside th
 
 fn expect_as_plain(detections: [Detection], limit: Overlap) {
   rounded = blend(detections, limit, whole_pixels: true)
-  expect rounded == plain.to_whole_pixels(plain.blend(detections, limit, Rect.overlap), detections)
+  expect rounded == plain.to_whole_pixels(plain.blend(detections, limit, Rect.overlap))
   for survivor in rounded.survivors { expect not edge_bits(survivor.rect).has(F32(-0.0).bits()) }
 }
 

@@ -2,10 +2,20 @@
 
 part of overlap
 
+proof fn rounding_stays_in_pixels(rect: Rect, blend: Rect, bound: Rect) {
+  require is_rounding(rect, blend), holds(bound, blend)
+  claim pixels_hold(bound, rect)
+
+  floor_and_ceil_keep_order(bound.left, blend.left)
+  floor_and_ceil_keep_order(bound.top, blend.top)
+  floor_and_ceil_keep_order(blend.right, bound.right)
+  floor_and_ceil_keep_order(blend.bottom, bound.bottom)
+}
+
 // So a rounded rectangle is never inside out.
-proof fn rounding_keeps_order(a: F32, b: F32, low: F32, high: F32) {
-  require is_span(low, high), low <= a <= b <= high
-  claim rounded_edge(a, low, high) <= rounded_edge(b, low, high)
+proof fn rounding_keeps_order(a: F32, b: F32) {
+  require is_span(a, b)
+  claim rounded_edge(a) <= rounded_edge(b)
 
   shares_a_gap(a, b)
   floor_and_ceil_keep_order(a, b)
