@@ -1,0 +1,44 @@
+// Makes up layouts of one label that don't suit a grid, with random confidences.
+
+import overlap { Detection, Rect }
+import random { Rng }
+
+fn drawn(edit rng: Rng, left: F64, top: F64, right: F64, bottom: F64) -> Detection {
+  rect = Rect { left: F32(left), top: F32(top), right: F32(right), bottom: F32(bottom) }
+  Detection { rect, label: 1, confidence: F32(rng.float()) }
+}
+
+// Has three-minute sound recordings, a day apart, with hours across and hertz down.
+pub fn recordings(count: Size, days: Int = 8) -> List<Detection> {
+  var rng = random.new(3)
+  List.filled_by(count, _ => {
+    start = F64(rng.below(days)) * 24 + rng.float() * 180 / 3600
+    end = start + (0.1 + 0.2 * rng.float()) / 3600
+    top = 20_000 + 70_000 * rng.float()
+    bottom = top + 10_000 + 20_000 * rng.float()
+    drawn(edit rng, start, top, end, bottom)
+  })
+}
+
+// Changes the units. A power of two changes no overlap.
+pub fn rescaled(detections: [Detection], across: F32, down: F32) -> List<Detection> {
+  detections.map(detection => {
+    Rect { left, top, right, bottom } = detection.rect
+    rect = Rect {
+      left: left * across,
+      top: top * down,
+      right: right * across,
+      bottom: bottom * down,
+    }
+
+    Detection { ..detection, rect }
+  })
+}
+
+// Swaps across and down.
+pub fn turned(detections: [Detection]) -> List<Detection> {
+  detections.map(detection => {
+    Rect { left, top, right, bottom } = detection.rect
+    Detection { ..detection, rect: Rect { left: top, top: left, right: bottom, bottom: right } }
+  })
+}
