@@ -87,3 +87,16 @@ test "a window reaches the center of a rectangle that's exactly at the bar" {
     }
   }
 }
+
+// Within these powers of two, nothing that the grid works out overflows or vanishes.
+type Exponent = Int where -40 <= it <= 40
+
+test "a rectangle gets the same slot whatever the unit of each axis is" (x: Exponent, y: Exponent) {
+  (across, down) = (F32(2).powi(x), F32(2).powi(y))
+  rescaled = squares().map(rect => {
+    Rect(rect.left * across, rect.top * down, rect.right * across, rect.bottom * down)
+  })
+
+  bar = each(0.0, 0.5, 0.9)
+  expect laid_out(rescaled, bar).slots == laid_out(squares(), bar).slots
+}

@@ -115,3 +115,28 @@ test "searches stay short at any scale, whatever strays there are" (
   // tiles lie above and beside them.
   expect_short_searches(lattice(power_of_two(scale)), strays[..each(0, 4, 6)], most_tiles: 45)
 }
+
+// F32 holds any whole number below 2^17 times each of these powers of two.
+type UnitExponent = Int where -149 <= it <= 111
+
+// A field is from 1 to 2^12 squares across, and has room for 2^12.
+type FieldBits = Int where 0 <= it <= 12
+
+// Scatters 2,000 squares of 8 units a side over a field, or over two that are far apart.
+fn scattered(bits: FieldBits, fields: Int, x_unit: F32, y_unit: F32) -> List<Rect> {
+  var rng = random.new(1)
+  List.filled_by(2000, _ => {
+    x = F32((rng.below(fields) << 16) + rng.below(8 << bits))
+    y = F32(rng.below(8 << (12 - bits)))
+    Rect(x * x_unit, y * y_unit, (x + 8) * x_unit, (y + 8) * y_unit)
+  })
+}
+
+test "searches stay short whatever the unit of each axis is" (
+  x: UnitExponent,
+  y: UnitExponent,
+  bits: FieldBits,
+) {
+  rects = scattered(bits, fields: each(1, 2), power_of_two(x), power_of_two(y))
+  expect_short_searches(rects, [], most_tiles: 45)
+}
