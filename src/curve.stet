@@ -1,7 +1,7 @@
 // Orders rectangles so that those which may overlap are close together. This only affects the
 // tree's speed, since it finds the same rectangles whatever their order.
 
-import ../overlap { Rect, greater, lesser }
+import ../overlap { Rect, greater, lesser, usual_shape }
 import ./order { Position, are_below, order_by }
 
 // Screening this many costs less than sorting them.
@@ -11,7 +11,8 @@ const few = 64
 // order.
 const crowded = 256
 
-// The curve runs through a square of this many bits each way, which covers all the centers.
+// The curve runs through this many bits of cells each way, which cover all the centers. A cell has
+// the rectangles' usual shape.
 const cell_bits = 14
 const last_cell = (1 << cell_bits) - 1
 
@@ -33,7 +34,7 @@ pub fn neighbors_together(rects: [Rect]) -> List<Position> {
     if is_first_sample and end - start < order.size {
       crowd = copy order[start..end]
 
-      // allow(may-not-terminate): each level magnifies 255 times, and F32's range has room for 35
+      // allow(may-not-terminate): each level magnifies an axis 255 times, and each has room for 35
       for i, member in neighbors_together(crowd.map(at => rects[at])) {
         order[start + i] = crowd[member]
       }
@@ -59,6 +60,7 @@ inline fn count_below(order: [Position], keys: [u32], limit: Int) -> Size {
 // and then its center's place along a Z curve. It's worked out in F64, where the distance between
 // two centers can't overflow, and nor can the scale unless they're all the same.
 simd fn curve_keys(rects: [Rect]) -> List<u32> {
+  require rects.size < 1 << 32
   claim result.size == rects.size
 
   var left = F64.infinity(), top = F64.infinity(), right = -F64.infinity(), bottom = -F64.infinity()
@@ -68,14 +70,16 @@ simd fn curve_keys(rects: [Rect]) -> List<u32> {
     (right, bottom) = (greater(right, x), greater(bottom, y))
   }
 
-  scale = last_cell / greater(right - left, bottom - top)
+  shape = usual_shape(rects)
+  x_scale = last_cell / greater(right - left, (bottom - top) * shape)
+  y_scale = x_scale * shape
 
   // A short list only needs 18 bits of the key, and then gets the faster sort.
   dropped_bits = if rects.size < 1 << 14 { 12 } else { 0 }
   rects.map(rect => {
     (x, y) = center(rect)
-    place = (spread_bits(cell((y - top) * scale)) << 1) | spread_bits(cell((x - left) * scale))
-    size = greater(rect.width(), rect.height()) * scale
+    place = (spread_bits(cell((y - top) * y_scale)) << 1) | spread_bits(cell((x - left) * x_scale))
+    size = greater(rect.width() * x_scale, rect.height() * y_scale)
     size_class = u32(Int(size >= 16) + Int(size >= 128) + Int(size >= 1024))
     ((size_class << (2 * cell_bits)) | place) >> dropped_bits
   })

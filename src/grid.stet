@@ -6,12 +6,16 @@
 
 import cpu/simd
 import cpu/simd512
-import ../overlap { Detection, Overlap, Rect, greater, is_span, lesser }
+import ../overlap { Detection, Overlap, Rect, greater, is_span, lesser, usual_shape }
 import ./blocks { Block, Lane, lanes, row_from }
 import ./groups { count_below, never_falls }
 import ./order { Position, are_below }
 
 const samples = 64
+
+// Mixed shapes need a larger sample, of one in this many. It's prime, so that a list which takes
+// turns between shapes shows them all.
+const shape_step = 61
 
 // Comparing with this many costs less than finding their cells.
 const few = 128
@@ -178,7 +182,10 @@ fn fit_axes(detections: [Detection], reach: F32) -> (Axis, Axis) {
   usual_height = sample.map(rect => rect.bottom - rect.top).sorted()[samples / 2]
   cells = detections.size / rects_per_cell
   row_height = 3 * usual_height * lesser(reach, 1)
-  rows = lesser(height / row_height, (F32(cells) * height / width / 4).sqrt())
+  shape =
+    usual_shape(List.filled_by(detections.size / shape_step, i => detections[i * shape_step].rect))
+  tallness = F32(F64(height) * shape / F64(width))
+  rows = lesser(height / row_height, (F32(cells) * tallness / 4).sqrt())
     .to_int_clamped(1, min(cells, 1 << 16))
   (cut(left, width, min(cells / rows, 1 << 16)), cut(top, height, rows))
 }

@@ -33,8 +33,11 @@ fn check_units(detections: [Detection], in_other_units: [Detection], limit: Over
 }
 
 fn main() {
-  in_hertz = recordings(200_000)
-  in_megahertz = rescaled(in_hertz, 1, 1 / F32(1 << 20))
-  check_units(in_hertz, in_megahertz, 0.5)
-  check_units(turned(in_hertz), turned(in_megahertz), 0.5)
+  // One day's recording suits a grid, and eight go to the tree.
+  for (count, days, limit) in [(200_000, 8, 0.5), (200_000, 1, 0.5), (1_000_000, 8, 0.7)] {
+    in_hertz = recordings(count, days)
+    in_megahertz = rescaled(in_hertz, 1, 1 / F32(1 << 20))
+    check_units(in_hertz, in_megahertz, limit)
+    check_units(turned(in_hertz), turned(in_megahertz), limit)
+  }
 }
