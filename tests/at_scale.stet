@@ -2,6 +2,7 @@
 // one core.
 
 import overlap { Bars, Detection, OverlapTable, RankedScores, Rect, Scores }
+import ./layouts { large_over_small }
 import ./plain
 import ./plain_ranked
 import ./scenes { aerial, crowd }
@@ -180,6 +181,7 @@ fn main() {
   check_validation_set()
   check_crowd()
   check_aerial()
+  compare_with_plain(large_over_small(10_000, 0.1, side: 5000))
   check_whole_pixels(validation_set.aerial_survey(1).detections)
   check_ranked_against_plain(validation_set.thinned_photos(20))
   check_ranked(validation_set.thinned_photos(5000))

@@ -1,14 +1,14 @@
 // Checks that layouts which don't suit a grid are thinned in good time, by optimized code.
 
 import overlap { Detection, Overlap, Thinned }
-import ./layouts { recordings, rescaled, turned }
+import ./layouts { large_over_small, recordings, rescaled, turned }
 
 fn ensure(is_true: Bool, what: Str) {
   if not is_true { panic("it's not true that {what}") }
 }
 
 // The best round counts, since other work on the machine comes and goes.
-fn best_time(job: fn() -> Thinned) -> Duration {
+fn best_time<E>(job: fn() -> Thinned fails E) -> Duration fails E {
   var best = 1h
   for _ in 0..3 {
     start = Clock.monotonic()
@@ -32,7 +32,19 @@ fn check_units(detections: [Detection], in_other_units: [Detection], limit: Over
   ensure(this < that * 3 and that < this * 3, "the units make little difference to the time")
 }
 
+fn check_large_over_small(count: Size, share: F64, allowed: Duration) {
+  detections = large_over_small(count, share)
+  thinning = best_time(() => overlap.thin(detections, 0.0))
+  blending = best_time(() => overlap.blend(detections, 0.0))
+  Console.print("With {share} of {count} large, thinning took {thinning} and blending {blending}.")
+  ensure(max(thinning, blending) < allowed, "large boxes over small ones are thinned in time")
+}
+
 fn main() {
+  check_large_over_small(200_000, 0.1, allowed: 1s)
+  check_large_over_small(1_000_000, 0.01, allowed: 5s)
+  check_large_over_small(1_000_000, 0.1, allowed: 5s)
+
   // One day's recording suits a grid, and eight go to the tree.
   for (count, days, limit) in [(200_000, 8, 0.5), (200_000, 1, 0.5), (1_000_000, 8, 0.7)] {
     in_hertz = recordings(count, days)

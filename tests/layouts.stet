@@ -20,6 +20,22 @@ pub fn recordings(count: Size, days: Int = 8) -> List<Detection> {
   })
 }
 
+// Scatters whole-pixel boxes of 10 by 10 over a square, and makes a share of them cover about all
+// of it. If a large one survived it would remove the rest at once, so a small one comes first.
+pub fn large_over_small(count: Size, share: F64, side: Int = 30_000) -> List<Detection> {
+  var rng = random.new(4)
+  var detections = List.filled_by(count, _ => {
+    (room, size) = if rng.chance(share) { (side / 100, side - side / 100) } else { (side, 10) }
+    (left, top) = (F64(rng.below(room)), F64(rng.below(room)))
+    drawn(edit rng, left, top, left + F64(size), top + F64(size))
+  })
+
+  middle = F32(side / 2)
+  rect = Rect { left: middle, top: middle, right: middle + 10, bottom: middle + 10 }
+  detections[0] = Detection { rect, label: 1, confidence: 1 }
+  detections
+}
+
 // Changes the units. A power of two changes no overlap.
 pub fn rescaled(detections: [Detection], across: F32, down: F32) -> List<Detection> {
   detections.map(detection => {
