@@ -1,7 +1,7 @@
 // Checks that layouts which don't suit a grid are thinned in good time, by optimized code.
 
 import overlap { Detection, Overlap, Thinned }
-import ./layouts { large_over_small, recordings, rescaled, turned }
+import ./layouts { large_over_small, mixed_sizes, recordings, rescaled, turned }
 
 fn ensure(is_true: Bool, what: Str) {
   if not is_true { panic("it's not true that {what}") }
@@ -40,7 +40,23 @@ fn check_large_over_small(count: Size, share: F64, allowed: Duration) {
   ensure(max(thinning, blending) < allowed, "large boxes over small ones are thinned in time")
 }
 
+// Wherever the large boxes are, small survivors remove them early, and they should then cost
+// nothing. The yardstick is the same number of boxes in a layout that also needs the tree.
+fn check_mixed_sizes() {
+  usual = recordings(100_000)
+  yardstick = best_time(() => overlap.thin(usual))
+  for seed in 0..12 {
+    detections = mixed_sizes(usual.size, seed)
+    for limit in [0.0, 1e-9] {
+      time = best_time(() => overlap.thin(detections, limit))
+      Console.print("At {limit}, mixed sizes {seed} took {time}, against {yardstick}.")
+      ensure(time < yardstick * 4, "boxes that have been removed don't slow the searches")
+    }
+  }
+}
+
 fn main() {
+  check_mixed_sizes()
   check_large_over_small(200_000, 0.1, allowed: 1s)
   check_large_over_small(1_000_000, 0.01, allowed: 5s)
   check_large_over_small(1_000_000, 0.1, allowed: 5s)

@@ -36,6 +36,23 @@ pub fn large_over_small(count: Size, share: F64, side: Int = 30_000) -> List<Det
   detections
 }
 
+// Scatters small boxes over a few distant sites, under larger ones. The seed chooses how many of
+// those there are, and how wide and how tall they can be.
+pub fn mixed_sizes(count: Size, seed: Int) -> List<Detection> {
+  var rng = random.new(seed)
+  (sites, share) = (rng.between(1, 4), 0.02 + 0.5 * rng.float())
+  (widest, tallest) = (10_000 / F64(1 << rng.below(4)), 10_000 / F64(1 << rng.below(4)))
+  List.filled_by(count, _ => {
+    (x, y) = (F64(rng.below(sites)) * 4e6 + rng.float() * 10_000, rng.float() * 10_000)
+    if not rng.chance(share) { return drawn(edit rng, x, y, x + 4, y + 4) }
+    (width, height) = (widest * rng.float(), tallest * rng.float())
+    large = drawn(edit rng, x - width, y - height, x + width, y + height)
+
+    // They're less confident, so that they don't remove all the small ones.
+    Detection { ..large, confidence: large.confidence / 2 }
+  })
+}
+
 // Changes the units. A power of two changes no overlap.
 pub fn rescaled(detections: [Detection], across: F32, down: F32) -> List<Detection> {
   detections.map(detection => {
