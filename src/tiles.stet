@@ -33,7 +33,10 @@ pub inline fn Screen.probe(self, rect: Rect) -> Probe {
   Probe { left: rect.left, top: rect.top, right: rect.right, bottom: rect.bottom, quota }
 }
 
-// Spare lanes are inside out, so they never get through, and add nothing to the tile's bounds.
+// A spare lane is inside out, so it never gets through, and adds nothing to its tile's bounds.
+const far = F32.infinity()
+const spare = Probe { left: far, top: far, right: -far, bottom: -far, quota: far }
+
 pub type Tile {
   left: [F32; lanes],
   top: [F32; lanes],
@@ -47,7 +50,7 @@ pub type Tile {
 pub fn Tile.empty(id: Position) -> Tile {
   claim every other in result.ids { other == id }
 
-  (high, low) = ([F32.infinity(); lanes], [-F32.infinity(); lanes])
+  (high, low) = ([far; lanes], [-far; lanes])
   Tile { left: high, top: high, right: low, bottom: low, quota: high, ids: [id; lanes] }
 }
 
@@ -57,12 +60,31 @@ pub inline fn Tile.put(edit self, lane: Size, probe: Probe, id: Position) {
     @ids[k] == if k == lane { id } else { (old @ids)[k] }
   }
 
+  @set(lane, probe)
+  @ids[lane] = id
+}
+
+pub inline fn Tile.set(edit self, lane: Size, probe: Probe) {
+  require lane < lanes
+  claim @ids == old @ids
+
   @left[lane] = probe.left
   @top[lane] = probe.top
   @right[lane] = probe.right
   @bottom[lane] = probe.bottom
   @quota[lane] = probe.quota
-  @ids[lane] = id
+}
+
+pub inline fn Tile.has(self, lane: Size, probe: Probe) -> Bool {
+  require lane < lanes
+
+  probe == Probe {
+    left: @left[lane],
+    top: @top[lane],
+    right: @right[lane],
+    bottom: @bottom[lane],
+    quota: @quota[lane],
+  }
 }
 
 // Returns a probe that covers every lane and has the least of their quotas. So whatever gets
@@ -80,14 +102,37 @@ pub inline fn Tile.bounds(self) -> Probe {
 
 // Visits the id of each lane that gets through. Call it from a `simd fn`.
 pub inline fn Tile.each_near(self, probe: Probe, visit: fn(Position)) {
-  var passed = u64(masks.bitmask_x16(k => {
-    width = lesser(probe.right, @right[k]) - greater(probe.left, @left[k])
-    height = lesser(probe.bottom, @bottom[k]) - greater(probe.top, @top[k])
-    (width > 0.0) & (height > 0.0) & (width * height >= probe.quota + @quota[k])
-  }))
-
+  var passed = @lanes_near(probe)
   while passed != 0 {
     visit(@ids[masks.first_set_bit(passed)])
     passed = masks.clear_first_set_bit(passed)
   }
+}
+
+// Visits the same ids, and makes a lane spare if its visit returns true. Says whether any did.
+pub inline fn Tile.remove_near(edit self, probe: Probe, is_done: fn(Position) -> Bool) -> Bool {
+  claim @ids == old @ids
+
+  var passed = @lanes_near(probe), has_changed = false
+  while passed != 0 {
+    lane = masks.first_set_bit(passed)
+    if is_done(@ids[lane]) {
+      @set(lane, spare)
+      has_changed = true
+    }
+
+    passed = masks.clear_first_set_bit(passed)
+  }
+
+  has_changed
+}
+
+inline fn Tile.lanes_near(self, probe: Probe) -> u64 {
+  claim result < 1 << lanes
+
+  u64(masks.bitmask_x16(k => {
+    width = lesser(probe.right, @right[k]) - greater(probe.left, @left[k])
+    height = lesser(probe.bottom, @bottom[k]) - greater(probe.top, @top[k])
+    (width > 0.0) & (height > 0.0) & (width * height >= probe.quota + @quota[k])
+  }))
 }

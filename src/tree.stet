@@ -15,6 +15,8 @@ pub type Tree {
   screen: Screen,
   // The leaves come first, then each level above them, and the root last.
   tiles: List<Tile>,
+  // Where each tile but the root has its bounds, as 16 times the tile above it, plus the lane.
+  homes: List<Size>,
   // The number of levels above the leaves.
   height: Size,
   // How far each tile is above the leaves.
@@ -23,6 +25,7 @@ pub type Tree {
   reached: List<Position>,
 }
   claim are_linked(@tiles, @levels, @size) and @levels.last() == @height
+  claim every home in @homes { home / lanes < @tiles.size }
 
 // A leaf's ids are positions of rectangles, and any other tile's are tiles one level down.
 spec fn are_linked(tiles: [Tile], levels: [Size], size: Size) -> Bool {
@@ -50,7 +53,7 @@ pub simd fn Tree.new(rects: [Rect], bar: F64) -> Tree {
     tiles[slot / lanes].put(slot % lanes, screen.probe(rects[at]), at)
   }
 
-  var level_start = 0, height: Size = 0
+  var level_start = 0, height: Size = 0, homes = List<Size>()
   while tiles.size - level_start > 1 {
     invariant level_start + 2 * (tiles.size - level_start) <= 2 * leaf_count + height
     invariant height + (tiles.size - level_start) <= leaf_count
@@ -65,13 +68,14 @@ pub simd fn Tree.new(rects: [Rect], bar: F64) -> Tree {
       child = level_start + slot
       bounds = tiles[child].bounds()
       tiles[level_end + slot / lanes].put(slot % lanes, bounds, u32(child))
+      homes.push(level_end * lanes + slot)
     }
 
     level_start = level_end
     height += 1
   }
 
-  Tree { size: rects.size, screen, tiles, height, levels: proof_only(levels), reached: [] }
+  Tree { size: rects.size, screen, tiles, homes, height, levels: proof_only(levels), reached: [] }
 }
 
 // Visits the position of every rectangle that shares some area with `rect` and overlaps it by at
@@ -85,6 +89,33 @@ pub inline fn Tree.each_near(edit self, rect: Rect, visit: fn(Position)) {
     prove @reached[i] < @tiles.size and @levels[@reached[i]] == 0
     prove are_below(@tiles[@reached[i]].ids, @size)
     @tiles[@reached[i]].each_near(probe, visit)
+  }
+}
+
+// Visits the same positions, and takes each out of the tree if its visit returns true. Later
+// searches then cost no more for its having been there, however large it was.
+pub inline fn Tree.remove_near(edit self, rect: Rect, is_done: fn(Position) -> Bool) {
+  if @size == 0 { return }
+  probe = @screen.probe(rect)
+  start = @reach_leaves(probe)
+  for i in start..@reached.size {
+    leaf = @reached[i]
+    if @tiles[leaf].remove_near(probe, is_done) { shrink_bounds(edit @tiles, @homes, leaf) }
+  }
+}
+
+// Fits the bounds above a leaf to the lanes that it has left.
+inline fn shrink_bounds(edit tiles: [Tile], homes: [Size], leaf: Position) {
+  proved require leaf < tiles.size, every home in homes { home / lanes < tiles.size }
+  claim every at, tile in tiles { tile.ids == (old tiles)[at].ids }
+
+  // Each pass goes up a level, until it reaches the root or bounds that already fit.
+  var at = Int(leaf)
+  while homes.get(at) is some(home) {
+    bounds = tiles[at].bounds()
+    at = home / lanes
+    if tiles[at].has(home % lanes, bounds) { return }
+    tiles[at].set(home % lanes, bounds)
   }
 }
 

@@ -140,3 +140,46 @@ test "searches stay short whatever the unit of each axis is" (
   rects = scattered(bits, fields: each(1, 2), power_of_two(x), power_of_two(y))
   expect_short_searches(rects, [], most_tiles: 45)
 }
+
+test "a search finds just what it would have, less what has been removed" (seed: u32) {
+  var rng = random.new(seed)
+  rects = List.filled_by(each(10, 100, 600), _ => {
+    (x, y, size) = (F32(rng.below(300)), F32(rng.below(300)), 1 << rng.below(9))
+    Rect(x, y, x + F32(rng.between(0, size)), y + F32(rng.between(0, size)))
+  })
+
+  bar = each(0.0, 0.2)
+  var whole = Tree(rects, bar), tree = copy whole, is_gone = List.filled(rects.size, false)
+  for rect in rects.first_items(60) {
+    var expected = List<Position>(), found = List<Position>()
+    whole.each_near(rect, at => {
+      if not is_gone[at] { expected.push(at) }
+    })
+
+    tree.remove_near(rect, at => {
+      found.push(at)
+      is_gone[at] = rng.chance(0.5)
+      is_gone[at]
+    })
+
+    expect found.sorted() == expected.sorted()
+  }
+}
+
+test "large rectangles that have been removed don't lengthen a search" (seed: u32) {
+  var rng = random.new(seed)
+  squares = lattice(10)
+  large = List.filled_by(1000, _ => {
+    (x, y, reach) = (F32(rng.below(400)), F32(rng.below(400)), F32(10 << rng.below(7)))
+    Rect(x - reach, y - reach, x + reach, y + reach)
+  })
+
+  var tree = Tree(squares + large, 0.0), reached = 0
+  tree.remove_near(Rect(0, 0, 400, 400), at => at >= squares.size)
+  for square in squares[..100] {
+    tree.each_near(square, _ => {})
+    reached += tree.reached.size
+  }
+
+  expect reached < 100 * 15
+}
