@@ -170,20 +170,20 @@ simd fn choose_by_tree(detections: [Detection], max_overlap: F64) -> Choice {
     chosen.kept.push(at)
     spec decided = is_decided
 
-    // A duplicate leaves the tree, or every later survivor under it would meet it again.
+    // Whatever is decided leaves the tree, or every later survivor under it would meet it again.
     tree.remove_near(rects[at], other => {
       invariant every i, flag in decided {
         if flag { is_decided[i] }
       }
 
       remove_if_duplicate(edit chosen, edit is_decided, rects, at, other, max_overlap)
+      is_decided[other]
     })
   }
 
   chosen
 }
 
-// Says whether it removed the one at `at`.
 inline fn remove_if_duplicate(
   edit chosen: Choice,
   edit is_decided: [Bool],
@@ -191,17 +191,14 @@ inline fn remove_if_duplicate(
   keeper: Position,
   at: Position,
   max_overlap: F64,
-) -> Bool {
+) {
   proved require is_decided.size == rects.size, keeper < rects.size, at < rects.size
 
-  is_removed = not is_decided[at] and rects[keeper].overlap(rects[at]) > max_overlap
-  if is_removed {
+  if not is_decided[at] and rects[keeper].overlap(rects[at]) > max_overlap {
     is_decided[at] = true
     chosen.removed.push(at)
     chosen.keepers.push(keeper)
   }
-
-  is_removed
 }
 
 internal spec fn have_one_label(detections: [Detection]) -> Bool {

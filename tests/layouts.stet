@@ -53,6 +53,15 @@ pub fn mixed_sizes(count: Size, seed: Int) -> List<Detection> {
   })
 }
 
+// Has boxes with random corners in one photo.
+pub fn random_corners(count: Size) -> List<Detection> {
+  var rng = random.new(5)
+  List.filled_by(count, _ => {
+    (a, b, c, d) = (640 * rng.float(), 640 * rng.float(), 480 * rng.float(), 480 * rng.float())
+    drawn(edit rng, min(a, b), min(c, d), max(a, b), max(c, d))
+  })
+}
+
 // Changes the units. A power of two changes no overlap.
 pub fn rescaled(detections: [Detection], across: F32, down: F32) -> List<Detection> {
   detections.map(detection => {
