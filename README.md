@@ -165,8 +165,8 @@ with AVX-512. They vary by a tenth or more from run to run.
 A program that runs just the survey peaks at about 105 MB, of which its detections and its two
 results are 51.
 
-Whole pixels add about 15% to blending a crowd frame, 30% to the survey and 45% to a photo, which is
-about 10 microseconds (bench/whole_pixels.stet).
+Whole pixels add about 20% to blending a photo, which is about 5 microseconds, and a few percent to
+a crowd frame or the survey (bench/whole_pixels.stet).
 
 bench/ranked.stet adds 5,000 photos to ranked scores, with 125 survivors each among 80 labels, and
 reads every label's average precision at the ten bars. Each half takes about 0.2 s, on one core.
@@ -175,8 +175,27 @@ worked out afresh from all of its label's detections, so reading after every ima
 
 bench/main.stet times the package beside the plain version, and bench/unusual.stet times odd inputs.
 One that's tried in a grid before it goes to the tree, such as two dense clumps far apart, pays for
-both. Judging slows down when thousands of answers all overlap each other, since it then measures
-every pair: 100,000 detections on a heap of 10,000 answers take about 20 s.
+both. bench/layouts.stet times two more that need the tree, each with a million boxes of one label.
+Sound recordings in hours by hertz take about 1 s to thin, and much the same in other units. So do
+small boxes under image-sized ones, at a limit of 0.
+
+### What can be slow
+**Thinning and blending can take time that grows with the square of the number of detections.** That
+happens when many boxes of one label overlap each other, but by less than the limit, so that each
+survivor is compared with most of the rest. These are the times to thin boxes with random corners in
+one photo (bench/layouts.stet). A label's search uses one core, so more cores don't help.
+
+| Boxes | At 0.5 | At 0.7 | At 0.9 |
+|-|-:|-:|-:|
+| 50,000 | under 0.1 s | 0.1 s | 0.5 s |
+| 200,000 | 0.4 s | 1.2 s | 8.5 s |
+
+A million of them at 0.9 take over three minutes. Long crossing strips are slow for the same
+reason, and a million took up to 5 s. Other layouts may be slow too. If yours is, lower the limit or
+drop the least confident detections first.
+
+Judging slows down when thousands of answers all overlap each other, since it then measures every
+pair: 100,000 detections on a heap of 10,000 answers take about 20 s.
 
 ## What's proved, and what's tested
 The proofs say what's true when a call returns, and not that it will return. They take Stet's own
@@ -245,9 +264,12 @@ all labels, and that a tally reports each mistake under the right kind.
   rectangle names the first survivor that overlaps it by too much.
 - The allowances for rounding that keep a search from missing a pair, or judging from picking the
   wrong answer. Tests put pairs right at a bar, and small rectangles near 2^24.
-- A blend is the plain version's, and stays within the rectangles that went into it. That's promised
-  only for piles under fifty million.
-- The tree's searches stay short at any scale, however far away a few strays are.
+- A blend is the plain version's, and stays within the rectangles that went into it, or with whole
+  pixels on, the whole-pixel rectangle around them. That's promised only for piles under fifty
+  million.
+- Among scattered rectangles of one size, the tree's searches stay short in any unit on either axis,
+  however far away a few strays are, and once larger ones over them have been removed. No time is
+  promised for every layout: see "What can be slow".
 - `labels()` lists the labels that have been seen, in order.
 - The tally at a cutoff is exactly what `Scores` gives once the less confident detections are
   dropped.
@@ -258,7 +280,9 @@ all labels, and that a tally reports each mistake under the right kind.
 
 test/at_scale.sh tries the optimized vector code on all cores, against the plain version on some 500
 images of up to 60,000 detections, and against the rules on a million. It checks ranked scores
-against `Scores` on 5,000 photos, and on a million detections.
+against `Scores` on 5,000 photos, and on a million detections. test/in_time.sh checks that the units
+make little difference to the time, and that large boxes over small ones are thinned in seconds.
+slow/large_over_small.sh compares 200,000 of those with the plain version.
 
 **Checked at run time,** with a panic:
 - A rectangle that's written as a record, a confidence, a limit, a bar and a precision that you
