@@ -44,8 +44,8 @@ fn check_large_over_small(count: Size, share: F64, allowed: Duration) {
 // nothing. The yardstick is the same number of boxes in a layout that also needs the tree.
 fn check_mixed_sizes() {
   usual = recordings(100_000)
-  yardstick = best_time(() => overlap.thin(usual))
   for seed in 0..12 {
+    yardstick = best_time(() => overlap.thin(usual))
     detections = mixed_sizes(usual.size, seed)
     for limit in [0.0, 1e-9] {
       time = best_time(() => overlap.thin(detections, limit))
