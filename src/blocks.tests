@@ -1,4 +1,5 @@
 import random
+import ../tests/helpers { around_origin }
 
 fn holding(rects: [Rect]) -> Block? {
   // The spare lanes repeat the last, which has no area.
@@ -23,12 +24,6 @@ fn expect_within_margin(a: Rect, b: Rect) {
 
 test "any pair that's exactly at the bar is left in doubt" (a: Rect, b: Rect) {
   expect_within_margin(a, b)
-}
-
-fn around_origin(edit rng: random.Rng, x_scale: F32, y_scale: F32) -> Rect {
-  (left, right) = rng.float32_pair()
-  (top, bottom) = rng.float32_pair()
-  Rect(-left * x_scale, -top * y_scale, right * x_scale, bottom * y_scale)
 }
 
 test "a pair at the bar is left in doubt at every scale and shape" (seed: u32) {

@@ -1,4 +1,4 @@
-import random
+import ../tests/helpers { lattice }
 
 // Returns how far it is from each rectangle's corner to the next one's, in all.
 fn path_length(rects: [Rect]) -> F32 {
@@ -11,13 +11,7 @@ fn path_length(rects: [Rect]) -> F32 {
 }
 
 test "neighbors stay together, however far away a few strays are" {
-  var rects = List.filled_by(1600, i => {
-    (x, y) = (F32(i % 40), F32(i / 40))
-    Rect(x, y, x + 1, y + 1)
-  })
-
-  var rng = random.new(1)
-  rng.shuffle(edit rects)
+  var rects = lattice(1)
   strays: List<F32> = [1e9, -1e20, 1e30]
   for far in strays[..each(0..=3)] { rects.push(Rect(far, far, far, far)) }
 

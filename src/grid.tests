@@ -1,4 +1,5 @@
 import random
+import ../tests/helpers { lattice }
 
 fn laid_out(rects: [Rect], bar: F64) -> Layout {
   Layout(rects.map(rect => Detection { rect, label: 0, confidence: 0 }), bar)
@@ -14,15 +15,8 @@ fn Layout.near(self, rect: Rect) -> List<Position> {
   found
 }
 
-fn squares() -> List<Rect> {
-  List.filled_by(1600, i => {
-    (x, y) = (F32(i * 7 % 40 * 10), F32(i * 7 / 40 % 40 * 10))
-    Rect(x, y, x + 10, y + 10)
-  })
-}
-
 test "a search stays close by, however far away a stray is" {
-  rects = [Rect(-1e9, -1e9, -1e9 + 64, -1e9 + 64)] + squares()
+  rects = [Rect(-1e9, -1e9, -1e9 + 64, -1e9 + 64)] + lattice(10)
   layout = laid_out(rects, each(0.1, 0.7))
   for at in 0..rects.size by 50 {
     (window, found) = (layout.grid.window(rects[at]), layout.near(rects[at]))
@@ -93,10 +87,10 @@ type Exponent = Int where -40 <= it <= 40
 
 test "a rectangle gets the same slot whatever the unit of each axis is" (x: Exponent, y: Exponent) {
   (across, down) = (F32(2).powi(x), F32(2).powi(y))
-  rescaled = squares().map(rect => {
+  rescaled = lattice(10).map(rect => {
     Rect(rect.left * across, rect.top * down, rect.right * across, rect.bottom * down)
   })
 
   bar = each(0.0, 0.5, 0.9)
-  expect laid_out(rescaled, bar).slots == laid_out(squares(), bar).slots
+  expect laid_out(rescaled, bar).slots == laid_out(lattice(10), bar).slots
 }

@@ -1,4 +1,5 @@
 import random
+import ../tests/helpers { around_origin, lattice }
 
 fn near(stored: [Rect], rect: Rect, bar: F64) -> List<Position> {
   var tree = Tree(stored, bar), found = List<Position>()
@@ -35,12 +36,6 @@ test "any pair that's exactly at the bar gets through" (a: Rect, b: Rect) {
   if a.overlap(b) > 0.0 { expect near([a], b, a.overlap(b)) == [0] }
 }
 
-fn around_origin(edit rng: random.Rng, x_scale: F32, y_scale: F32) -> Rect {
-  (left, right) = rng.float32_pair()
-  (top, bottom) = rng.float32_pair()
-  Rect(-left * x_scale, -top * y_scale, right * x_scale, bottom * y_scale)
-}
-
 test "a pair at the bar gets through even if its F32 sizes overflow or vanish" (seed: u32) {
   scales: List<F32> = [1e-43, 1e-30, 1e-22, 2e-19, 1.0, 1e7, 3e19, F32.max_value()]
   var rng = random.new(seed)
@@ -67,18 +62,6 @@ test "a search misses nothing among rectangles of very mixed sizes" (seed: u32) 
       if rect.overlap(other) > 0.0 and rect.overlap(other) >= bar { expect found.has(u32(at)) }
     }
   }
-}
-
-// Makes 1,600 squares that only touch, in a shuffled order.
-fn lattice(unit: F32) -> List<Rect> {
-  var rects = List.filled_by(1600, i => {
-    (x, y) = (F32(i % 40), F32(i / 40))
-    Rect(x * unit, y * unit, (x + 1) * unit, (y + 1) * unit)
-  })
-
-  var rng = random.new(1)
-  rng.shuffle(edit rects)
-  rects
 }
 
 // The tree has over 100 tiles, and a search for a square should only reach those around it.

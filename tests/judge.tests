@@ -1,6 +1,6 @@
 import overlap { Answer, Bars, Detection, Rect, judge }
 import random
-import ./helpers { Small, Tenths, as_answers, mark, packed, span, with_masked }
+import ./helpers { Small, Tenths, as_answers, marked_span, packed, span, with_masked }
 import ./plain
 import ./scenes { Scene }
 import ./validation_set
@@ -15,7 +15,7 @@ test "each kind of mistake is told apart" {
       span(47, 57, 0.9, 1),
       span(90, 99, 0.9),
     ],
-    [mark(0, 10), mark(20, 30), mark(40, 50)],
+    [marked_span(0, 10), marked_span(20, 30), marked_span(40, 50)],
   )
 
   expect judgment.verdicts
@@ -24,18 +24,20 @@ test "each kind of mistake is told apart" {
 }
 
 expect judge([span(0, 10, 1)], []).verdicts == [:spurious]
-expect judge([], [mark(0, 10)]).found_by == [none]
+expect judge([], [marked_span(0, 10)]).found_by == [none]
 
 test "an overlap of exactly a bar meets it" {
   detections = [span(0, 50, 0.4), span(0, 49, 0.9), span(0, 10, 0.9), span(0, 9, 0.9)]
-  expect judge(detections, [mark(0, 100)]).verdicts
+  expect judge(detections, [marked_span(0, 100)]).verdicts
     == [:correct(0), :poor_placement(0), :poor_placement(0), :spurious]
 }
 
 test "a free answer comes before a closer one that's taken, and ties go by position" {
   same = span(0, 10, 0.5)
-  expect judge([same, same, same, same], [mark(1, 11), mark(0, 10), mark(0, 10)]).verdicts
-    == [:correct(1), :correct(2), :correct(0), :duplicate(1)]
+  expect judge(
+    [same, same, same, same],
+    [marked_span(1, 11), marked_span(0, 10), marked_span(0, 10)],
+  ).verdicts == [:correct(1), :correct(2), :correct(0), :duplicate(1)]
 }
 
 test "crowded rectangles are judged as the plain version's are" (
@@ -78,7 +80,7 @@ test "a heap in which everything overlaps is judged as if each pair were measure
   count = each(40, 100)
   detections =
     List.filled_by(count, i => span(F32(i % 7), F32(40 + i % 11), F32(i % 5), u32(i % 2)))
-  answers = List.filled_by(count - 9, i => mark(F32(i % 3), F32(40 + i % 13), u32(i % 3)))
+  answers = List.filled_by(count - 9, i => marked_span(F32(i % 3), F32(40 + i % 13), u32(i % 3)))
   expect_same_as_pairs(detections, answers, Bars { on: 0.9 })
 }
 
@@ -92,13 +94,13 @@ test "rectangles of any size are judged as if each pair were measured alone" (
 }
 
 test "answers whose overlaps are too close for F32 are told apart" {
-  answers = [mark(0, 16_000_001), mark(0, 16_000_000), mark(0, 16_000_002)]
+  answers = [marked_span(0, 16_000_001), marked_span(0, 16_000_000), marked_span(0, 16_000_002)]
   detection = span(0, each(1_600_000, 1_600_001, 8_000_000, 8_000_001, 15_000_000), 1, each(0, 1))
   expect_same_as_pairs([detection, detection], answers, Bars {})
 }
 
 test "rectangles that touch or have no area meet no bar, however low it is" {
-  answers = List.filled_by(each(9, 90), i => mark(F32(10 * i), F32(10 * i + i % 3 * 5)))
+  answers = List.filled_by(each(9, 90), i => marked_span(F32(10 * i), F32(10 * i + i % 3 * 5)))
   detections = List.filled_by(200, i => span(F32(5 * i), F32(5 * i + i % 4 * 2), F32(i % 7)))
   expect_same_as_pairs(detections, answers, Bars { on: each(1e-300, 0.5), near: 1e-300 })
 }
@@ -113,7 +115,9 @@ test "small rectangles whose centers round are judged as if each pair were measu
 }
 
 // With this many answers, an image is judged in a grid.
-fn bystanders() -> List<Answer> { List.filled_by(70, i => mark(F32(-9 - i), F32(-8 - i), 7)) }
+fn bystanders() -> List<Answer> {
+  List.filled_by(70, i => marked_span(F32(-9 - i), F32(-8 - i), 7))
+}
 
 test "a rectangle that's too wide for F32 is judged exactly, with few answers or many" {
   far = F32.max_value()
@@ -126,7 +130,7 @@ test "a rectangle that's too wide for F32 is judged exactly, with few answers or
 
 // Adding a grade to a share rounds away the share's last bits, which could lift it over a low bar.
 test "an overlap that's just short of a low bar doesn't meet it" {
-  (answer, label) = (mark(0, 10_000_000), u32(each(0, 1)))
+  (answer, label) = (marked_span(0, 10_000_000), u32(each(0, 1)))
   answers = [answer] + each([], bystanders())
   for width in 10_000..10_020 {
     detection = span(0, F32(width), 1, label)

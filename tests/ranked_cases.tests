@@ -1,7 +1,7 @@
 // Worked examples of ranked scores.
 
 import overlap { Answer, Bar, Confidence, Detection, Label, Point, RankedScores, Rect, Tally }
-import ./helpers { is_close }
+import ./helpers { found, is_close, marked }
 import ./validation_set { Image }
 
 const a = Rect { left: 0, top: 0, right: 10, bottom: 10 }
@@ -9,12 +9,6 @@ const b = Rect { left: 20, top: 0, right: 30, bottom: 10 }
 const c = Rect { left: 40, top: 0, right: 50, bottom: 10 }
 const x = Rect { left: 100, top: 100, right: 110, bottom: 110 }
 const large_label: Label = 4_000_000_000
-
-fn found(rect: Rect, confidence: Confidence, label: Label = 1) -> Detection {
-  Detection { rect, label, confidence }
-}
-
-fn marked(rect: Rect, label: Label = 1) -> Answer { Answer { rect, label } }
 
 fn point(cutoff: Confidence, precision: F64, recall: F64?) -> Point {
   Point { cutoff, precision, recall }

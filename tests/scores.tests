@@ -1,5 +1,5 @@
 import overlap { Answer, Bars, Detection, Label, Scores, Tally }
-import ./helpers { Small, Tenths, mark, span }
+import ./helpers { Small, Tenths, marked_span, span }
 import ./plain
 import ./validation_set
 
@@ -7,9 +7,12 @@ test "images add up by label" {
   var scores = Scores()
   scores.add(
     [span(0, 10, 0.9, 5), span(1, 10, 0.8, 5), span(20, 30, 0.7, 2)],
-    [mark(0, 10, 5), mark(20, 30, 5)],
+    [marked_span(0, 10, 5), marked_span(20, 30, 5)],
   )
-  scores.add([span(7, 17, 0.9, 5), span(8, 18, 0.9, 5)], [mark(0, 10, 5), mark(50, 60, 9)])
+  scores.add(
+    [span(7, 17, 0.9, 5), span(8, 18, 0.9, 5)],
+    [marked_span(0, 10, 5), marked_span(50, 60, 9)],
+  )
   scores.add([span(0, 10, 0.9, 5)], [])
 
   expect scores.labels() == [2, 5, 9]
@@ -27,14 +30,14 @@ test "images add up by label" {
 
 test "answers on one image don't count for another" {
   var scores = Scores()
-  scores.add([], [mark(0, 10)])
+  scores.add([], [marked_span(0, 10)])
   scores.add([span(0, 10, 0.9)], [])
   expect scores.total == Tally { spurious: 1, misses: 1 }
 }
 
 test "a higher bar turns a fair detection into a poor one" {
   var scores = Scores(Bars { on: 0.75 })
-  scores.add([span(0, 7, 0.9)], [mark(0, 10)])
+  scores.add([span(0, 7, 0.9)], [marked_span(0, 10)])
   expect scores.total == Tally { poor_placements: 1, misses: 1 }
 }
 
@@ -59,7 +62,10 @@ test "every detection and every answer is counted once" (images: List<(List<Smal
 test "large labels are counted as small ones are" {
   var scores = Scores()
   labels: List<Label> = [0xffff_ffff, 4096, 4095, 1]
-  scores.add(labels.map(label => span(0, 10, 0.9, label)), labels.map(label => mark(0, 10, label)))
+  scores.add(
+    labels.map(label => span(0, 10, 0.9, label)),
+    labels.map(label => marked_span(0, 10, label)),
+  )
   expect scores.labels() == labels.reversed()
   expect labels.all(label => scores.tally(label) == Tally { correct: 1 })
   expect scores.tally(each(0, 4094, 4097)) == Tally {}
@@ -67,7 +73,7 @@ test "large labels are counted as small ones are" {
 
 test "a higher near bar turns a poor detection into a spurious one" {
   var scores = Scores(Bars { near: 0.3 })
-  scores.add([span(0, 20, 0.9)], [mark(0, 100)])
+  scores.add([span(0, 20, 0.9)], [marked_span(0, 100)])
   expect scores.total == Tally { spurious: 1, misses: 1 }
 }
 

@@ -1,11 +1,7 @@
 import overlap { Confidence, Detection, NegativeConfidence, Overlap, Rect, Thinned, blend }
-import ./helpers { Small }
+import ./helpers { Small, found }
 import ./plain
 import ./validation_set
-
-fn found(rect: Rect, confidence: Confidence) -> Detection {
-  Detection { rect, label: 1, confidence }
-}
 
 fn expect_rects(detections: [Detection], expected: [Rect]) {
   rects = blend(detections, whole_pixels: true).survivors.map(survivor => survivor.rect)
