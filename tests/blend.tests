@@ -1,5 +1,5 @@
 import overlap { Confidence, Detection, NegativeConfidence, Overlap, Rect, blend, thin }
-import ./helpers { span }
+import ./helpers { found, refusal, span }
 import ./plain
 import ./scenes { Scene }
 import ./validation_set
@@ -21,10 +21,32 @@ test "a pile with no confidence at all keeps its survivor's edges" {
   expect blend([span(0, 10, 0), span(1, 11, 0)]).survivors == [span(0, 10, 0)]
 }
 
+test "blended survivors can overlap by more than the limit, until they're thinned again" {
+  survivors = blend([span(0, 10, 0.75, 1), span(4, 14, 0.5, 1), span(3, 13, 0.25, 1)]).survivors
+  expect survivors == [span(0.75, 10.75, 0.75, 1), span(4, 14, 0.5, 1)]
+  expect survivors[0].rect.overlap(survivors[1].rect) == 27.0 / 53
+  expect thin(survivors).survivors == [survivors[0]]
+}
+
+test "at a limit of 0, a large duplicate moves just the survivor that stands for it" {
+  (first, third) = (found(Rect(0, 0, 10, 10), 0.75), found(Rect(500, 500, 510, 510), 0.125))
+  detections = [first, found(Rect(0, 0, 1000, 1000), 0.25), third]
+  thinned = thin(detections, 0.0)
+  expect thinned.survivors == [first, third] and thinned.survivor_of == [0, 0, 1]
+  expect blend(detections, 0.0).survivors == [found(Rect(0, 0, 257.5, 257.5), 0.75), third]
+  expect blend(detections, 0.0, whole_pixels: true).survivors
+    == [found(Rect(0, 0, 258, 258), 0.75), third]
+}
+
 test "a negative confidence is refused" {
   expect blend([span(0, 10, 1), span(0, 10, -0.0), span(0, 10, -1)]) fails NegativeConfidence {
     at: 2,
   }
+}
+
+test "the refusal says which detection is negative" {
+  expect refusal(() => { _ = blend([span(0, 10, 1, 1), span(0, 10, -1, 1)]) })
+    == "detection 1 has a negative confidence, so it can't be blended"
 }
 
 test "a large image is refused for its first negative confidence" {

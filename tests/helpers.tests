@@ -86,6 +86,12 @@ pub fn with_masked(detections: [Detection], count: Size) -> List<Detection> {
   })
 }
 
+// Returns what a user would read if the job is refused, or none if it isn't.
+pub fn refusal<E: Shown>(job: fn() fails E) -> Text? {
+  job() catch e { return "{e}" }
+  none
+}
+
 pub fn is_close(average: F64?, expected: F64?) -> Bool {
   if average is some(a) and expected is some(b) {
     (a - b).abs() <= 1e-12

@@ -1,7 +1,7 @@
 // Worked examples of ranked scores.
 
 import overlap { Answer, Bar, Confidence, Detection, Label, Point, RankedScores, Rect, Tally }
-import ./helpers { found, is_close, marked }
+import ./helpers { found, is_close, marked, refusal }
 import ./validation_set { Image }
 
 const a = Rect { left: 0, top: 0, right: 10, bottom: 10 }
@@ -83,6 +83,27 @@ test "the credit goes to another detection at a higher bar" {
 
   expect ranked.at(0.95).average_precision(1) == 0.0
   expect is_close(ranked.mean_average_precision(each(some(Label(1)), none)), 0.6)
+}
+
+fn at_two_bars() -> RankedScores {
+  var ranked = RankedScores([0.25, 0.75], near: 0.5)
+  ranked.add(
+    [
+      found(Rect(0, 0, 4, 10), 0.9),
+      found(Rect(0, 0, 6, 10), 0.8),
+      found(Rect(0, 0, 3, 10), 0.7, 2),
+    ],
+    [marked(a)],
+  )
+
+  ranked
+}
+
+test "the near bar may be above one bar and below another" {
+  ranked = at_two_bars()
+  expect ranked.at(0.25).tally(0.7) == Tally { correct: 1, duplicates: 1, wrong_labels: 1 }
+  expect ranked.at(0.75).tally(0.7) == Tally { poor_placements: 1, spurious: 2, misses: 1 }
+  expect ranked.mean_average_precision() == 0.5
 }
 
 test "confidences of 0 and -0 enter together, as 0" {
@@ -177,6 +198,18 @@ test "bars that are missing, out of order or not listed are refused" {
   ranked = two_of_three_found()
   expect ranked.at(0.6) fails :not_listed(_)
   expect ranked.at(each(0.0, 0.1, F64(0.5).nextafter(1), 2.0, F64.nan())) fails :not_listed(_)
+}
+
+test "a refusal says what's wrong with the bars" {
+  expect refusal(() => { _ = RankedScores([]) }) == `ranked scores need at least one "on" bar`
+  expect refusal(() => { _ = RankedScores([0.5, 0.5]) })
+    == `each "on" bar has to be higher than the one before`
+
+  var ranked = at_two_bars()
+  usual = RankedScores()
+  expect refusal(() => { _ = ranked.at(0.6) }) == `0.6 isn't one of these ranked scores' "on" bars`
+  expect refusal(() => ranked.combine(usual))
+    == "ranked scores with different bars can't be combined"
 }
 
 test "combining is refused if any bar differs, and changes nothing" {

@@ -1,4 +1,5 @@
 import overlap { Rect }
+import ./helpers { refusal }
 
 test "overlap is shared area over combined area" {
   square = Rect(0, 0, 10, 10)
@@ -27,6 +28,13 @@ test "bad edges are refused" {
   expect Rect(edges[0], edges[1], edges[2], edges[3]) fails :not_finite
   expect Rect(2, 0, 1, 1) fails :inside_out
   expect Rect(0, 2, 1, 1) fails :inside_out
+}
+
+test "a refusal says what's wrong, and not finite comes before inside out" {
+  expect Rect(5, 0, 1, F32.nan()) fails :not_finite
+  expect refusal(() => { _ = Rect(5, 0, 1, F32.nan()) })
+    == "a rectangle has an edge that isn't a finite number"
+  expect refusal(() => { _ = Rect(5, 0, 1, 1) }) == "a rectangle has a negative width or height"
 }
 
 test "overlap is from 0 to 1, whichever rectangle comes first" (a: Rect, b: Rect) {

@@ -1,5 +1,7 @@
-import overlap { Confidence, Detection, NegativeConfidence, Overlap, Rect, Thinned, blend }
-import ./helpers { Small, found }
+import overlap {
+  Confidence, Detection, NegativeConfidence, Overlap, Rect, Scores, Tally, Thinned, blend, judge,
+}
+import ./helpers { Small, found, marked }
 import ./plain
 import ./validation_set
 
@@ -137,6 +139,22 @@ test "a pile's blend takes the nearer whole number, even where that's outside th
   pile = [found(Rect(0.25, 0, 10.25, 10), 0.75), found(Rect(0.75, 0, 10.75, 10), 0.25)]
   expect_rects(pile, [Rect(0, 0, 10, 10)])
   expect blend(pile).survivors == [found(Rect(0.375, 0, 10.375, 10), 0.75)]
+}
+
+test "two survivors may land on the same pixels, and the second is then judged a duplicate" {
+  detections = [found(Rect(0.5, 0, 1.5, 10), 0.9), found(Rect(1.25, 0, 2.25, 10), 0.8)]
+  (survivors, rect) = (blend(detections, whole_pixels: true).survivors, Rect(1, 0, 2, 10))
+  expect survivors == [found(rect, 0.9), found(rect, 0.8)]
+  expect judge(survivors, [marked(rect)]).verdicts == [:correct(0), :duplicate(0)]
+}
+
+test "a survivor that's left with no area no longer finds its answer" {
+  sliver = Rect(3.5, 5, 3.75, 40)
+  var exact = Scores(), rounded = Scores()
+  exact.add(blend([found(sliver, 0.9)]).survivors, [marked(sliver)])
+  rounded.add(blend([found(sliver, 0.9)], whole_pixels: true).survivors, [marked(sliver)])
+  expect exact.total == Tally { correct: 1 }
+  expect rounded.total == Tally { spurious: 1, misses: 1 }
 }
 
 fn expect_as_plain(detections: [Detection], limit: Overlap) {
