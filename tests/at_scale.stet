@@ -1,16 +1,13 @@
 // Checks optimized code on large inputs. The other tests run vector code a lane at a time, and on
 // one core.
 
-import overlap { Bars, Detection, OverlapTable, RankedScores, Rect, Scores }
+import overlap { Bars, Detection, OverlapTable, Rect, Scores }
+import ./checks { check_same_as_dropping, ensure, ranked_scores }
 import ./layouts { large_over_small }
 import ./plain
 import ./plain_ranked
 import ./scenes { aerial, crowd }
 import ./validation_set { Image }
-
-fn ensure(is_true: Bool, what: Str) {
-  if not is_true { panic("it's not true that {what}") }
-}
 
 fn compare_with_plain(detections: [Detection]) {
   for limit in [0.0, 0.3, 0.5, 0.7] {
@@ -118,35 +115,16 @@ fn check_validation_set() {
   check_image(validation_set.crowd_frame(3, people: 1200))
 }
 
-fn ranked_scores(images: [Image]) -> RankedScores {
-  var ranked = RankedScores()
-  for image in images { ranked.add(image.detections, image.answers) }
-  ranked
-}
-
 // The plain version would take too long to make these curves, so they're checked against tallies.
 fn check_ranked(images: [Image]) {
   ranked = ranked_scores(images)
   for on in [0.5, 0.75, 0.95] {
     curve = ranked.at(on).curve()
     for point in [curve[0], curve[curve.size / 10], curve[curve.size - 1]] {
-      var scores = Scores(Bars { on })
-      for image in images {
-        scores.add(
-          image.detections.filter(found => found.confidence >= point.cutoff),
-          image.answers,
-        )
-      }
-
+      check_same_as_dropping(ranked, images, Bars { on }, point.cutoff)
+      tally = ranked.at(on).tally(point.cutoff)
       ensure(
-        ranked.at(on).tally(point.cutoff) == scores.total
-          and ranked.labels()
-            .all(label => ranked.at(on).tally(point.cutoff, label) == scores.tally(label)),
-        "a cutoff's tallies are what dropping detections gives",
-      )
-
-      ensure(
-        scores.total.precision() == point.precision and scores.total.recall() == point.recall,
+        tally.precision() == point.precision and tally.recall() == point.recall,
         "a point has its tally's precision and recall",
       )
     }

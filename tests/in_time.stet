@@ -1,11 +1,8 @@
 // Checks that layouts which don't suit a grid are thinned in good time, by optimized code.
 
 import overlap { Detection, Overlap, Thinned }
+import ./checks { ensure }
 import ./layouts { large_over_small, mixed_sizes, recordings, rescaled, turned }
-
-fn ensure(is_true: Bool, what: Str) {
-  if not is_true { panic("it's not true that {what}") }
-}
 
 // The best round counts, since other work on the machine comes and goes.
 fn best_time<E>(job: fn() -> Thinned fails E) -> Duration fails E {

@@ -1,7 +1,8 @@
 // The rules of ranked scores, on drawn images.
 
-import overlap { Answer, Bar, Bars, Confidence, Detection, Label, RankedScores, Scores }
+import overlap { Answer, Bar, Bars, Confidence, Detection, Label, RankedScores }
 import random
+import ./checks { check_same_as_dropping, ranked_scores }
 import ./helpers { Small, Tenths, is_close }
 import ./plain_ranked
 import ./scenes { Scene }
@@ -24,26 +25,11 @@ const on_bars: List<Bar> = [0.2, 0.5, 1]
 // The last of these is never drawn.
 const labels: List<Label> = [0, 1, 2]
 
-fn ranked_scores(images: [Image], near: Bar = 0.1) -> RankedScores {
-  var ranked = RankedScores(on_bars, near)
-  for image in images { ranked.add(image.detections, image.answers) }
-  ranked
-}
-
 fn expect_same_as_dropping(images: [Image], near: Bar, cutoffs: [Confidence]) {
-  ranked = ranked_scores(images, near)
+  ranked = ranked_scores(images, on_bars, near)
   for on in on_bars {
     for cutoff in cutoffs {
-      var scores = Scores(Bars { on, near })
-      for image in images {
-        kept = image.detections.filter(detection => detection.confidence >= cutoff)
-        scores.add(kept, image.answers)
-      }
-
-      expect ranked.at(on).tally(cutoff) == scores.total
-      for label in ranked.labels() + labels {
-        expect ranked.at(on).tally(cutoff, label) == scores.tally(label)
-      }
+      check_same_as_dropping(ranked, images, Bars { on, near }, cutoff, labels)
     }
   }
 }
@@ -78,7 +64,7 @@ test "the labels are those of the detections and the answers, in order" (images:
     image.detections.map(detection => detection.label) + image.answers.map(answer => answer.label)
   })
 
-  expect ranked_scores(images).labels() == Set.of(seen).keys().sorted()
+  expect ranked_scores(images, on_bars).labels() == Set.of(seen).keys().sorted()
 }
 
 fn expect_plain_averages(ranked: RankedScores, images: [Image]) {
@@ -104,7 +90,7 @@ fn expect_plain_averages(ranked: RankedScores, images: [Image]) {
 }
 
 fn expect_plain_results(images: [Image]) {
-  ranked = ranked_scores(images)
+  ranked = ranked_scores(images, on_bars)
   expect_plain_averages(ranked, images)
   for on in on_bars {
     for label in [none] + labels.map(label => some(label)) {
@@ -149,7 +135,7 @@ fn every_result(ranked: RankedScores) -> List<Text> {
 
 // Deals the images to four workers, some of whom may get none, and combines those in a random tree.
 fn shuffled_and_combined(take images: List<Image>, seed: Int) -> RankedScores {
-  var rng = random.new(seed), workers = List.filled(4, ranked_scores([]))
+  var rng = random.new(seed), workers = List.filled(4, RankedScores(on_bars))
   rng.shuffle(edit images)
   for image in images { workers[rng.below(4)].add(image.detections, image.answers) }
   while workers.size > 1 {
@@ -165,7 +151,8 @@ test "no digit depends on how the images are ordered, split or combined" (
   seed: Int,
 ) {
   images = drawn.map(Drawn.image)
-  expect every_result(shuffled_and_combined(images, seed)) == every_result(ranked_scores(images))
+  expect every_result(shuffled_and_combined(images, seed))
+    == every_result(ranked_scores(images, on_bars))
 }
 
 // A sum of two is the same in either order, so this has many more labels. Another scene's
@@ -178,5 +165,5 @@ test "nor does a mean over many labels" {
   })
 
   expect every_result(shuffled_and_combined(images, each(0..5)))
-    == every_result(ranked_scores(images))
+    == every_result(ranked_scores(images, on_bars))
 }
