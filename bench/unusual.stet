@@ -2,7 +2,8 @@
 
 import overlap { Answer, Detection, Rect, Scores }
 import extra/timing
-import ../tests/scenes { Scene, crowd }
+import ../tests/scenes { Scene }
+import ../tests/validation_set { crowd_frame }
 
 fn time(name: Str, detections: [Detection], answers: [Answer]) {
   images = timing.inputs([copy detections])
@@ -32,8 +33,9 @@ fn time_rects(name: Str, rects: [Rect]) {
 }
 
 fn main() {
-  time_scene("Six detections", Scene { ..crowd, objects: 2, detections_each: 3, labels: 80 })
-  apart = Scene { ..crowd, objects: 100_000, detections_each: 1, labels: 1, side: 100_000 }
+  six = Scene { objects: 2, detections_each: 3, labels: 80, side: 1920, object_size: 80 }
+  time_scene("Six detections", six)
+  apart = Scene { objects: 100_000, detections_each: 1, labels: 1, side: 100_000, object_size: 80 }
   time_scene("3,000 that all survive", Scene { ..apart, objects: 3000 })
   time_scene("100,000 that all survive", apart)
   time_scene("100,000 with a label each", Scene { ..apart, labels: 1 << 32 })
@@ -43,6 +45,6 @@ fn main() {
     Rect(x, y, x + 10, y + 10)
   }))
 
-  rects = crowd.detect(1).map(detection => detection.rect)
+  rects = crowd_frame(0).detections.map(detection => detection.rect)
   time_rects("A crowd, and one too large for F32", rects + [Rect(0, 0, 1e30, 1e30)])
 }

@@ -2,7 +2,7 @@
 
 import overlap { Detection }
 import extra/timing
-import ../tests/scenes { Scene, crowd }
+import ../tests/scenes { Scene }
 import ../tests/validation_set { aerial_survey, crowd_frame, photo }
 
 fn time(name: Str, take detections: List<List<Detection>>) {
@@ -20,6 +20,6 @@ fn main() {
   time("A crowd frame", List.filled_by(16, seed => crowd_frame(seed).detections))
   time("An aerial survey", [aerial_survey(1).detections])
 
-  apart = Scene { ..crowd, objects: 100_000, detections_each: 1, labels: 1, side: 100_000 }
+  apart = Scene { objects: 100_000, detections_each: 1, labels: 1, side: 100_000, object_size: 80 }
   time("100,000 that all survive", [apart.detect(1)])
 }

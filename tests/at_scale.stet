@@ -6,7 +6,7 @@ import ./checks { check_same_as_dropping, ensure, ranked_scores }
 import ./layouts { large_over_small }
 import ./plain
 import ./plain_ranked
-import ./scenes { aerial, crowd }
+import ./scenes { Scene }
 import ./validation_set { Image }
 
 fn compare_with_plain(detections: [Detection]) {
@@ -19,8 +19,9 @@ fn compare_with_plain(detections: [Detection]) {
   }
 }
 
-fn check_crowd() {
-  (detections, answers) = (crowd.detect(1), crowd.answers(1))
+fn check_dense_scene() {
+  scene = Scene { objects: 500, detections_each: 50, labels: 2, side: 1920, object_size: 80 }
+  (detections, answers) = (scene.detect(1), scene.answers(1))
   compare_with_plain(detections)
 
   // These stretch the curve and the tree's bounds as far as exact pixels go.
@@ -46,8 +47,9 @@ fn check_crowd() {
 }
 
 // The plain version would take too long here, so this checks the rules instead.
-fn check_aerial() {
-  (detections, answers) = (aerial.detect(1), aerial.answers(1))
+fn check_scene_of_a_million() {
+  scene = Scene { objects: 25_000, detections_each: 40, labels: 4, side: 20_000, object_size: 60 }
+  (detections, answers) = (scene.detect(1), scene.answers(1))
   thinned = overlap.thin(detections)
   for at, detection in detections {
     place = thinned.survivor_of[at]
@@ -157,8 +159,8 @@ fn check_ranked_against_plain(images: [Image]) {
 
 fn main() {
   check_validation_set()
-  check_crowd()
-  check_aerial()
+  check_dense_scene()
+  check_scene_of_a_million()
   compare_with_plain(large_over_small(10_000, 0.1, side: 5000))
   check_whole_pixels(validation_set.aerial_survey(1).detections)
   check_ranked_against_plain(validation_set.thinned_photos(20))

@@ -1,4 +1,6 @@
-// Makes up an image's answers and a detector's output for it, with whole-pixel corners.
+// Makes up one image to order, with whole-pixel corners and confidences that tie. Use it when a
+// test has to choose the counts and the sizes. For a lifelike photo, crowd or survey, use
+// validation_set.stet.
 
 import overlap { Answer, Detection, Rect }
 import random
@@ -11,24 +13,6 @@ pub data Scene {
   side: Int,
   // Objects are from a quarter of this size to all of it, each way.
   object_size: Int,
-}
-
-pub const photo = Scene { objects: 20, detections_each: 50, labels: 8, side: 640, object_size: 200 }
-
-pub const crowd = Scene {
-  objects: 500,
-  detections_each: 50,
-  labels: 2,
-  side: 1920,
-  object_size: 80,
-}
-
-pub const aerial = Scene {
-  objects: 25_000,
-  detections_each: 40,
-  labels: 4,
-  side: 20_000,
-  object_size: 60,
 }
 
 pub fn Scene.answers(self, seed: Int) -> List<Answer> {

@@ -1,5 +1,8 @@
 // Makes up a detector's raw output for a whole validation set, with the answers marked on it.
 // Images with an even seed have whole-pixel corners, and the others have fractional ones.
+//
+// Use it for a lifelike photo, crowd or survey. To choose an image's counts and sizes yourself, use
+// scenes.stet.
 
 import overlap { Answer, Detection, Label, Rect }
 import random { Rng }
