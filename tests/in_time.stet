@@ -4,35 +4,42 @@ import overlap { Detection, Overlap, Thinned }
 import ./checks { ensure }
 import ./layouts { large_over_small, mixed_sizes, recordings, rescaled, turned }
 
-// The best round counts, since other work on the machine comes and goes.
-fn best_time<E>(job: fn() -> Thinned fails E) -> Duration fails E {
-  var best = 1h
-  for _ in 0..3 {
-    start = Clock.monotonic()
-    _ = job()
-    best = min(best, Clock.monotonic() - start)
+type Timed { thinned: Thinned, time: Duration }
+
+// The best of three rounds counts, since other work on the machine comes and goes. A job that only
+// has to beat a time stops at the first round that does.
+fn timed<E>(job: fn() -> Thinned fails E, to_beat: Duration = 0s) -> Timed fails E {
+  var best = one_round(job)
+  for _ in 1..3 {
+    if best.time < to_beat { break }
+    best.time = min(best.time, one_round(job).time)
   }
 
   best
 }
 
+fn one_round<E>(job: fn() -> Thinned fails E) -> Timed fails E {
+  start = Clock.monotonic()
+  thinned = job()
+  Timed { thinned, time: Clock.monotonic() - start }
+}
+
 fn check_units(detections: [Detection], in_other_units: [Detection], limit: Overlap) {
-  (these, those) = (overlap.thin(detections, limit), overlap.thin(in_other_units, limit))
+  Timed { thinned: these, time: this } = timed(() => overlap.thin(detections, limit))
+  Timed { thinned: those, time: that } = timed(() => overlap.thin(in_other_units, limit))
   ensure(
     these.sources == those.sources and these.survivor_of == those.survivor_of,
     "the units change nothing about who survives",
   )
 
-  this = best_time(() => overlap.thin(detections, limit))
-  that = best_time(() => overlap.thin(in_other_units, limit))
   Console.print("At {limit}, {detections.size} took {this}, and {that} in other units.")
   ensure(this < that * 3 and that < this * 3, "the units make little difference to the time")
 }
 
 fn check_large_over_small(count: Size, share: F64, allowed: Duration) {
   detections = large_over_small(count, share)
-  thinning = best_time(() => overlap.thin(detections, 0.0))
-  blending = best_time(() => overlap.blend(detections, 0.0))
+  thinning = timed(() => overlap.thin(detections, 0.0), to_beat: allowed).time
+  blending = timed(() => overlap.blend(detections, 0.0), to_beat: allowed).time
   Console.print("With {share} of {count} large, thinning took {thinning} and blending {blending}.")
   ensure(max(thinning, blending) < allowed, "large boxes over small ones are thinned in time")
 }
@@ -42,12 +49,13 @@ fn check_large_over_small(count: Size, share: F64, allowed: Duration) {
 fn check_mixed_sizes() {
   usual = recordings(100_000)
   for seed in 0..12 {
-    yardstick = best_time(() => overlap.thin(usual))
+    yardstick = timed(() => overlap.thin(usual)).time
+    allowed = yardstick * 4
     detections = mixed_sizes(usual.size, seed)
     for limit in [0.0, 1e-9] {
-      time = best_time(() => overlap.thin(detections, limit))
+      time = timed(() => overlap.thin(detections, limit), to_beat: allowed).time
       Console.print("At {limit}, mixed sizes {seed} took {time}, against {yardstick}.")
-      ensure(time < yardstick * 4, "boxes that have been removed don't slow the searches")
+      ensure(time < allowed, "boxes that have been removed don't slow the searches")
     }
   }
 }
