@@ -53,6 +53,7 @@ pub fn blend(
   blended
 }
 
+// The rectangle is within the smallest one around the pile.
 spec fn is_within(rect: Rect, pile: [Rect]) -> Bool {
   pile.any(other => other.left <= rect.left)
     and pile.any(other => other.top <= rect.top)
@@ -60,6 +61,8 @@ spec fn is_within(rect: Rect, pile: [Rect]) -> Bool {
     and pile.any(other => other.bottom >= rect.bottom)
 }
 
+// It's within the smallest whole-pixel rectangle around the pile. `round_edges` is proved to take a
+// blend from `is_within` to this, and that the blend starts there is only tested.
 spec fn is_within_pixels(rect: Rect, pile: [Rect]) -> Bool {
   pile.any(other => other.left.floor() <= rect.left)
     and pile.any(other => other.top.floor() <= rect.top)
@@ -89,6 +92,8 @@ fn find_negative(detections: [Detection]) -> Size? {
   none
 }
 
+// It's a number and not a Bool so that it can be added to a count, and its range shows the prover
+// that the count grows by at most 1.
 type Flag = u8 where it <= 1
 
 // Blends the survivors whose sources are in `keepers`. Any other is its own mean.
@@ -110,7 +115,9 @@ simd fn Thinned.blend_piles(edit self, detections: [Detection], keepers: [Positi
     pile_of[place] = u32(pile)
   }
 
-  // Votes are added in input order, since another order could round differently.
+  // Votes are added in input order, since another order could round differently. Whether the next
+  // detection is in a pile is hard to predict, so this doesn't branch on it. It writes down every
+  // detection but counts only those in a pile, and one that isn't counted is written over.
   var voters = List.filled(detections.size, u32(0)), count: Size = 0
   for at, place in @survivor_of {
     invariant count <= at and are_below(voters, detections.size)

@@ -9,13 +9,13 @@ simd fn Thinned.round_edges(edit self) {
     is_rounding(survivor.rect, (old @survivors)[place].rect)
   }
 
-  // A blend that's within a rectangle stays within the pixels that the rectangle touches.
+  // A blend that's within its pile stays within the pile's pixels.
   claim every place, survivor in @survivors {
-    every bound: Rect {
-      if holds(bound, (old @survivors)[place].rect) { pixels_hold(bound, survivor.rect) }
+    every pile: List<Rect> {
+      if is_within((old @survivors)[place].rect, pile) { is_within_pixels(survivor.rect, pile) }
     }
   } by {
-    rounding_stays_in_pixels(survivor.rect, (old @survivors)[place].rect, bound)
+    rounding_stays_in_pixels(survivor.rect, (old @survivors)[place].rect, pile)
   }
 
   for edit survivor in @survivors { survivor.rect = survivor.rect.rounded() }
@@ -37,20 +37,6 @@ spec fn has_whole_edges(rect: Rect) -> Bool {
 spec fn is_whole(edge: F32) -> Bool { edge == edge.floor() and not identical(edge, -0.0) }
 
 spec fn is_beside(whole: F32, edge: F32) -> Bool { whole == edge.floor() or whole == edge.ceil() }
-
-spec fn holds(outer: Rect, inner: Rect) -> Bool {
-  outer.left <= inner.left
-    and outer.top <= inner.top
-    and inner.right <= outer.right
-    and inner.bottom <= outer.bottom
-}
-
-spec fn pixels_hold(outer: Rect, inner: Rect) -> Bool {
-  outer.left.floor() <= inner.left
-    and outer.top.floor() <= inner.top
-    and inner.right <= outer.right.ceil()
-    and inner.bottom <= outer.bottom.ceil()
-}
 
 // The four edges are rounded side by side, in one vector.
 inline fn Rect.rounded(self) -> Rect {

@@ -2,14 +2,21 @@
 
 part of overlap
 
-proof fn rounding_stays_in_pixels(rect: Rect, blend: Rect, bound: Rect) {
-  require is_rounding(rect, blend), holds(bound, blend)
-  claim pixels_hold(bound, rect)
+proof fn rounding_stays_in_pixels(rect: Rect, blend: Rect, pile: [Rect]) {
+  require is_rounding(rect, blend), is_within(blend, pile)
+  claim is_within_pixels(rect, pile)
 
-  floor_and_ceil_keep_order(bound.left, blend.left)
-  floor_and_ceil_keep_order(bound.top, blend.top)
-  floor_and_ceil_keep_order(blend.right, bound.right)
-  floor_and_ceil_keep_order(blend.bottom, bound.bottom)
+  prove every other in pile {
+    (other.left > blend.left or other.left.floor() <= rect.left)
+      and (other.top > blend.top or other.top.floor() <= rect.top)
+      and (other.right < blend.right or other.right.ceil() >= rect.right)
+      and (other.bottom < blend.bottom or other.bottom.ceil() >= rect.bottom)
+  } by {
+    if other.left <= blend.left { floor_and_ceil_keep_order(other.left, blend.left) }
+    if other.top <= blend.top { floor_and_ceil_keep_order(other.top, blend.top) }
+    if other.right >= blend.right { floor_and_ceil_keep_order(blend.right, other.right) }
+    if other.bottom >= blend.bottom { floor_and_ceil_keep_order(blend.bottom, other.bottom) }
+  }
 }
 
 // So a rounded rectangle is never inside out.
