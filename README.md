@@ -290,7 +290,7 @@ slow/large_over_small.sh compares 200,000 of those with the plain version.
 - A list has fewer than 2^32 items, and a count or a table's size is at most 2^56.
 - One fact about rounding that isn't proved: a mean of rectangles is a rectangle.
 - The stack has room for two recursions, one over a label's 8 hex digits and one over the tree's
-  curve. Neither is proved to end, and a comment at each says why it does.
+  Z order. Neither is proved to end, and a comment at each says why it does.
 
 A project that adds this package proves its indexes and sums again, which takes a minute or so the
 first time. slow/as_a_user.sh tries that, so run it after changing a proof.

@@ -8,7 +8,7 @@ import cpu/simd
 import cpu/simd512
 import ../overlap { Detection, Overlap, Rect, greater, is_span, lesser, usual_shape }
 import ./blocks { Block, Lane, lanes, row_from }
-import ./groups { count_below, never_falls }
+import ./groups { never_falls }
 import ./order { Position, are_below }
 
 const samples = 64
@@ -144,7 +144,7 @@ inline fn give_slots(edit slots: [u32], cell_count: Size) -> (List<u32>, List<Po
   for cell, edit start in starts {
     invariant total == cells.count(each => each < cell)
 
-    proof count_below(cells, cell)
+    proof running_count_grows(cells, cell)
     total += start
     start = total
   }
@@ -168,6 +168,11 @@ inline fn give_slots(edit slots: [u32], cell_count: Size) -> (List<u32>, List<Po
   prove every c, start in starts { start == cells.count(each => each < c) }
 
   (starts, positions)
+}
+
+proof fn running_count_grows(numbers: [u32], end: Int) {
+  claim numbers.count(each => each < end + 1)
+    == numbers.count(each => each < end) + numbers.count(each => each == end)
 }
 
 // A row is a little taller than a usual search, so that one takes a span or two. A row's cells

@@ -174,11 +174,6 @@ pub inline fn Groups.largest(self) -> u32 {
   largest
 }
 
-pub proof fn count_below(numbers: [u32], end: Int) {
-  claim numbers.count(each => each < end + 1)
-    == numbers.count(each => each < end) + numbers.count(each => each == end)
-}
-
 // Taking each item once, in any order, gives the same items.
 proof fn reordered(order: [Position], items: [u32]) {
   require order.size == items.size
@@ -188,14 +183,14 @@ proof fn reordered(order: [Position], items: [u32]) {
   spec (turns, all) = (order.map(at => Int(at)), range_list(0, order.size))
   pigeonhole_in_range(turns, at => at, 0, order.size)
   prove every at in 0..order.size { turns.count_of(at) == all.count_of(at) } by {
-    counted_once(turns, at)
+    distinct_items_come_once(turns, at)
   }
 
   permutation_map(turns, all, at => items.get(at) else 0)
   prove turns.map(at => items.get(at) else 0) == order.map(at => items[at])
 }
 
-proof fn counted_once(numbers: [Int], number: Int) {
+proof fn distinct_items_come_once(numbers: [Int], number: Int) {
   require numbers.all_distinct(each => each)
   claim numbers.count_of(number) == Int(numbers.has(number))
 }

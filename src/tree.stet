@@ -4,7 +4,7 @@
 // hold the bounds of up to 16 tiles below it.
 
 import ../overlap { Rect }
-import ./curve { neighbors_together }
+import ./z_order { neighbors_together }
 import ./order { Position, are_below }
 import ./tiles { Probe, Screen, Tile, lanes }
 

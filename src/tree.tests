@@ -94,7 +94,7 @@ test "searches stay short at any scale, whatever strays there are" (
   far = 63 * power_of_two(distance)
   strays = drawn[..] + [Rect(-far, -far, -far, -far), Rect(far, far, far, far)]
 
-  // The curve may leave a cell of up to 512 squares in no order. That's 32 leaves, and a few more
+  // The Z order may leave a cell of up to 512 squares in no order. That's 32 leaves, and a few more
   // tiles lie above and beside them.
   expect_short_searches(lattice(power_of_two(scale)), strays[..each(0, 4, 6)], most_tiles: 45)
 }

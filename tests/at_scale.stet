@@ -24,7 +24,7 @@ fn check_dense_scene() {
   (detections, answers) = (scene.detect(1), scene.answers(1))
   compare_with_plain(detections)
 
-  // These stretch the curve and the tree's bounds as far as exact pixels go.
+  // These stretch the Z order and the tree's bounds as far as exact pixels go.
   far = F32(1 << 24)
   strays = [
     Detection { rect: Rect(-far, -far, far, far), label: 0, confidence: 0.5 },

@@ -1,5 +1,5 @@
-// Orders rectangles so that those which may overlap are close together. This only affects the
-// tree's speed, since it finds the same rectangles whatever their order.
+// Puts rectangles in Z order, so that those which may overlap are close together. This only affects
+// the tree's speed, since it finds the same rectangles whatever their order.
 
 import ../overlap { Rect, greater, lesser, usual_shape }
 import ./order { Position, are_below, order_by }
@@ -7,11 +7,11 @@ import ./order { Position, are_below, order_by }
 // Screening this many costs less than sorting them.
 const few = 64
 
-// A cell gets a finer curve of its own if it holds two samples that are this far apart in the
+// A cell gets a finer order of its own if it holds two samples that are this far apart in the
 // order.
 const crowded = 256
 
-// The curve runs through this many bits of cells each way, which cover all the centers. A cell has
+// The order runs through this many bits of cells each way, which cover all the centers. A cell has
 // the rectangles' usual shape.
 const cell_bits = 14
 const last_cell = (1 << cell_bits) - 1
@@ -22,14 +22,15 @@ pub fn neighbors_together(rects: [Rect]) -> List<Position> {
   claim result.size == rects.size and are_below(result, rects.size)
 
   if rects.size <= few { return List.filled_by(rects.size, at => u32(at)) }
-  keys = curve_keys(rects)
+  keys = z_keys(rects)
   var order = order_by(keys, key => key)
 
   // One stray rectangle far away squeezes all the others into a cell, so look for such cells.
   for sample in crowded..order.size by crowded {
     key = keys[order[sample]]
     if keys[order[sample - crowded]] != key { continue }
-    (start, end) = (count_below(order, keys, key), count_below(order, keys, Int(key) + 1))
+    start = start_of_keys_from(order, keys, key)
+    end = start_of_keys_from(order, keys, Int(key) + 1)
     is_first_sample = sample - start < 2 * crowded
     if is_first_sample and end - start < order.size {
       crowd = copy order[start..end]
@@ -44,8 +45,8 @@ pub fn neighbors_together(rects: [Rect]) -> List<Position> {
   order
 }
 
-// Counts the positions whose keys are below `limit`.
-inline fn count_below(order: [Position], keys: [u32], limit: Int) -> Size {
+// Returns where the keys of `limit` or more start in the order.
+inline fn start_of_keys_from(order: [Position], keys: [u32], limit: Int) -> Size {
   proved require are_below(order, keys.size)
   proved require every j in 0..order.size {
     every i in 0..j { keys[order[i]] <= keys[order[j]] }
@@ -57,9 +58,9 @@ inline fn count_below(order: [Position], keys: [u32], limit: Int) -> Size {
 }
 
 // A key has a rectangle's rough size, so that a large one doesn't stretch the bounds of small ones,
-// and then its center's place along a Z curve. It's worked out in F64, where the distance between
+// and then its center's place in the Z order. It's worked out in F64, where the distance between
 // two centers can't overflow, and nor can the scale unless they're all the same.
-simd fn curve_keys(rects: [Rect]) -> List<u32> {
+simd fn z_keys(rects: [Rect]) -> List<u32> {
   require rects.size < 1 << 32
   claim result.size == rects.size
 
