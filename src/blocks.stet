@@ -1,27 +1,17 @@
-// Compares a rectangle with a block of 16 others at a time, in F32.
+// Compares a rectangle with a block of 16 others at a time, in F32. screens.stet has the algebra,
+// and says how a block differs from a tile.
 //
-// An overlap reaches a bar when shared / (a + b - shared) >= bar, which is the same as
-// shared >= (a + b) * bar / (1 + bar). Rounding puts the two sides off by at most 9 parts in 2^24
-// between them, so each comparison has a margin of 16 parts. A pair that's within the margin is
-// left for `Rect.overlap` to decide, and so rounding here can't change a result.
+// Rounding puts the two sides of a comparison off by at most 9 parts in 2^24 between them, which
+// the margin covers. A pair that's within the margin is left for `Rect.overlap` to decide.
 //
 // Call a block's functions from a `simd fn`.
 
 part proofs/blocks
 
-import masks
 import ../overlap { Detection, Rect, covers, greater, is_usual, is_usual_side, lesser }
 import ./choice { nobody }
 import ./order { Position, are_below }
-
-pub const lanes = 16
-
-pub type Lane = masks.Lane16
-
-// Has a bit for each lane of a block.
-pub type Mask = u64
-
-const margin = 1.0 / F64(1 << 20)
+import ./screens { Lane, Mask, has_lane, lanes, lanes_where, margin, share_at }
 
 // Within these limits nothing overflows, and the right side of a comparison is never subnormal.
 const least_area: F32 = 1e-27
@@ -56,7 +46,7 @@ pub data Shares { low: F32, high: F32 }
 pub fn Shares.new(bar: F64) -> Shares {
   claim if 0.0 <= bar <= 1.0 { is_above(result.high, bar) }
 
-  share = bar / (1.0 + bar)
+  share = share_at(bar)
   low = if share < least_share { 0.0 } else { share * (1.0 - margin) }
   Shares { low: F32(low), high: F32(greater(share, least_share) * (1.0 + margin)) }
 }
@@ -161,13 +151,6 @@ inline fn exact_duplicates(
 
   found
 }
-
-pub inline fn lanes_where(is_wanted: fn(Lane) -> Bool) -> Mask { u64(masks.bitmask_x16(is_wanted)) }
-
-pub inline fn has_lane(mask: Mask, k: Lane) -> Bool { u32.wrap(mask) & (u32(1) << k) != 0 }
-
-// Returns a mask of a block's first lanes, which is all of them if `count` is 16 or more.
-pub inline fn first_lanes(count: Size) -> Mask { (u64(1) << min(count, lanes)) - 1 }
 
 pub inline fn row_at(numbers: [u32], start: Size) -> [u32; lanes] {
   proved require start + lanes <= numbers.size

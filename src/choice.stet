@@ -2,8 +2,8 @@
 
 import cpu/filters
 import ../overlap { Detection, are_ranked, covers, is_ranking, ranks_before, stands_for }
-import ./blocks { first_lanes, lanes, lanes_where }
 import ./order { Position, are_below, lists }
+import ./screens { first_lanes, lanes, lanes_where }
 
 // No list is long enough to have this position.
 pub const nobody = u32.max_value()

@@ -7,9 +7,10 @@
 import cpu/simd
 import cpu/simd512
 import ../overlap { Detection, Overlap, Rect, greater, is_span, lesser, usual_shape }
-import ./blocks { Block, Lane, lanes, row_from }
+import ./blocks { Block, row_from }
 import ./groups { never_falls }
 import ./order { Position, are_below }
+import ./screens { Lane, lanes }
 
 const samples = 64
 

@@ -4,9 +4,10 @@
 import cpu/simd
 import cpu/simd512
 import ../overlap { Answer, Bar, Bars, Detection, Label, greater, lesser }
-import ./blocks { Block, Lane, Probe, Shares, lanes, row_at, row_from }
+import ./blocks { Block, Probe, Shares, row_at, row_from }
 import ./grid { Layout, most_blocks_per_rect }
 import ./order { Position, are_below }
+import ./screens { Lane, lanes }
 
 // Says how a detection fits an answer. It's a number so that it can go in a lane.
 pub type Grade = u32

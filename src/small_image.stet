@@ -7,13 +7,11 @@ import masks
 import cpu/simd
 import cpu/simd512
 import ../overlap { Detection, Overlap, is_ranking, keys_rank, rank_key, ranks_before, read_ahead }
-import ./blocks {
-  Block, Probe, Shares, are_covered, first_lanes, has_lane, is_above, passing_is_covering, lanes,
-  lanes_where, row_at,
-}
+import ./blocks { Block, Probe, Shares, are_covered, is_above, passing_is_covering, row_at }
 import ./groups { Groups, never_falls }
 import ./order { Position, are_below, lists, order_of }
 import ./choice { Choice, Removals, can_remove, nobody }
+import ./screens { first_lanes, has_lane, lanes, lanes_where }
 
 const most_detections = 12_000
 const most_of_a_label = 3000

@@ -5,12 +5,11 @@ import parallel
 import cpu/simd
 import cpu/simd512
 import ../overlap { Detection, Overlap, have_one_label, most_confident_first }
-import ./blocks {
-  Block, Mask, Shares, are_covered, has_lane, is_above, lanes, lanes_where, no_area, row_at,
-}
+import ./blocks { Block, Shares, are_covered, is_above, no_area, row_at }
 import ./choice { Choice, Removals, nobody }
 import ./grid { Grid, Layout, most_blocks_per_rect }
 import ./order { Position, are_below, lists, prefetch_at }
+import ./screens { Mask, has_lane, lanes, lanes_where }
 
 // Searches are planned for this many detections at a time, and then run without branching.
 const batch_size = 256

@@ -4,9 +4,10 @@
 // hold the bounds of up to 16 tiles below it.
 
 import ../overlap { Rect }
-import ./z_order { neighbors_together }
 import ./order { Position, are_below }
-import ./tiles { Probe, Screen, Tile, lanes }
+import ./screens { lanes }
+import ./tiles { QuotaRect, Screen, Tile }
+import ./z_order { neighbors_together }
 
 const max_levels = 8  // That's enough for 2^32 rectangles.
 
@@ -50,7 +51,7 @@ pub simd fn Tree.new(rects: [Rect], bar: F64) -> Tree {
   tiles.grow_by(leaf_count, Tile.empty(0))
   spec var levels = range_list(0, leaf_count).map(_ => Size(0))
   for slot, at in neighbors_together(rects) {
-    tiles[slot / lanes].put(slot % lanes, screen.probe(rects[at]), at)
+    tiles[slot / lanes].put(slot % lanes, screen.with_quota(rects[at]), at)
   }
 
   var level_start = 0, height: Size = 0, homes = List<Size>()
@@ -83,12 +84,12 @@ pub simd fn Tree.new(rects: [Rect], bar: F64) -> Tree {
 // Call it from a `simd fn`.
 pub inline fn Tree.each_near(edit self, rect: Rect, visit: fn(Position)) {
   if @size == 0 { return }
-  probe = @screen.probe(rect)
-  start = @reach_leaves(probe)
+  sought = @screen.with_quota(rect)
+  start = @reach_leaves(sought)
   for i in start..@reached.size {
     prove @reached[i] < @tiles.size and @levels[@reached[i]] == 0
     prove are_below(@tiles[@reached[i]].ids, @size)
-    @tiles[@reached[i]].each_near(probe, visit)
+    @tiles[@reached[i]].each_near(sought, visit)
   }
 }
 
@@ -96,11 +97,11 @@ pub inline fn Tree.each_near(edit self, rect: Rect, visit: fn(Position)) {
 // searches then cost no more for its having been there, however large it was.
 pub inline fn Tree.remove_near(edit self, rect: Rect, is_done: fn(Position) -> Bool) {
   if @size == 0 { return }
-  probe = @screen.probe(rect)
-  start = @reach_leaves(probe)
+  sought = @screen.with_quota(rect)
+  start = @reach_leaves(sought)
   for i in start..@reached.size {
     leaf = @reached[i]
-    if @tiles[leaf].remove_near(probe, is_done) { shrink_bounds(edit @tiles, @homes, leaf) }
+    if @tiles[leaf].remove_near(sought, is_done) { shrink_bounds(edit @tiles, @homes, leaf) }
   }
 }
 
@@ -119,8 +120,9 @@ inline fn shrink_bounds(edit tiles: [Tile], homes: [Size], leaf: Position) {
   }
 }
 
-// Finds the leaves that the probe gets through to, and returns where they start in `reached`.
-inline fn Tree.reach_leaves(edit self, probe: Probe) -> Size {
+// Finds the leaves that the sought rectangle gets through to, and returns where they start in
+// `reached`.
+inline fn Tree.reach_leaves(edit self, sought: QuotaRect) -> Size {
   claim @size == old @size and result <= @reached.size
   claim are_at(@reached, result, @reached.size, @levels, 0)
 
@@ -137,7 +139,7 @@ inline fn Tree.reach_leaves(edit self, probe: Probe) -> Size {
     for i in start..end {
       invariant are_at(@reached, end, @reached.size, @levels, @height - depth - 1)
 
-      @tiles[@reached[i]].each_near(probe, child => { @reached.push(child) })
+      @tiles[@reached[i]].each_near(sought, child => { @reached.push(child) })
     }
 
     start = end
