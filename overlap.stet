@@ -5,7 +5,8 @@ pub module
 
 must only panic explicitly
 
-part src/rect, src/overlap_table, src/ranks, src/thin, src/blend, src/whole_pixels
+part src/rect, src/overlap_table, src/ranks
+part src/thin, src/thin_specs, src/thin_methods, src/blend, src/whole_pixels
 part src/marks, src/judge, src/scores
 part src/outcomes, src/precision_curve, src/ranked_at_bar, src/ranked_scores
 part src/proofs/scores, src/proofs/ranked, src/proofs/whole_pixels

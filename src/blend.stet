@@ -3,6 +3,7 @@
 part of overlap
 
 import parallel
+import ./order { are_below, positions_where }
 
 // The detection at this position can't be blended, because confidences are used as weights.
 pub data NegativeConfidence { at: Size }

@@ -5,6 +5,7 @@ part of overlap
 
 import cpu/simd512
 import ./picks { Grade, Picks }
+import ./tree { Tree }
 
 // The grade of a detection that's credited with its answer. One that's only `right` is a duplicate.
 const credited: Grade = picks.right + 1

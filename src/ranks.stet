@@ -2,6 +2,8 @@
 
 part of overlap
 
+import ./order { Position, is_in_order, lists, order_by }
+
 // Returns a key that sorts the most confident first.
 internal inline fn rank_key(confidence: F32) -> u32 {
   // Adding 0 turns -0 into 0, so that the two tie.
