@@ -30,3 +30,13 @@ pub inline fn has_lane(mask: Mask, k: Lane) -> Bool { u32.wrap(mask) & (u32(1) <
 
 // Returns a mask of the first lanes, which is all of them if `count` is 16 or more.
 pub inline fn first_lanes(count: Size) -> Mask { (u64(1) << min(count, lanes)) - 1 }
+
+pub inline fn each_lane(mask: Mask, visit: fn(Lane)) {
+  proved require mask < 1 << lanes
+
+  var rest = mask
+  while rest != 0 {
+    visit(masks.first_set_bit(rest))
+    rest = masks.clear_first_set_bit(rest)
+  }
+}

@@ -5,10 +5,9 @@
 // let through a pair that falls just short, but never drops one that reaches the bar. Callers
 // decide each pair that gets through with `Rect.overlap`, so rounding here can't change a result.
 
-import masks
 import ../overlap { Rect, greater, lesser }
 import ./order { Position }
-import ./screens { Mask, lanes, lanes_where, margin, share_at }
+import ./screens { Lane, Mask, each_lane, lanes, lanes_where, margin, share_at }
 
 // A rectangle and its quota, which is its area times the bar's share. Two rectangles reach the bar
 // when their shared area is at least the sum of their quotas.
@@ -52,18 +51,18 @@ pub fn Tile.empty(id: Position) -> Tile {
   Tile { left: high, top: high, right: low, bottom: low, quota: high, ids: [id; lanes] }
 }
 
-pub inline fn Tile.put(edit self, lane: Size, rect: QuotaRect, id: Position) {
-  require lane < lanes
+// Puts a rectangle and its id in a spare lane.
+pub inline fn Tile.fill_lane(edit self, lane: Lane, rect: QuotaRect, id: Position) {
   claim every k in 0..lanes {
     @ids[k] == if k == lane { id } else { (old @ids)[k] }
   }
 
-  @set(lane, rect)
+  @set_rect(lane, rect)
   @ids[lane] = id
 }
 
-pub inline fn Tile.set(edit self, lane: Size, rect: QuotaRect) {
-  require lane < lanes
+// Changes a lane's rectangle, and keeps its id.
+pub inline fn Tile.set_rect(edit self, lane: Lane, rect: QuotaRect) {
   claim @ids == old @ids
 
   @left[lane] = rect.left
@@ -73,10 +72,8 @@ pub inline fn Tile.set(edit self, lane: Size, rect: QuotaRect) {
   @quota[lane] = rect.quota
 }
 
-pub inline fn Tile.has(self, lane: Size, rect: QuotaRect) -> Bool {
-  require lane < lanes
-
-  rect == QuotaRect {
+pub inline fn Tile.rect_at(self, lane: Lane) -> QuotaRect {
+  QuotaRect {
     left: @left[lane],
     top: @top[lane],
     right: @right[lane],
@@ -98,34 +95,24 @@ pub inline fn Tile.bounds(self) -> QuotaRect {
   QuotaRect { left, top, right, bottom, quota }
 }
 
-// Visits the id of each lane that gets through. Call it from a `simd fn`.
-pub inline fn Tile.each_near(self, rect: QuotaRect, visit: fn(Position)) {
-  var passed = @lanes_near(rect)
-  while passed != 0 {
-    visit(@ids[masks.first_set_bit(passed)])
-    passed = masks.clear_first_set_bit(passed)
-  }
-}
-
-// Visits the same ids, and makes a lane spare if its visit returns true. Says whether any did.
+// Visits the id of each lane that gets through, and makes the lane spare if its visit returns true.
+// Says whether any did.
 pub inline fn Tile.remove_near(edit self, rect: QuotaRect, is_done: fn(Position) -> Bool) -> Bool {
   claim @ids == old @ids
 
-  var passed = @lanes_near(rect), has_changed = false
-  while passed != 0 {
-    lane = masks.first_set_bit(passed)
+  var has_changed = false
+  each_lane(@lanes_near(rect), lane => {
     if is_done(@ids[lane]) {
-      @set(lane, spare)
+      @set_rect(lane, spare)
       has_changed = true
     }
-
-    passed = masks.clear_first_set_bit(passed)
-  }
+  })
 
   has_changed
 }
 
-inline fn Tile.lanes_near(self, rect: QuotaRect) -> Mask {
+// Returns the lanes that get through. Call it from a `simd fn`.
+pub inline fn Tile.lanes_near(self, rect: QuotaRect) -> Mask {
   claim result < 1 << lanes
 
   lanes_where(k => {

@@ -5,7 +5,7 @@
 
 import ../overlap { Rect }
 import ./order { Position, are_below }
-import ./screens { lanes }
+import ./screens { each_lane, lanes }
 import ./tiles { QuotaRect, Screen, Tile }
 import ./z_order { neighbors_together }
 
@@ -51,7 +51,7 @@ pub simd fn Tree.new(rects: [Rect], bar: F64) -> Tree {
   tiles.grow_by(leaf_count, Tile.empty(0))
   spec var levels = range_list(0, leaf_count).map(_ => Size(0))
   for slot, at in neighbors_together(rects) {
-    tiles[slot / lanes].put(slot % lanes, screen.with_quota(rects[at]), at)
+    tiles[slot / lanes].fill_lane(slot % lanes, screen.with_quota(rects[at]), at)
   }
 
   var level_start = 0, height: Size = 0, homes = List<Size>()
@@ -68,7 +68,7 @@ pub simd fn Tree.new(rects: [Rect], bar: F64) -> Tree {
     for slot in 0..level_end - level_start {
       child = level_start + slot
       bounds = tiles[child].bounds()
-      tiles[level_end + slot / lanes].put(slot % lanes, bounds, u32(child))
+      tiles[level_end + slot / lanes].fill_lane(slot % lanes, bounds, u32(child))
       homes.push(level_end * lanes + slot)
     }
 
@@ -83,14 +83,10 @@ pub simd fn Tree.new(rects: [Rect], bar: F64) -> Tree {
 // least the bar, and maybe of some that fall just short. Each is visited once, in no set order.
 // Call it from a `simd fn`.
 pub inline fn Tree.each_near(edit self, rect: Rect, visit: fn(Position)) {
-  if @size == 0 { return }
-  sought = @screen.with_quota(rect)
-  start = @reach_leaves(sought)
-  for i in start..@reached.size {
-    prove @reached[i] < @tiles.size and @levels[@reached[i]] == 0
-    prove are_below(@tiles[@reached[i]].ids, @size)
-    @tiles[@reached[i]].each_near(sought, visit)
-  }
+  @remove_near(rect, at => {
+    visit(at)
+    false
+  })
 }
 
 // Visits the same positions, and takes each out of the tree if its visit returns true. Later
@@ -115,8 +111,8 @@ inline fn shrink_bounds(edit tiles: [Tile], homes: [Size], leaf: Position) {
   while homes.get(at) is some(home) {
     bounds = tiles[at].bounds()
     at = home / lanes
-    if tiles[at].has(home % lanes, bounds) { return }
-    tiles[at].set(home % lanes, bounds)
+    if tiles[at].rect_at(home % lanes) == bounds { return }
+    tiles[at].set_rect(home % lanes, bounds)
   }
 }
 
@@ -139,7 +135,8 @@ inline fn Tree.reach_leaves(edit self, sought: QuotaRect) -> Size {
     for i in start..end {
       invariant are_at(@reached, end, @reached.size, @levels, @height - depth - 1)
 
-      @tiles[@reached[i]].each_near(sought, child => { @reached.push(child) })
+      tile = @tiles[@reached[i]]
+      each_lane(tile.lanes_near(sought), lane => @reached.push(tile.ids[lane]))
     }
 
     start = end
