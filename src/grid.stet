@@ -6,22 +6,32 @@
 
 import cpu/simd
 import cpu/simd512
-import ../overlap { Detection, Overlap, Rect, greater, is_span, lesser, usual_shape }
+import ../overlap { Detection, Overlap, Rect, greater, is_span, lesser }
 import ./blocks { Block, row_from }
 import ./groups { never_falls }
 import ./order { Position, are_below }
 import ./screens { Lane, lanes }
+import ./shape { usual_shape }
 
+// This many rectangles show where most centers are, and how tall a usual rectangle is.
 const samples = 64
 
-// Mixed shapes need a larger sample, of one in this many. It's prime, so that a list which takes
-// turns between shapes shows them all.
+// One rectangle in this many shows the usual shape. It's prime, so that a list which takes turns
+// between shapes shows them all.
 const shape_step = 61
 
 // Comparing with this many costs less than finding their cells.
 const few = 128
 
 const rects_per_cell = 4
+
+// A usual search goes one reach up and one down. A row is a little taller than that, so that the
+// search takes a span or two.
+const reaches_per_row: F32 = 3
+
+// A row's cells can be narrow, since a span costs the same however many it crosses. So a cell is at
+// least this many times as tall as it's wide, in units that make the usual shape a square.
+const least_cell_tallness: F32 = 4
 
 // A search that has cost more blocks than this for each rectangle would be faster with a tree.
 pub const most_blocks_per_rect = 16
@@ -176,24 +186,37 @@ proof fn running_count_grows(numbers: [u32], end: Int) {
     == numbers.count(each => each < end) + numbers.count(each => each == end)
 }
 
-// A row is a little taller than a usual search, so that one takes a span or two. A row's cells
-// can be narrow, since a span costs the same however many it crosses.
 fn fit_axes(detections: [Detection], reach: F32) -> (Axis, Axis) {
   require detections.size < 1 << 32
 
   if detections.size <= few { return (Axis {}, Axis {}) }
+  Spread { left, top, width, height, usual_height } = sampled_spread(detections)
+  cells = detections.size / rects_per_cell
+  row_height = reaches_per_row * usual_height * lesser(reach, 1)
+  tallness = F32(F64(height) * sampled_shape(detections) / F64(width))
+  rows = lesser(height / row_height, (F32(cells) * tallness / least_cell_tallness).sqrt())
+    .to_int_clamped(1, min(cells, 1 << 16))
+  (cut(left, width, min(cells / rows, 1 << 16)), cut(top, height, rows))
+}
+
+// The region that holds most centers, and the median height of the rectangles.
+type Spread { left: F32, top: F32, width: F32, height: F32, usual_height: F32 }
+
+inline fn sampled_spread(detections: [Detection]) -> Spread {
+  proved require 0 < detections.size < 1 << 32
+
   sample = List.filled_by(samples, i => detections[i * detections.size / samples].rect)
   (left, width) = extent(sample.map(rect => middle(rect.left, rect.right)))
   (top, height) = extent(sample.map(rect => middle(rect.top, rect.bottom)))
   usual_height = sample.map(rect => rect.bottom - rect.top).sorted()[samples / 2]
-  cells = detections.size / rects_per_cell
-  row_height = 3 * usual_height * lesser(reach, 1)
-  shape =
-    usual_shape(List.filled_by(detections.size / shape_step, i => detections[i * shape_step].rect))
-  tallness = F32(F64(height) * shape / F64(width))
-  rows = lesser(height / row_height, (F32(cells) * tallness / 4).sqrt())
-    .to_int_clamped(1, min(cells, 1 << 16))
-  (cut(left, width, min(cells / rows, 1 << 16)), cut(top, height, rows))
+  Spread { left, top, width, height, usual_height }
+}
+
+// This takes a sample of its own, which grows with the list, since mixed shapes need a larger one.
+inline fn sampled_shape(detections: [Detection]) -> F64 {
+  proved require detections.size < 1 << 32
+
+  usual_shape(List.filled_by(detections.size / shape_step, i => detections[i * shape_step].rect))
 }
 
 // Returns the start and the length of a range that holds most centers. It leaves out the sample's

@@ -62,23 +62,6 @@ pub inline fn Rect.overlap(self, other: Rect) -> F64 {
   if shared > 0.0 { shared / (@area() + other.area() - shared) } else { 0.0 }
 }
 
-// Returns how many times as wide as they're tall the rectangles tend to be, as a power of two. A
-// search multiplies distances down by this before it compares them with distances across, so that
-// the unit of neither axis matters.
-internal fn usual_shape(rects: [Rect]) -> F64 {
-  require rects.size < 1 << 32
-
-  // It's a geometric mean, which a few odd shapes hardly move.
-  var doublings = 0, count = 0
-  for rect in rects {
-    if rect.area() == 0.0 { continue }
-    doublings += rect.width().frexp().1 - rect.height().frexp().1
-    count += 1
-  }
-
-  if count == 0 { 1.0 } else { F64(1).ldexp((doublings + count / 2).floor_div(count)) }
-}
-
 // These take one instruction each, where `min` and `max` take several to allow for NaN.
 internal inline fn lesser<T: Ordered + Copy>(a: T, b: T) -> T {
   if a < b { a } else { b }

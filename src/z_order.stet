@@ -1,8 +1,9 @@
 // Puts rectangles in Z order, so that those which may overlap are close together. This only affects
 // the tree's speed, since it finds the same rectangles whatever their order.
 
-import ../overlap { Rect, greater, lesser, usual_shape }
+import ../overlap { Rect, greater, lesser }
 import ./order { Position, are_below, order_by }
+import ./shape { usual_shape }
 
 // Screening this many costs less than sorting them.
 const few = 64
