@@ -2,6 +2,8 @@
 
 part of overlap
 
+import ./grades { verdict_for }
+
 pub data Answer { rect: Rect, label: Label }
 
 // A bar of 0 would be met by rectangles that are nowhere near each other.
@@ -13,8 +15,8 @@ pub data Bars { on: Bar = 0.5, near: Bar = 0.1 }
 
 // A detection gets the first of these that applies. Each number is an answer's position.
 pub type Verdict =
-  | correct(Size)  // It's on an answer of its label, and is credited with it.
-  | duplicate(Size)  // It's on an answer of its label that another detection was credited with.
+  | correct(Size)  // It's on an answer of its label, and is :correct with it.
+  | duplicate(Size)  // It's on an answer of its label that another detection was :correct with.
   | wrong_label(Size)  // It's on an answer of another label.
   | poor_placement(Size)  // It's only near an answer of its label.
   | spurious
@@ -81,10 +83,7 @@ pub simd fn judge(detections: [Detection], answers: [Answer], bars: Bars = Bars 
   claim result.is_read_from(mark(detections, answers, bars))
 
   var marks = mark(detections, answers, bars)
-  verdicts = List.filled_by(
-    detections.size,
-    at => verdict_for(marks.best.grades[at], marks.best.answers[at]),
-  )
+  verdicts = List.filled_by(detections.size, at => verdict_for(marks.kinds[at], marks.answers[at]))
   Judgment { verdicts, found_by: take marks.found_by }
 }
 
@@ -94,15 +93,8 @@ spec fn is_right(detection: Detection, answer: Answer, bars: Bars) -> Bool {
 
 spec fn Judgment.is_read_from(self, marks: Marks) -> Bool {
   @found_by == marks.found_by
-    and @verdicts.size == marks.best.grades.size == marks.best.answers.size
+    and @verdicts.size == marks.kinds.size == marks.answers.size
     and every at, verdict in @verdicts {
-      verdict == verdict_for(marks.best.grades[at], marks.best.answers[at])
+      verdict == verdict_for(marks.kinds[at], marks.answers[at])
     }
-}
-
-inline fn verdict_for(grade: Grade, answer: Position) -> Verdict {
-  if grade == credited { return :correct(answer) }
-  if grade == picks.right { return :duplicate(answer) }
-  if grade == picks.mislabeled { return :wrong_label(answer) }
-  if grade == picks.near { :poor_placement(answer) } else { :spurious }
 }

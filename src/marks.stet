@@ -1,17 +1,20 @@
 // Finds the answer that each detection fits best, and the detection that's credited with each
-// answer. Verdicts and scores are both read from these.
+// answer. Verdicts and scores are both read from these. grades.stet describes the stages.
 
 part of overlap
 
 import cpu/simd512
-import ./picks { Grade, Picks }
+import ./grades { Grade, Kind, kind_without_credit }
+import ./picks { Picks }
 import ./tree { Tree }
 
-// The grade of a detection that's credited with its answer. One that's only `right` is a duplicate.
-const credited: Grade = picks.right + 1
-
-// Each grade is `credited` or lower, and stands for one kind of verdict.
-type Marks { best: Picks, found_by: List<Size?> }
+type Marks {
+  // For each detection, its kind of verdict and the answer that the verdict names.
+  kinds: List<Kind>,
+  answers: List<Position>,
+  // For each answer, the detection that's credited with it.
+  found_by: List<Size?>,
+}
 
 simd fn mark(detections: [Detection], answers: [Answer], bars: Bars) -> Marks {
   claim result.is_sound(detections, answers, bars)
@@ -19,82 +22,66 @@ simd fn mark(detections: [Detection], answers: [Answer], bars: Bars) -> Marks {
   simd512.enable()
   check_size(max(detections.size, answers.size))
   var best = Picks(detections, answers, bars)
-  var tree = Tree(answers.map(answer => answer.rect), lesser(bars.on, bars.near))
-  doubtful = positions_where(best.grades, grade => grade == picks.unsure)
+  var tree: Tree? = none
+  doubtful = positions_where(best.grades, grade => grade == grades.unsure)
   for at in doubtful {
     fit = best_fit(edit tree, detections[at], answers, bars, _ => true)
-    best.grades[at] = if fit.grade == picks.right { picks.right_twice } else { fit.grade }
+    best.grades[at] = if fit.grade == grades.right { grades.right_twice } else { fit.grade }
     best.answers[at] = fit.answer
   }
 
   prove if answers.is_empty() {
-    every grade in best.grades { grade == picks.apart }
+    every grade in best.grades { grade == grades.apart }
   }
 
-  var found_by = List<Size?>.filled(answers.size, none)
-  contenders = positions_where(best.grades, grade => grade >= picks.right)
+  var marks = Marks {
+    kinds: best.grades.map(grade => kind_without_credit(grade)),
+    answers: take best.answers,
+    found_by: List.filled(answers.size, none),
+  }
+
+  contenders = positions_where(best.grades, grade => grade >= grades.right)
   turns = order_by(contenders, at => key_at(detections, at))
-  spec graded = best.grades
   for done, turn in turns {
-    invariant best.is_for(detections, answers) and tree.size == answers.size
-    invariant credits_are_earned(best, found_by, detections, answers, bars)
-    invariant every finder in found_by {
-      every t in done..turns.size { finder != Int(contenders[turns[t]]) }
-    }
-
-    invariant every at, grade in graded {
-      if grade < picks.right { best.grades[at] == grade }
-    }
-
-    invariant every t in 0..done {
-      at = contenders[turns[t]]
-      best.grades[at] == picks.right
-        or (best.grades[at] == credited and found_by.get(best.answers[at]) == some(some(Int(at))))
-    }
+    invariant marks.is_sound(detections, answers, bars) and is_none_or_of(tree, answers)
+    invariant are_below(marks.answers, max(answers.size, 1))
+    invariant every t in done..turns.size { marks.kinds[contenders[turns[t]]] != :correct }
 
     at = contenders[turn]
-    var a = best.answers[at]
-    if best.grades[at] == picks.right_twice and found_by[a] is not none {
-      a = best_fit(edit tree, detections[at], answers, bars, b => is_free(found_by, b)).answer
+    var a = marks.answers[at]
+    if best.grades[at] == grades.right_twice and marks.found_by[a] is not none {
+      a = best_fit(edit tree, detections[at], answers, bars, b => is_free(marks.found_by, b)).answer
     }
 
-    if found_by[a] is none and earns_credit(detections[at], answers[a], bars) {
-      (found_by[a], best.grades[at], best.answers[at]) = (at, credited, a)
-    } else {
-      best.grades[at] = picks.right
+    if marks.found_by[a] is none and earns_credit(detections[at], answers[a], bars) {
+      (marks.found_by[a], marks.kinds[at], marks.answers[at]) = (at, :correct, a)
     }
   }
 
-  proof pigeonhole_in_range(turns, turn => Int(turn), 0, turns.size)
-  prove every at, grade in graded {
-    grade < picks.right or any turn in turns { contenders[turn] == at }
-  }
-
-  Marks { best, found_by }
+  marks
 }
 
-// Each detection has a grade, and the credited ones are paired with the answers that are found.
+// Each detection has a kind, and the correct ones are paired with the answers that are found.
 spec fn Marks.is_sound(self, detections: [Detection], answers: [Answer], bars: Bars) -> Bool {
-  @best.grades.size == detections.size == @best.answers.size
-    and credits_are_earned(@best, @found_by, detections, answers, bars)
-    and every at, grade in @best.grades {
-      grade < credited or (grade == credited and @found_by.get(@best.answers[at]) == some(some(at)))
+  @kinds.size == detections.size == @answers.size
+    and @credits_are_earned(detections, answers, bars)
+    and every at, kind in @kinds {
+      if kind == :correct { @found_by.get(@answers[at]) == some(some(at)) }
     }
 }
 
 // Each answer that's found names a detection that's right for it, and is credited with just it.
-spec fn credits_are_earned(
-  best: Picks,
-  found_by: [Size?],
+spec fn Marks.credits_are_earned(
+  self,
   detections: [Detection],
   answers: [Answer],
   bars: Bars,
 ) -> Bool {
-  found_by.size == answers.size and every a, finder in found_by {
+  @found_by.size == answers.size and every a, finder in @found_by {
     if finder is some(at) {
       at < detections.size
-        and best.grades.get(at) == credited
-        and best.answers.get(at) is some(answer)
+        and @kinds.get(at) is some(:correct)
+        and @answers.get(at) is some(answer)
         and answer == a
         and is_right(detections[at], answers[a], bars)
     }
@@ -117,7 +104,7 @@ inline fn earns_credit(detection: Detection, answer: Answer, bars: Bars) -> Bool
   detection.label == answer.label and detection.rect.overlap(answer.rect) >= bars.on
 }
 
-type Fit { grade: Grade = picks.apart, overlap: F64 = 0.0, answer: Position = 0 }
+type Fit { grade: Grade = grades.apart, overlap: F64 = 0.0, answer: Position = 0 }
 
 inline fn Fit.new(detection: Detection, answers: [Answer], answer: Position, bars: Bars) -> Fit {
   proved require answer < answers.size
@@ -131,19 +118,21 @@ inline fn Fit.new(detection: Detection, answers: [Answer], answer: Position, bar
 // Returns a key that's highest for the best fit.
 inline fn Fit.merit(self) -> (Grade, F64, Int) { (@grade, @overlap, -Int(@answer)) }
 
-// Measures a detection exactly against the wanted answers that are near it.
+// Measures a detection exactly against the wanted answers that are near it. Most images never need
+// this, so the answers' tree is only built by the first call.
 inline fn best_fit(
-  edit tree: Tree,
+  edit tree: Tree?,
   detection: Detection,
   answers: [Answer],
   bars: Bars,
   is_wanted: fn(Position) -> Bool,
 ) -> Fit {
-  proved require tree.size == answers.size
-  claim result.answer < max(answers.size, 1) and tree.size == answers.size
+  proved require answers.size < 1 << 32, is_none_or_of(tree, answers)
+  claim result.answer < max(answers.size, 1) and is_none_or_of(tree, answers)
 
+  var built = tree.take() else tree_of(answers, bars)
   var best = Fit {}
-  tree.each_near(detection.rect, answer => {
+  built.each_near(detection.rect, answer => {
     invariant best.answer < max(answers.size, 1)
 
     if is_wanted(answer) {
@@ -152,5 +141,17 @@ inline fn best_fit(
     }
   })
 
+  tree = built
   best
+}
+
+fn tree_of(answers: [Answer], bars: Bars) -> Tree {
+  require answers.size < 1 << 32
+  claim result.size == answers.size
+
+  Tree(answers.map(answer => answer.rect), lesser(bars.on, bars.near))
+}
+
+spec fn is_none_or_of(tree: Tree?, answers: [Answer]) -> Bool {
+  if tree is some(built) { built.size == answers.size }
 }

@@ -5,7 +5,7 @@
 
 part of overlap
 
-type Outcome { confidence: Confidence, grade: Grade } where grade <= credited
+type Outcome { confidence: Confidence, kind: Kind }
 
 // The detections are in no set order. The misses are the answers that aren't found at any cutoff.
 type Outcomes { detections: List<Outcome> = [], misses: Size = 0 }
@@ -20,19 +20,12 @@ fn Outcomes.tally(self, cutoff: Confidence) -> Tally {
   claim result.detected() == @kept_at(cutoff) and result.marked() == @answers()
 
   proof kinds_add_up(@detections, cutoff)
-  lost = @detections.count(outcome => outcome.confidence < cutoff and outcome.grade == credited)
-  Tally {
-    correct: @kept(cutoff, credited),
-    duplicates: @kept(cutoff, picks.right),
-    wrong_labels: @kept(cutoff, picks.mislabeled),
-    poor_placements: @kept(cutoff, picks.near),
-    spurious: @kept(cutoff, picks.apart),
-    misses: as_count(@misses + lost),
-  }
+  lost = @detections.count(outcome => outcome.confidence < cutoff and outcome.kind == :correct)
+  tally_of(kind => @kept(cutoff, kind), as_count(@misses + lost))
 }
 
-fn Outcomes.kept(self, cutoff: Confidence, grade: Grade) -> Size {
-  @detections.count(outcome => outcome.confidence >= cutoff and outcome.grade == grade)
+fn Outcomes.kept(self, cutoff: Confidence, kind: Kind) -> Size {
+  @detections.count(outcome => outcome.confidence >= cutoff and outcome.kind == kind)
 }
 
 spec fn Outcomes.kept_at(self, cutoff: Confidence) -> Int {
@@ -40,11 +33,11 @@ spec fn Outcomes.kept_at(self, cutoff: Confidence) -> Int {
 }
 
 spec fn Outcomes.correct_at(self, cutoff: Confidence) -> Int {
-  @detections.count(outcome => outcome.confidence >= cutoff and outcome.grade == credited)
+  @detections.count(outcome => outcome.confidence >= cutoff and outcome.kind == :correct)
 }
 
 spec fn Outcomes.answers(self) -> Int {
-  @misses + @detections.count(outcome => outcome.grade == credited)
+  @misses + @detections.count(outcome => outcome.kind == :correct)
 }
 
 spec fn Outcomes.has_confidence(self, confidence: Confidence) -> Bool {

@@ -5,22 +5,10 @@ import cpu/simd
 import cpu/simd512
 import ../overlap { Answer, Bar, Bars, Detection, Label, greater, lesser }
 import ./blocks { Block, Probe, Shares, row_at, row_from }
+import ./grades { Grade, apart, mislabeled, near, right, right_twice, unsure }
 import ./grid { Layout, most_blocks_per_rect }
 import ./order { Position, are_below }
 import ./screens { Lane, lanes }
-
-// Says how a detection fits an answer. It's a number so that it can go in a lane.
-pub type Grade = u32
-
-// These go from worst to best. Being on an answer counts 2, and being near it with its label 1.
-pub const apart: Grade = 0
-pub const near: Grade = 1
-pub const mislabeled: Grade = 2
-pub const right: Grade = 3
-
-// The detection is right for its pick, and may be right for another answer too.
-pub const right_twice: Grade = 4
-pub const unsure: Grade = 5
 
 // Has each detection's best grade, and the answer that it overlaps most with that grade.
 pub data Picks { grades: List<Grade>, answers: List<Position> }

@@ -36,7 +36,7 @@ fn Curve.new(take outcomes: Outcomes) -> Curve {
 
   var steps = List<Step>(), correct: Size = 0
   for at, outcome in ranked {
-    invariant correct == ranked[..at].count(each => each.grade == credited)
+    invariant correct == ranked[..at].count(each => each.kind == :correct)
     invariant every step in steps { step.is_of(all) }
     invariant are_falling(steps)
     invariant every step in steps { at == ranked.size or step.cutoff > ranked[at].confidence }
@@ -45,7 +45,7 @@ fn Curve.new(take outcomes: Outcomes) -> Curve {
         or has_cutoff(steps, ranked[i].confidence)
     }
 
-    correct += Int(outcome.grade == credited)
+    correct += Int(outcome.kind == :correct)
     if at + 1 == ranked.size or ranked[at + 1].confidence != outcome.confidence {
       step = Step { cutoff: without_negative_zero(outcome.confidence), kept: at + 1, correct }
       proof cutoff_keeps_first(ranked, at + 1, step.cutoff)

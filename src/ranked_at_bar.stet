@@ -16,12 +16,11 @@ fn RankedAtBar.add(edit self, detections: [Detection], answers: [Answer]) {
       @misses_of(label) == (old self).misses_of(label)
         and identical(
           @detections_of(label),
-          (old self).detections_of(label)
-            + outcomes_under(label, detections, marks.best.grades, at),
+          (old self).detections_of(label) + outcomes_under(label, detections, marks.kinds, at),
         )
     }
 
-    outcome = Outcome { confidence: detection.confidence, grade: marks.best.grades[at] }
+    outcome = Outcome { confidence: detection.confidence, kind: marks.kinds[at] }
     @by_label.get_or_insert(detection.label, Outcomes {}).detections.push(outcome)
   }
 
@@ -179,8 +178,7 @@ spec fn RankedAtBar.has_added(
   every label: Label {
     identical(
       @detections_of(label),
-      before.detections_of(label)
-        + outcomes_under(label, detections, marks.best.grades, detections.size),
+      before.detections_of(label) + outcomes_under(label, detections, marks.kinds, detections.size),
     )
       and @misses_of(label)
         == before.misses_of(label) + missed_count(marks.found_by, answers, label, answers.size)
@@ -191,16 +189,15 @@ spec fn RankedAtBar.has_added(
 spec fn outcomes_under(
   label: Label,
   detections: [Detection],
-  grades: [Grade],
+  kinds: [Kind],
   end: Int,
 ) -> [Outcome] {
   if end <= 0 { return [] }
-  earlier = outcomes_under(label, detections, grades, end - 1)
+  earlier = outcomes_under(label, detections, kinds, end - 1)
   if detections.get(end - 1) is some(detection)
       and detection.label == label
-      and grades.get(end - 1) is some(grade)
-      and grade <= credited {
-    earlier + [Outcome { confidence: detection.confidence, grade }]
+      and kinds.get(end - 1) is some(kind) {
+    earlier + [Outcome { confidence: detection.confidence, kind }]
   } else {
     earlier
   }

@@ -2,6 +2,8 @@
 
 part of overlap
 
+import ./grades { kind_count, tally_of }
+
 // A detection counts under the label that the detector gave it, and a miss under its answer's.
 pub data Tally {
   correct: Size = 0,
@@ -22,6 +24,17 @@ pub fn Tally.answers(self) -> Size {
   claim result == @marked()
 
   as_count(@correct + @misses)
+}
+
+inline fn Tally.plus(self, other: Tally) -> Tally {
+  Tally {
+    correct: as_count(@correct + other.correct),
+    duplicates: as_count(@duplicates + other.duplicates),
+    wrong_labels: as_count(@wrong_labels + other.wrong_labels),
+    poor_placements: as_count(@poor_placements + other.poor_placements),
+    spurious: as_count(@spurious + other.spurious),
+    misses: as_count(@misses + other.misses),
+  }
 }
 
 inline fn as_count(sum: Int) -> Size {
@@ -50,22 +63,10 @@ fn share(count: Size, total: Size) -> F64? {
   if total == 0 { none } else { F64(count) / F64(total) }
 }
 
-// Counts a label's detections by their grade, and then its misses.
-type Counts = [Size; 6]
+// Counts a label's detections by their kind, and its misses.
+type Counts { by_kind: [Size; kind_count] = [0; kind_count], misses: Size = 0 }
 
-const miss: Grade = credited + 1
-const no_counts: Counts = [0; 6]
-
-fn tally_of(counts: Counts) -> Tally {
-  Tally {
-    correct: counts[credited],
-    duplicates: counts[picks.right],
-    wrong_labels: counts[picks.mislabeled],
-    poor_placements: counts[picks.near],
-    spurious: counts[picks.apart],
-    misses: counts[miss],
-  }
-}
+inline fn Counts.of(self, kind: Kind) -> Size { @by_kind[Int(kind)] }
 
 // Labels below this index a list, which is much faster than a Map.
 const listed_labels = 4096
@@ -85,29 +86,41 @@ pub fn Scores.new(bars: Bars = Bars {}) -> Scores {
 }
 
 fn Scores.counts(self, label: Label) -> Counts {
-  (if label < listed_labels { @listed.get(label) } else { @others.get(label) }) else no_counts
+  (if label < listed_labels { @listed.get(label) } else { @others.get(label) }) else Counts {}
 }
 
-inline fn Scores.count(edit self, label: Label, kind: Grade) {
-  require kind <= miss
+inline fn Scores.count_detection(edit self, label: Label, kind: Kind) {
   claim identical(@bars, old @bars) and @total == old @total
   claim every other: Label {
-    every k in 0..6 {
-      @counts(other)[k] == (old self).counts(other)[k] + Int(other == label and k == kind)
+    @counts(other).misses == (old self).counts(other).misses and every each: Kind {
+      @counts(other).of(each)
+        == (old self).counts(other).of(each) + Int(other == label and each == kind)
     }
   }
 
-  if label < @listed.size { @listed[label][kind] += 1 } else { @count_unlisted(label, kind) }
+  @edit_counts(label, (edit counts) => { counts.by_kind[Int(kind)] += 1 })
 }
 
-fn Scores.count_unlisted(edit self, label: Label, kind: Grade) {
-  require kind <= miss
+inline fn Scores.count_miss(edit self, label: Label) {
+  claim identical(@bars, old @bars) and @total == old @total
+  claim every other: Label {
+    @counts(other).by_kind == (old self).counts(other).by_kind
+      and @counts(other).misses == (old self).counts(other).misses + Int(other == label)
+  }
 
+  @edit_counts(label, (edit counts) => { counts.misses += 1 })
+}
+
+inline fn Scores.edit_counts(edit self, label: Label, change: fn(edit Counts)) {
+  if label < @listed.size { change(edit @listed[label]) } else { @edit_unlisted(label, change) }
+}
+
+fn Scores.edit_unlisted(edit self, label: Label, change: fn(edit Counts)) {
   if label >= listed_labels {
-    @others.get_or_insert(label, no_counts)[kind] += 1
+    change(edit @others.get_or_insert(label, Counts {}))
   } else {
-    @listed.grow_to(Int(label) + 1, no_counts)
-    @listed[label][kind] += 1
+    @listed.grow_to(Int(label) + 1, Counts {})
+    change(edit @listed[label])
   }
 }
 
@@ -173,24 +186,19 @@ inline fn Tally.count_all(
   detections: ProofOnly<List<Detection>>,
   answers: ProofOnly<List<Answer>>,
 ) {
-  proved require marks.best.grades.size == detections.size, marks.found_by.size == answers.size
+  proved require marks.kinds.size == detections.size, marks.found_by.size == answers.size
   claim @has_marks(old self, marks, detections, answers, none)
 
-  grades = marks.best.grades
-  prove every grade in 0..=credited {
-    graded_count(grades, detections, none, grade, grades.size)
-      == grades.count(best => best == grade)
+  prove every kind: Kind {
+    count_of_kind(marks.kinds, detections, none, kind, marks.kinds.size)
+      == marks.kinds.count(each => each == kind)
   } by {
-    all_are_graded(grades, detections, grade, grades.size)
+    all_have_kinds(marks.kinds, detections, kind, marks.kinds.size)
   }
 
   proof all_are_missed(marks.found_by, answers, answers.size)
-  @correct = as_count(@correct + grades.count(grade => grade == credited))
-  @duplicates = as_count(@duplicates + grades.count(grade => grade == picks.right))
-  @wrong_labels = as_count(@wrong_labels + grades.count(grade => grade == picks.mislabeled))
-  @poor_placements = as_count(@poor_placements + grades.count(grade => grade == picks.near))
-  @spurious = as_count(@spurious + grades.count(grade => grade == picks.apart))
-  @misses = as_count(@misses + marks.found_by.count(finder => finder is none))
+  misses = marks.found_by.count(finder => finder is none)
+  self = @plus(tally_of(kind => marks.kinds.count(each => each == kind), misses))
 }
 
 inline fn Scores.count_by_label(
@@ -199,39 +207,33 @@ inline fn Scores.count_by_label(
   detections: [Detection],
   answers: [Answer],
 ) {
-  require marks.best.grades.size == detections.size, marks.found_by.size == answers.size
-  proved require every grade in marks.best.grades { grade <= credited }
+  require marks.kinds.size == detections.size, marks.found_by.size == answers.size
   claim identical(@bars, old @bars) and @total == old @total
   claim every label: Label {
     @tally(label).has_marks((old self).tally(label), marks, detections, answers, label)
   }
 
-  for at, grade in marks.best.grades {
+  for at, kind in marks.kinds {
     invariant every label: Label {
-      every k in 0..6 {
-        @counts(label)[k]
-          == (old self).counts(label)[k] + graded_count(marks.best.grades, detections, label, k, at)
+      @counts(label).misses == (old self).counts(label).misses and every each: Kind {
+        @counts(label).of(each)
+          == (old self).counts(label).of(each)
+            + count_of_kind(marks.kinds, detections, label, each, at)
       }
     }
 
-    @count(detections[at].label, grade)
+    @count_detection(detections[at].label, kind)
   }
 
-  spec graded = self
+  spec before = self
   for at, finder in marks.found_by {
     invariant every label: Label {
-      every k in 0..6 {
-        @counts(label)[k]
-          == graded.counts(label)[k]
-            + if k == miss { missed_count(marks.found_by, answers, label, at) } else { 0 }
-      }
+      @counts(label).by_kind == before.counts(label).by_kind
+        and @counts(label).misses
+          == before.counts(label).misses + missed_count(marks.found_by, answers, label, at)
     }
 
-    if finder is none { @count(answers[at].label, miss) }
-  }
-
-  prove every label: Label {
-    graded_count(marks.best.grades, detections, label, miss, detections.size) == 0
+    if finder is none { @count_miss(answers[at].label) }
   }
 }
 
@@ -309,11 +311,14 @@ spec fn missed_count(found_by: [Size?], answers: [Answer], label: Label?, end: I
 pub fn Scores.labels(self) -> List<Label> {
   var labels = List<Label>()
   for label, counts in @listed {
-    if counts != no_counts { labels.push(u32(label)) }
+    if counts != (Counts {}) { labels.push(u32(label)) }
   }
 
   labels + @others.keys().sorted()
 }
 
 // A label that hasn't been seen has a tally of zeros.
-pub fn Scores.tally(self, label: Label) -> Tally { tally_of(@counts(label)) }
+pub fn Scores.tally(self, label: Label) -> Tally {
+  counts = @counts(label)
+  tally_of(kind => counts.of(kind), counts.misses)
+}

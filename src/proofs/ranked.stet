@@ -12,16 +12,14 @@ proof fn sum_stays_below(sum: F64, precision: F64, count: Size) {
 
 proof fn kinds_add_up(outcomes: [Outcome], cutoff: Confidence) {
   claim outcomes.count(outcome => outcome.confidence >= cutoff)
-    == outcomes.count(outcome => outcome.confidence >= cutoff and outcome.grade == credited)
-      + outcomes.count(outcome => outcome.confidence >= cutoff and outcome.grade == picks.right)
-      + outcomes.count(
-        outcome => outcome.confidence >= cutoff and outcome.grade == picks.mislabeled
-      )
-      + outcomes.count(outcome => outcome.confidence >= cutoff and outcome.grade == picks.near)
-      + outcomes.count(outcome => outcome.confidence >= cutoff and outcome.grade == picks.apart)
-  claim outcomes.count(outcome => outcome.grade == credited)
-    == outcomes.count(outcome => outcome.confidence >= cutoff and outcome.grade == credited)
-      + outcomes.count(outcome => outcome.confidence < cutoff and outcome.grade == credited)
+    == outcomes.count(outcome => outcome.confidence >= cutoff and outcome.kind == :correct)
+      + outcomes.count(outcome => outcome.confidence >= cutoff and outcome.kind == :duplicate)
+      + outcomes.count(outcome => outcome.confidence >= cutoff and outcome.kind == :wrong_label)
+      + outcomes.count(outcome => outcome.confidence >= cutoff and outcome.kind == :poor_placement)
+      + outcomes.count(outcome => outcome.confidence >= cutoff and outcome.kind == :spurious)
+  claim outcomes.count(outcome => outcome.kind == :correct)
+    == outcomes.count(outcome => outcome.confidence >= cutoff and outcome.kind == :correct)
+      + outcomes.count(outcome => outcome.confidence < cutoff and outcome.kind == :correct)
 }
 
 // A cutoff that falls between two neighbors keeps just the outcomes up to there.
@@ -29,8 +27,8 @@ proof fn cutoff_keeps_first(ranked: [Outcome], end: Int, cutoff: Confidence) {
   require 0 <= end <= ranked.size
   require every i, outcome in ranked { (outcome.confidence >= cutoff) == (i < end) }
   claim ranked.count(outcome => outcome.confidence >= cutoff) == end
-  claim ranked.count(outcome => outcome.confidence >= cutoff and outcome.grade == credited)
-    == ranked[..end].count(outcome => outcome.grade == credited)
+  claim ranked.count(outcome => outcome.confidence >= cutoff and outcome.kind == :correct)
+    == ranked[..end].count(outcome => outcome.kind == :correct)
 }
 
 // Each confidence has a step with its counts, even if the confidence is -0 and the step's cutoff 0.

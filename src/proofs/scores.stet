@@ -3,28 +3,28 @@
 
 part of overlap
 
-// Counts those of the first detections that have the label and the grade.
-spec fn graded_count(
-  grades: [Grade],
+// Counts those of the first detections that have the label and the kind.
+spec fn count_of_kind(
+  kinds: [Kind],
   detections: [Detection],
   label: Label?,
-  grade: Int,
+  kind: Kind,
   end: Int,
 ) -> Int {
-  range_list(0, end).count(at => has_grade(grades, detections, label, grade, at))
+  range_list(0, end).count(at => has_kind(kinds, detections, label, kind, at))
 }
 
-spec fn has_grade(
-  grades: [Grade],
+spec fn has_kind(
+  kinds: [Kind],
   detections: [Detection],
   label: Label?,
-  grade: Int,
+  kind: Kind,
   at: Int,
 ) -> Bool {
   detections.get(at) is some(detection)
     and is_under(detection.label, label)
-    and grades.get(at) is some(own)
-    and own == grade
+    and kinds.get(at) is some(own)
+    and own == kind
 }
 
 spec fn is_found(found_by: [Size?], answers: [Answer], label: Label?, at: Int) -> Bool {
@@ -42,15 +42,15 @@ proof fn credits_pair_up(
   label: Label?,
 ) {
   require marks.is_sound(detections, answers, bars)
-  claim graded_count(marks.best.grades, detections, label, credited, detections.size)
+  claim count_of_kind(marks.kinds, detections, label, :correct, detections.size)
     == range_list(0, answers.size).count(a => is_found(marks.found_by, answers, label, a))
 
   spec finders = range_list(0, detections.size)
-    .filter(at => has_grade(marks.best.grades, detections, label, credited, at))
+    .filter(at => has_kind(marks.kinds, detections, label, :correct, at))
   spec found = range_list(0, answers.size).filter(a => is_found(marks.found_by, answers, label, a))
   prove finders.all_distinct(at => at) and found.all_distinct(a => a)
   prove every at in 0..detections.size {
-    finders.has(at) == has_grade(marks.best.grades, detections, label, credited, at)
+    finders.has(at) == has_kind(marks.kinds, detections, label, :correct, at)
   } by {
     prove range_list(0, detections.size)[at] == at
   }
@@ -61,12 +61,10 @@ proof fn credits_pair_up(
     prove range_list(0, answers.size)[a] == a
   }
 
-  prove every at in finders {
-    0 <= at < detections.size and marks.best.grades[at] == credited
-  }
+  prove every at in finders { 0 <= at < detections.size and marks.kinds[at] == :correct }
 
   prove every a in found { 0 <= a < answers.size and marks.found_by[a] is not none }
-  pigeonhole(finders, at => Int(marks.best.answers.get(at) else 0), found)
+  pigeonhole(finders, at => Int(marks.answers.get(at) else 0), found)
   pigeonhole(found, a => Int((marks.found_by.get(a) else none) else 0), finders)
 }
 
@@ -81,15 +79,15 @@ spec fn Tally.has_marks(
 ) -> Bool {
   opaque
 
-  (grades, count) = (marks.best.grades, detections.size)
-  @correct == before.correct + graded_count(grades, detections, label, credited, count)
+  (kinds, count) = (marks.kinds, detections.size)
+  @correct == before.correct + count_of_kind(kinds, detections, label, :correct, count)
     and @duplicates
-      == before.duplicates + graded_count(grades, detections, label, picks.right, count)
+      == before.duplicates + count_of_kind(kinds, detections, label, :duplicate, count)
     and @wrong_labels
-      == before.wrong_labels + graded_count(grades, detections, label, picks.mislabeled, count)
+      == before.wrong_labels + count_of_kind(kinds, detections, label, :wrong_label, count)
     and @poor_placements
-      == before.poor_placements + graded_count(grades, detections, label, picks.near, count)
-    and @spurious == before.spurious + graded_count(grades, detections, label, picks.apart, count)
+      == before.poor_placements + count_of_kind(kinds, detections, label, :poor_placement, count)
+    and @spurious == before.spurious + count_of_kind(kinds, detections, label, :spurious, count)
     and @misses == before.misses + missed_count(marks.found_by, answers, label, answers.size)
 }
 
@@ -107,7 +105,7 @@ proof fn counted_as_judged(
   require after.has_marks(before, marks, detections, answers, label)
   claim after.is_after(before, judgment, detections, answers, label)
 
-  verdicts_are_grades(marks, judgment, detections, label)
+  verdicts_are_kinds(marks, judgment, detections, label)
 }
 
 proof fn counted_once(
@@ -124,47 +122,45 @@ proof fn counted_once(
   claim after.has_each_once(before, detections, answers, label)
 
   credits_pair_up(marks, detections, answers, bars, label)
-  each_has_a_grade(marks.best.grades, detections, label, detections.size)
+  each_has_a_kind(marks.kinds, detections, label, detections.size)
 }
 
-proof fn each_has_a_grade(grades: [Grade], detections: [Detection], label: Label?, end: Int) {
-  require 0 <= end <= detections.size,
-    grades.size == detections.size,
-    every grade in grades { grade <= credited }
+proof fn each_has_a_kind(kinds: [Kind], detections: [Detection], label: Label?, end: Int) {
+  require 0 <= end <= detections.size, kinds.size == detections.size
   claim detections[..end].count(detection => is_under(detection.label, label))
-    == graded_count(grades, detections, label, credited, end)
-      + graded_count(grades, detections, label, picks.right, end)
-      + graded_count(grades, detections, label, picks.mislabeled, end)
-      + graded_count(grades, detections, label, picks.near, end)
-      + graded_count(grades, detections, label, picks.apart, end)
+    == count_of_kind(kinds, detections, label, :correct, end)
+      + count_of_kind(kinds, detections, label, :duplicate, end)
+      + count_of_kind(kinds, detections, label, :wrong_label, end)
+      + count_of_kind(kinds, detections, label, :poor_placement, end)
+      + count_of_kind(kinds, detections, label, :spurious, end)
 }
 
-proof fn verdicts_are_grades(
+proof fn verdicts_are_kinds(
   marks: Marks,
   judgment: Judgment,
   detections: [Detection],
   label: Label?,
 ){
-  require judgment.is_read_from(marks), every grade in marks.best.grades { grade <= credited }
+  require judgment.is_read_from(marks)
 
   spec end = detections.size
-  spec grades = marks.best.grades
+  spec kinds = marks.kinds
   claim judgment.count(detections, label, verdict => verdict is :correct(_))
-    == graded_count(grades, detections, label, credited, end)
+    == count_of_kind(kinds, detections, label, :correct, end)
   claim judgment.count(detections, label, verdict => verdict is :duplicate(_))
-    == graded_count(grades, detections, label, picks.right, end)
+    == count_of_kind(kinds, detections, label, :duplicate, end)
   claim judgment.count(detections, label, verdict => verdict is :wrong_label(_))
-    == graded_count(grades, detections, label, picks.mislabeled, end)
+    == count_of_kind(kinds, detections, label, :wrong_label, end)
   claim judgment.count(detections, label, verdict => verdict is :poor_placement(_))
-    == graded_count(grades, detections, label, picks.near, end)
+    == count_of_kind(kinds, detections, label, :poor_placement, end)
   claim judgment.count(detections, label, verdict => verdict is :spurious)
-    == graded_count(grades, detections, label, picks.apart, end)
+    == count_of_kind(kinds, detections, label, :spurious, end)
 }
 
-proof fn all_are_graded(grades: [Grade], detections: [Detection], grade: Int, end: Int) {
-  require 0 <= end <= detections.size, grades.size == detections.size
-  claim graded_count(grades, detections, none, grade, end)
-    == grades[..end].count(best => best == grade)
+proof fn all_have_kinds(kinds: [Kind], detections: [Detection], kind: Kind, end: Int) {
+  require 0 <= end <= detections.size, kinds.size == detections.size
+  claim count_of_kind(kinds, detections, none, kind, end)
+    == kinds[..end].count(each => each == kind)
 }
 
 proof fn all_are_missed(found_by: [Size?], answers: [Answer], end: Int) {
