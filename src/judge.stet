@@ -15,8 +15,8 @@ pub data Bars { on: Bar = 0.5, near: Bar = 0.1 }
 
 // A detection gets the first of these that applies. Each number is an answer's position.
 pub type Verdict =
-  | correct(Size)  // It's on an answer of its label, and is :correct with it.
-  | duplicate(Size)  // It's on an answer of its label that another detection was :correct with.
+  | correct(Size)  // It's on an answer of its label, and is credited with it.
+  | duplicate(Size)  // It's on an answer of its label that another detection was credited with.
   | wrong_label(Size)  // It's on an answer of another label.
   | poor_placement(Size)  // It's only near an answer of its label.
   | spurious
