@@ -27,7 +27,6 @@
 - An overlap and a precision are rounded to the nearest F64 before they're compared, so 3/10 is
   exactly at a limit of 0.3. F1s and recalls are compared exactly, so 7 of 20 reaches a recall of
   0.35.
-- Blending doesn't change who survives, so two blended survivors may overlap by more than the limit.
 - If all of a pile's confidences are 0, blending doesn't move its survivor.
 - If several answers would give a detection the same kind of verdict, it gets the one that overlaps
   it most, and the earliest of those.

@@ -22,7 +22,7 @@ try_example() {
 }
 
 try_example 1 "[0, 2] [0, 0, 1]
-0.5"
-try_example 2 "104 198 305 362"
-try_example 3 "0.670
+0.5
+104 198 305 362"
+try_example 2 "0.670
 0.7 1"
