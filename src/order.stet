@@ -258,7 +258,7 @@ inline fn break_ties(edit words: [u32], position_mask: u32, keys: [u32]) {
 
     var end = start + 1
     while end < words.size and words[start] ^ words[end] <= position_mask {
-      invariant start < end <= words.size
+      invariant start < end <= words.size  // The run is never empty.
 
       end += 1
     }

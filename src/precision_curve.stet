@@ -37,8 +37,9 @@ fn Curve.new(take outcomes: Outcomes) -> Curve {
   var steps = List<Step>(), correct: Size = 0
   for at, outcome in ranked {
     invariant correct == ranked[..at].count(each => each.kind == :correct)
-    invariant every step in steps { step.is_of(all) }
-    invariant are_falling(steps)
+
+    // The steps so far are right, and in order.
+    invariant are_falling(steps) and every step in steps { step.is_of(all) }
     invariant every step in steps { at == ranked.size or step.cutoff > ranked[at].confidence }
     invariant every i in 0..at {
       (at < ranked.size and ranked[i].confidence == ranked[at].confidence)

@@ -192,8 +192,6 @@ inline fn Tally.count_all(
   prove every kind: Kind {
     count_of_kind(marks.kinds, detections, none, kind, marks.kinds.size)
       == marks.kinds.count(each => each == kind)
-  } by {
-    all_have_kinds(marks.kinds, detections, kind, marks.kinds.size)
   }
 
   proof all_are_missed(marks.found_by, answers, answers.size)

@@ -67,6 +67,8 @@ simd fn sweep_labels(
   for number in 1..groups.starts.size {
     // The proof's plan: all slots before this label's are settled, and each block settles more.
     invariant is_settled(removals, positions, groups.starts.get(number - 1) else 0, detections)
+
+    // Each of those slots was removed at most once, so the list has room for the rest.
     invariant removals.count <= (groups.starts.get(number - 1) else 0)
       and removals.removed.size == positions.size
 
@@ -79,6 +81,8 @@ simd fn sweep_labels(
       invariant removals.count <= start and removals.removed.size == positions.size
       invariant removals.is_covered(detections, max_overlap)
       invariant are_below(kept[..kept_count], detections.size)
+
+      // All slots before this block are settled.
       invariant is_settled(removals, positions, start, detections)
 
       if kept_count * (end - start) > grid_cost * detections.size { return none }

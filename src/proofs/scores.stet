@@ -157,12 +157,6 @@ proof fn verdicts_are_kinds(
     == count_of_kind(kinds, detections, label, :spurious, end)
 }
 
-proof fn all_have_kinds(kinds: [Kind], detections: [Detection], kind: Kind, end: Int) {
-  require 0 <= end <= detections.size, kinds.size == detections.size
-  claim count_of_kind(kinds, detections, none, kind, end)
-    == kinds[..end].count(each => each == kind)
-}
-
 proof fn all_are_missed(found_by: [Size?], answers: [Answer], end: Int) {
   require 0 <= end <= answers.size, found_by.size == answers.size
   claim missed_count(found_by, answers, none, end)
