@@ -39,14 +39,12 @@ pub inline fn kind_without_credit(grade: Grade) -> Kind {
   if grade == near { :poor_placement } else { :spurious }
 }
 
+// A `match` would compile to an indirect jump, which is slower here.
 pub inline fn verdict_for(kind: Kind, answer: Position) -> Verdict {
-  match kind {
-    :correct => :correct(answer)
-    :duplicate => :duplicate(answer)
-    :wrong_label => :wrong_label(answer)
-    :poor_placement => :poor_placement(answer)
-    :spurious => :spurious
-  }
+  if kind == :correct { return :correct(answer) }
+  if kind == :duplicate { return :duplicate(answer) }
+  if kind == :wrong_label { return :wrong_label(answer) }
+  if kind == :poor_placement { :poor_placement(answer) } else { :spurious }
 }
 
 // Makes a tally from the number of detections of each kind.
