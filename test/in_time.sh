@@ -1,3 +1,3 @@
 #!/bin/sh
-# Times thinning on layouts that don't suit a grid.
+# Times thinning on large boxes over small ones.
 exec tests/build_and_run.sh tests/in_time.stet

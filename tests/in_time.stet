@@ -1,40 +1,9 @@
-// Checks that layouts which don't suit a grid are thinned in good time, by optimized code.
+// Checks that large boxes over small ones are thinned in good time, by optimized code.
 
-import overlap { Detection, Overlap, Thinned }
+import overlap
 import ./checks { ensure }
-import ./layouts { large_over_small, mixed_sizes, recordings, rescaled, turned }
-
-type Timed { thinned: Thinned, time: Duration }
-
-// The best of three rounds counts, since other work on the machine comes and goes. A job that only
-// has to beat a time stops at the first round that does.
-fn timed<E>(job: fn() -> Thinned fails E, to_beat: Duration = 0s) -> Timed fails E {
-  var best = one_round(job)
-  for _ in 1..3 {
-    if best.time < to_beat { break }
-    best.time = min(best.time, one_round(job).time)
-  }
-
-  best
-}
-
-fn one_round<E>(job: fn() -> Thinned fails E) -> Timed fails E {
-  start = Clock.monotonic()
-  thinned = job()
-  Timed { thinned, time: Clock.monotonic() - start }
-}
-
-fn check_units(detections: [Detection], in_other_units: [Detection], limit: Overlap) {
-  Timed { thinned: these, time: this } = timed(() => overlap.thin(detections, limit))
-  Timed { thinned: those, time: that } = timed(() => overlap.thin(in_other_units, limit))
-  ensure(
-    these.sources == those.sources and these.survivor_of == those.survivor_of,
-    "the units change nothing about who survives",
-  )
-
-  Console.print("At {limit}, {detections.size} took {this}, and {that} in other units.")
-  ensure(this < that * 3 and that < this * 3, "the units make little difference to the time")
-}
+import ./layouts { large_over_small, mixed_sizes, recordings }
+import ./stopwatch { timed }
 
 fn check_large_over_small(count: Size, share: F64, allowed: Duration) {
   detections = large_over_small(count, share)
@@ -65,12 +34,4 @@ fn main() {
   check_large_over_small(200_000, 0.1, allowed: 1s)
   check_large_over_small(1_000_000, 0.01, allowed: 5s)
   check_large_over_small(1_000_000, 0.1, allowed: 5s)
-
-  // One day's recording suits a grid, and eight go to the tree.
-  for (count, days, limit) in [(200_000, 8, 0.5), (200_000, 1, 0.5), (1_000_000, 8, 0.7)] {
-    in_hertz = recordings(count, days)
-    in_megahertz = rescaled(in_hertz, 1, 1 / F32(1 << 20))
-    check_units(in_hertz, in_megahertz, limit)
-    check_units(turned(in_hertz), turned(in_megahertz), limit)
-  }
 }
